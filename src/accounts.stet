@@ -1,0 +1,29 @@
+// Accounts and sessions. An account by itself reaches no team's data.
+import server/auth
+import server/http { Anyone, NoLimit, Request, SignedIn }
+import server/members
+import server/members_sql
+import server/verbs { Verbs }
+
+pub const accounts = members_sql.Accounts {}
+
+// The library limits sign-ups and wrong passwords itself.
+pub fn add_routes(edit router: http.Router<Text>) {
+  router.with(members.slow, group => {
+    group.write("POST /accounts", (_: Anyone<NoLimit>, request: Request) => {
+      members.sign_up_by_name(request, accounts)
+    })
+
+    group.write("POST /login", (_: Anyone<NoLimit>, request: Request) => {
+      members.log_in_by_name(request, accounts)
+    })
+  })
+
+  router.write("POST /logout", (caller: SignedIn<Text>, request: Request) => {
+    members.log_out(request, caller, accounts)
+  })
+}
+
+pub fn sign_in(request: http.SignInRequest) -> auth.SignIn<Text> {
+  members_sql.identify_caller(request, accounts)
+}
