@@ -1,18 +1,53 @@
-// Which rows a caller may reach. A statement takes each table from one of these functions, and the
-// library adds the team's condition, so a handler can't forget it.
+// Who is calling, and which rows they may reach. A statement takes each table from one of these
+// functions, and the library adds the team's condition, so a handler can't forget it.
+import error
 import json { Json }
 import sql { Row }
+import server/auth
 import server/db { Tx }
 import server/http { SignedIn }
+import server/members_sql
 import server/owned
 import server/row_ids
-import server/tables
+import server/tables { Admits, OfTenant }
+import server/verbs
+
+// ## Callers
+// Each is admitted to the team in the path, which a stranger can't tell from one that doesn't
+// exist. In a write, that also locks the team until the commit.
 
 pub type Role = reviewer | owner
 pub Role is Json
 pub Role is Row
 
-// ## Teams
+data Seat is Row { role: Role }
+pub type Seats = tables.Seats<Seat>
+
+data InTeam { team: Text }
+
+// A person in the team, in either role.
+pub check Member { team: owned.Tenant, me: auth.Owner, role: Role }
+
+pub Member is verbs.Caller<Text> {
+  checks = ["member"]
+  fn admit(take by: SignedIn<Text>, given: InTeam, edit tx: Tx) -> Member {
+    (team, seat) = Seats.admit_in(edit tx, by.owner(), given.team)
+    Member { team, me: by.owner(), role: seat.role }
+  }
+}
+
+pub check Owner { pub readonly member: Member }
+
+pub Owner is verbs.Caller<Text> {
+  checks = ["member", "owner"]
+  fn admit(take by: SignedIn<Text>, given: InTeam, edit tx: Tx) -> Owner {
+    member = Member.admit(by, given, edit tx)
+    if member.role is not :owner { fail error.forbidden("only the team's owners may do that") }
+    Owner { member }
+  }
+}
+
+// ## Teams and their people
 pub type Teams {}
 
 Teams is tables.OfTenant {
@@ -27,4 +62,34 @@ pub Teams is row_ids.Table {
 // Starts a team that the caller owns, and returns where its row goes.
 pub fn start_team(edit tx: Tx, founder: SignedIn<Text>) -> sql.Writable<Teams> {
   Teams.writable(owned.create_tenant(edit tx, founder.owner(), Role.owner.name))
+}
+
+pub fn teams_of(caller: SignedIn<Text>) -> sql.Rows<Teams> {
+  Teams.readable_in(Seats.tenants_of(caller.owner()))
+}
+
+pub data Person is Json, Row { id: Text, name: Text, role: Role }
+
+pub fn people(member: Member) -> sql.Rows<Person> {
+  """
+    select person.id, person.name, seat.role
+    from {Seats.readable(member.team)} seat
+    join {members_sql.member_names()} person on person.id = seat.who
+    """
+}
+
+// An owner can add anyone whose name they know.
+pub fn account_named(edit tx: Tx, _owner: Owner, name: Str) -> Text? {
+  tx.one<Text>("select id from {members_sql.member_names()} person where name = {name}")
+}
+
+pub fn editable_seats(owner: Owner) -> sql.Writable<Seats> { Seats.writable(owner.member.team) }
+
+// An owner can remove anyone, and a reviewer only themselves.
+pub fn remove_person(edit tx: Tx, member: Member, id: Str) {
+  if member.role is not :owner and id != member.me.id {
+    fail error.forbidden("only the team's owners may remove someone else")
+  }
+
+  tx.must_change("delete from {Seats.writable(member.team)} where who = {id}")
 }

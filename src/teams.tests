@@ -1,0 +1,47 @@
+import keys { FakeKeys }
+import tasks
+import server/scenarios
+import ./helpers { new_desk, sign_up, with_server }
+
+with scenarios
+with Keys, KeyChecks = FakeKeys.with_keys([("DATABASE_URL", "".bytes)])
+
+test "a team is hidden from everyone but its members" {
+  with_server(() => {
+    (desk, bo) = (new_desk(), sign_up("bo"))
+    expect bo.get("{desk.path}/members").status() == 404
+    expect bo.get("/teams").int_at("items.size") == 0
+
+    expect desk.set_role("bo", "reviewer").status() == 204
+    expect bo.get("{desk.path}/members").text_at("items.1.role") == "reviewer"
+    expect bo.get("/teams").text_at("items.0.name") == "ann's team"
+
+    expect desk.owner.delete(desk.member_path("bo")).status() == 204
+    expect bo.get("{desk.path}/members").status() == 404
+    expect desk.set_role("nobody", "reviewer").status() == 400
+  })
+}
+
+test "a reviewer can leave, but can't add, promote or remove anyone" {
+  with_server(() => {
+    desk = new_desk()
+    bo = desk.join("bo")
+    _ = desk.join("cy")
+    expect bo.post("{desk.path}/members", `{"name":"bo","role":"owner"}`).status() == 403
+    expect bo.delete(desk.member_path("cy")).status() == 403
+    expect bo.delete(desk.member_path("bo")).status() == 204
+  })
+}
+
+test "a team keeps an owner, even if two leave at once" {
+  with_server(() => {
+    desk = new_desk()
+    expect desk.set_role("ann", "reviewer").status() == 409
+    expect desk.owner.delete(desk.member_path("ann")).status() == 409
+
+    owners = [copy desk.owner, desk.join("bo", "owner")]
+    paths = [desk.member_path("ann"), desk.member_path("bo")]
+    statuses = tasks.map_index(2, i => owners[i].delete(paths[i]).status())
+    expect statuses.sorted() == [204, 409]
+  })
+}
