@@ -93,3 +93,38 @@ pub fn remove_person(edit tx: Tx, member: Member, id: Str) {
 
   tx.must_change("delete from {Seats.writable(member.team)} where who = {id}")
 }
+
+// ## Runs and their mutants
+pub type Runs {}
+
+Runs is tables.OfTenant {
+  name = "run"
+  tenant_column = "team_id"
+}
+
+pub Runs is row_ids.Table {
+  Key = Int
+  fn column() -> row_ids.Column { Runs.whole().ids_in("id") }
+}
+
+pub type Mutants {}
+
+Mutants is tables.OfTenant {
+  name = "mutant"
+  tenant_column = "team_id"
+}
+
+pub Mutants is row_ids.Table {
+  Key = Int
+  fn column() -> row_ids.Column { Mutants.whole().ids_in("id") }
+}
+
+pub fn runs(member: Member) -> sql.Rows<Runs> { Runs.readable(member.team) }
+pub fn mutants(member: Member) -> sql.Rows<Mutants> { Mutants.readable(member.team) }
+
+pub fn runs_for_upload(member: Member) -> sql.Writable<Runs> { Runs.writable(member.team) }
+pub fn mutants_for_upload(member: Member) -> sql.Writable<Mutants> { Mutants.writable(member.team) }
+
+pub fn delete_run(edit tx: Tx, owner: Owner, id: Int) {
+  tx.must_change("delete from {Runs.writable(owner.member.team)} where id = {id}")
+}

@@ -17,5 +17,32 @@ pub Migrations is db.Schema {
     session_sql.create_table,
     owned.create_memberships_table,
     db.step("create_team", "create table team (id text primary key, name text not null)"),
+    db.step(
+      "create_run_and_mutant",
+      """
+        create table run (
+          id bigserial primary key,
+          team_id text not null references team,
+          commit text not null,
+          uploaded_at timestamptz not null default now(),
+          mutants int not null,
+          survivors int not null,
+          unique (team_id, id));
+        create table mutant (
+          id bigserial primary key,
+          team_id text not null,
+          run_id bigint not null,
+          identity text collate "C" not null,
+          file text not null,
+          line int not null,
+          operator text not null,
+          original text not null,
+          replacement text not null,
+          outcome text not null,
+          foreign key (team_id, run_id) references run (team_id, id) on delete cascade,
+          constraint identity_once_in_a_run unique (team_id, identity, run_id));
+        create index mutant_by_run on mutant (team_id, run_id, id)
+        """,
+    ),
   ]
 }

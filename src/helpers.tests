@@ -5,6 +5,8 @@ import server/scenarios { Reply, TestClient, anonymous, as_user }
 import server/test_db
 import ./database
 import ./main
+import ./mutants { Mutant }
+import ./upload { FilePath }
 
 pub fn with_server(scene: fn()) { test_db.run(main.main, database.Migrations.steps, scene) }
 
@@ -44,4 +46,40 @@ pub fn Desk.member_path(self, name: Str) -> Text {
   }
 
   panic("they aren't in the team")
+}
+
+// Returns a file whose mutants are the `<` signs in its lines. They're killed if the line says so.
+pub fn file_of(lines: [Text], path: FilePath = "src/parser/lex.c") -> upload.File {
+  var mutants = List<upload.Reported>()
+  for at, line in lines {
+    for _ in 0..line.count("<") {
+      outcome: upload.Outcome = if line.contains("killed") { :killed } else { :survived }
+      mutants.push(upload.Reported {
+        line: at + 1,
+        operator: "boundary",
+        original: "<",
+        replacement: "<=",
+        outcome,
+      })
+    }
+  }
+
+  upload.File { path, source: lines.join("\n"), mutants }
+}
+
+pub fn upload_of(files: [upload.File], commit: upload.Commit = "c0ffee") -> Text {
+  json.encode(upload.Upload { commit, files })
+}
+
+// Returns the new run's id.
+pub fn Desk.upload(self, files: [upload.File]) -> Int {
+  @owner.post("{@path}/runs", upload_of(files)).int_at("id")
+}
+
+pub fn Desk.mutants(self, run: Int) -> List<Mutant> {
+  mutants_in(@owner.get("{@path}/runs/{run}/mutants?limit=1000"))
+}
+
+pub fn mutants_in(reply: Reply) -> List<Mutant> {
+  json.decode<List<Mutant>>(reply.json_at("items"))
 }

@@ -11,11 +11,13 @@ import server/session
 import server/session_sql
 import ./accounts
 import ./database
+import ./runs
 import ./teams
 
 fn add_routes(edit router: http.Router<Text>) {
   accounts.add_routes(edit router)
   teams.add_routes(edit router)
+  runs.add_routes(edit router)
   router.health("/healthz", () => true)
 }
 

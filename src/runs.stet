@@ -1,0 +1,105 @@
+// Mutation runs. A team's runs are in the order of their ids, since its uploads take turns.
+import error
+import json { Json }
+import sql { Row }
+import server/db { Page, Tx }
+import server/http { Created }
+import server/owned
+import server/row
+import server/row_ids { Id }
+import server/verbs { Verbs }
+import ./access { Member, Owner, Runs }
+import ./mutants { Mutant }
+import ./upload { Identified, Outcome, Upload }
+
+const max_runs_per_team = 10_000
+
+const large_upload = http.Options {
+  max_body: upload.max_bytes,
+  memory: 1 << 30,
+  cpu: 5s,
+  time_limit: 120s,
+}
+
+pub fn add_routes(edit router: http.Router<Text>) {
+  router.with(
+    large_upload,
+    group => group.change_after("POST /teams/:team/runs", prepare_run, add_run),
+  )
+  router.query("GET /teams/:team/runs", list_runs)
+  router.query("GET /teams/:team/runs/:id/mutants", list_mutants)
+  router.change("DELETE /teams/:team/runs/:id", delete_run)
+}
+
+pub data Run is Json, Row {
+  id: Id<Runs>,
+  commit: Text,
+  uploaded_at: Moment,
+  mutants: Int,
+  survivors: Int,
+}
+
+data Prepared { commit: Text, mutants: List<Identified> }
+
+// Hashing comes before the transaction, so that the team isn't locked for it.
+fn prepare_run(
+  _: Member,
+  take _key: http.CallKey,
+  request: http.Request,
+  sent: Upload,
+) -> Prepared {
+  Prepared { commit: sent.commit, mutants: request.compute(() => sent.identify()) }
+}
+
+data NewMutant is Row {
+  run_id: Int,
+  identity: Text,
+  file: Text,
+  line: Int,
+  operator: Text,
+  original: Text,
+  replacement: Text,
+  outcome: Outcome,
+}
+
+fn add_run(member: Member, edit tx: Tx, new: Prepared) -> Created<Run> {
+  runs = access.runs_for_upload(member)
+  if row.required(tx.one<Int>("select count(*) from {runs}")) >= max_runs_per_team {
+    fail error.conflict(
+      "a team can keep {max_runs_per_team} runs, so delete an old one",
+      code: "too_many_runs",
+    )
+  }
+
+  survivors = new.mutants.count(mutant => upload.surviving.has(mutant.reported.outcome))
+  run = row.required(tx.execute_one<Run>("""
+    insert into {runs} (commit, mutants, survivors)
+    values ({new.commit}, {new.mutants.size}, {survivors})
+    returning *
+    """))
+
+  rows = new.mutants.map(mutant => NewMutant {
+    run_id: run.id.value,
+    identity: mutant.identity.text(),
+    file: mutant.file,
+    line: mutant.reported.line,
+    operator: mutant.reported.operator,
+    original: mutant.reported.original,
+    replacement: mutant.reported.replacement,
+    outcome: mutant.reported.outcome,
+  })
+
+  _ = tx.insert_all(access.mutants_for_upload(member), rows)
+  Created(run)
+}
+
+fn list_runs(member: Member, edit tx: Tx, paging: owned.Wanted<100>) -> Page<Run> {
+  tx.page<Run>(access.runs(member), "id desc", paging.page())
+}
+
+fn list_mutants(member: Member, edit tx: Tx, id: Int, paging: owned.Wanted<1000>) -> Page<Mutant> {
+  _ = error.found(tx.find<Run>(access.runs(member), id))
+  tx.page<Mutant>(mutants.of_run(member, id), "id", paging.page())
+}
+
+fn delete_run(owner: Owner, edit tx: Tx, id: Int) { access.delete_run(edit tx, owner, id) }

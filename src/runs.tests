@@ -1,0 +1,71 @@
+import keys { FakeKeys }
+import server/scenarios
+import ./helpers { file_of, new_desk, upload_of, with_server }
+
+with scenarios
+with Keys, KeyChecks = FakeKeys.with_keys([("DATABASE_URL", "".bytes)])
+
+test "a run is stored with its commit and its mutants" {
+  with_server(() => {
+    desk = new_desk()
+    files = [file_of(["a < b", "c < d // killed"], "z.c"), file_of(["", "e < f"], "a.c")]
+    reply = desk.owner.post("{desk.path}/runs", upload_of(files, "abc123"))
+    expect reply.status() == 201 and reply.text_at("commit") == "abc123"
+    expect reply.int_at("mutants") == 3 and reply.int_at("survivors") == 2
+
+    stored = desk.mutants(reply.int_at("id"))
+    expect stored.map(
+      m => "{m.file}:{m.line} {m.operator} {m.original} {m.replacement} {m.outcome.name}"
+    )
+      == [
+        "a.c:2 boundary < <= survived",
+        "z.c:1 boundary < <= survived",
+        "z.c:2 boundary < <= killed",
+      ]
+
+    empty = desk.upload([])
+    expect desk.owner.get("{desk.path}/runs").int_at("items.0.id") == empty
+    expect desk.mutants(empty).is_empty()
+  })
+}
+
+test "a bad upload stores nothing" {
+  with_server(() => {
+    desk = new_desk()
+    good = upload_of([file_of(["a < b", "c < d"])])
+    for (from, to) in [
+      (`"line":2`, `"line":3`),
+      (`"line":2`, `"line":0`),
+      (`"survived"`, `"alive"`),
+      (`"c0ffee"`, `""`),
+      (`"<="`, `"\u0000"`),
+    ] {
+      expect desk.owner.post("{desk.path}/runs", good.replace(from, to)).status() == 400
+    }
+
+    expect desk.owner.get("{desk.path}/runs").int_at("items.size") == 0
+  })
+}
+
+test "a retried upload makes one run, even if a reply is lost" {
+  with_server(() => {
+    desk = new_desk()
+    (build, body) =
+      (desk.owner.with_header("idempotency-key", "build 7"), upload_of([file_of(["a < b"])]))
+    _ = simulate(only: [:lost_reply], () => build.post("{desk.path}/runs", body))
+    run = build.post("{desk.path}/runs", body).int_at("id")
+    expect desk.owner.get("{desk.path}/runs").int_at("items.size") == 1
+    expect desk.mutants(run).size == 1
+  })
+}
+
+test "only an owner deletes a run" {
+  with_server(() => {
+    desk = new_desk()
+    path = "{desk.path}/runs/{desk.upload([file_of(["a < b"])])}"
+    expect desk.join("bo").delete(path).status() == 403
+    expect desk.owner.delete(path).status() == 204
+    expect desk.owner.get("{path}/mutants").status() == 404
+    expect desk.owner.delete(path).status() == 404
+  })
+}
