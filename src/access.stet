@@ -3,6 +3,7 @@
 import error
 import json { Json }
 import sql { Row }
+import server/api_keys_sql
 import server/auth
 import server/db { Tx }
 import server/http { SignedIn }
@@ -20,7 +21,11 @@ pub type Role = reviewer | owner
 pub Role is Json
 pub Role is Row
 
-data Seat is Row { role: Role }
+// A build machine's key has a seat in its team too. These are in order of rank.
+type SeatRole = builder | reviewer | owner
+SeatRole is Row
+
+data Seat is Row { role: SeatRole }
 pub type Seats = tables.Seats<Seat>
 
 data InTeam { team: Text }
@@ -32,18 +37,34 @@ pub Member is verbs.Caller<Text> {
   checks = ["member"]
   fn admit(take by: SignedIn<Text>, given: InTeam, edit tx: Tx) -> Member {
     (team, seat) = Seats.admit_in(edit tx, by.owner(), given.team)
-    Member { team, me: by.owner(), role: seat.role }
+    role: Role = match seat.role {
+      :builder => fail error.forbidden("a key can only upload runs")
+      :reviewer => :reviewer
+      :owner => :owner
+    }
+
+    Member { team, me: by.owner(), role }
   }
 }
 
-pub check Owner { pub readonly member: Member }
+// A person in the team, or one of its keys.
+pub check Uploader { team: owned.Tenant }
+
+pub Uploader is verbs.Caller<Text> {
+  checks = ["member or key"]
+  fn admit(take by: SignedIn<Text>, given: InTeam, edit tx: Tx) -> Uploader {
+    Uploader { team: Seats.admit_in(edit tx, by.owner(), given.team).0 }
+  }
+}
+
+pub check Owner { pub readonly member: Member, pub readonly session: SignedIn<Text> }
 
 pub Owner is verbs.Caller<Text> {
   checks = ["member", "owner"]
   fn admit(take by: SignedIn<Text>, given: InTeam, edit tx: Tx) -> Owner {
-    member = Member.admit(by, given, edit tx)
+    member = Member.admit(copy by, given, edit tx)
     if member.role is not :owner { fail error.forbidden("only the team's owners may do that") }
-    Owner { member }
+    Owner { member, session: by }
   }
 }
 
@@ -94,6 +115,20 @@ pub fn remove_person(edit tx: Tx, member: Member, id: Str) {
   tx.must_change("delete from {Seats.writable(member.team)} where who = {id}")
 }
 
+// ## Build machines' keys
+pub fn key_rights(owner: Owner) -> api_keys_sql.Rights {
+  lowest_first = [SeatRole.builder.name, SeatRole.reviewer.name, SeatRole.owner.name]
+  api_keys_sql.tenant_key_rights(owner.member.team, SeatRole.builder.name, lowest_first)
+}
+
+pub fn list_keys(owner: Owner, wanted: db.PageRequest) -> db.Page<api_keys_sql.Key> {
+  api_keys_sql.list(owner.member.team, wanted, members_sql.account_of)
+}
+
+pub fn revoke_key(edit tx: Tx, owner: Owner, id: Str) {
+  api_keys_sql.revoke(edit tx, owner.member.team, id)
+}
+
 // ## Runs and their mutants
 pub type Runs {}
 
@@ -122,8 +157,8 @@ pub Mutants is row_ids.Table {
 pub fn runs(member: Member) -> sql.Rows<Runs> { Runs.readable(member.team) }
 pub fn mutants(member: Member) -> sql.Rows<Mutants> { Mutants.readable(member.team) }
 
-pub fn runs_for_upload(member: Member) -> sql.Writable<Runs> { Runs.writable(member.team) }
-pub fn mutants_for_upload(member: Member) -> sql.Writable<Mutants> { Mutants.writable(member.team) }
+pub fn runs_for_upload(by: Uploader) -> sql.Writable<Runs> { Runs.writable(by.team) }
+pub fn mutants_for_upload(by: Uploader) -> sql.Writable<Mutants> { Mutants.writable(by.team) }
 
 pub fn delete_run(edit tx: Tx, owner: Owner, id: Int) {
   tx.must_change("delete from {Runs.writable(owner.member.team)} where id = {id}")

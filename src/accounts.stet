@@ -1,4 +1,5 @@
 // Accounts and sessions. An account by itself reaches no team's data.
+import server/api_keys_sql
 import server/auth
 import server/http { Anyone, NoLimit, Request, SignedIn }
 import server/members
@@ -24,6 +25,10 @@ pub fn add_routes(edit router: http.Router<Text>) {
   })
 }
 
+// A bearer token is either a person's session or a build machine's key.
 pub fn sign_in(request: http.SignInRequest) -> auth.SignIn<Text> {
-  members_sql.identify_caller(request, accounts)
+  match members_sql.identify_caller(request, accounts) {
+    :unknown | :bad | :expired => api_keys_sql.by_api_key(request.bearer(), members_sql.account_of)
+    answer => answer
+  }
 }

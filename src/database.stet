@@ -1,4 +1,5 @@
 // The tables.
+import server/api_keys_sql
 import server/db
 import server/idempotency_sql
 import server/members_sql
@@ -44,5 +45,7 @@ pub Migrations is db.Schema {
         create index mutant_by_run on mutant (team_id, run_id, id)
         """,
     ),
+    api_keys_sql.create_table,
+    api_keys_sql.membership_foreign_key,
   ]
 }

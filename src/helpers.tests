@@ -10,8 +10,10 @@ import ./upload { FilePath }
 
 pub fn with_server(scene: fn()) { test_db.run(main.main, database.Migrations.steps, scene) }
 
+fn password_of(name: Str) -> Text { "{name}'s long password" }
+
 pub fn login_of(name: Str) -> Text {
-  json.object().put("name", name).put("password", "{name}'s long password").finish()
+  json.object().put("name", name).put("password", password_of(name)).finish()
 }
 
 pub fn sign_up(name: Str) -> TestClient {
@@ -82,4 +84,16 @@ pub fn Desk.mutants(self, run: Int) -> List<Mutant> {
 
 pub fn mutants_in(reply: Reply) -> List<Mutant> {
   json.decode<List<Mutant>>(reply.json_at("items"))
+}
+
+pub fn key_request(owner_name: Str) -> Text {
+  json.object().put("label", "{owner_name}'s CI").put("password", password_of(owner_name)).finish()
+}
+
+// Returns a build machine with a new key, and the path that revokes it.
+pub fn Desk.add_key(self) -> (TestClient, Text) {
+  reply = @owner.post("{@path}/keys", key_request(@owner.name))
+  machine =
+    as_user("{@owner.name}-ci").with_header("authorization", "Bearer {reply.text_at("key")}")
+  (machine, "{@path}/keys/{reply.text_at("id")}")
 }

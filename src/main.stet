@@ -10,6 +10,7 @@ import server/http
 import server/session
 import server/session_sql
 import ./accounts
+import ./build_keys
 import ./database
 import ./runs
 import ./teams
@@ -17,6 +18,7 @@ import ./teams
 fn add_routes(edit router: http.Router<Text>) {
   accounts.add_routes(edit router)
   teams.add_routes(edit router)
+  build_keys.add_routes(edit router)
   runs.add_routes(edit router)
   router.health("/healthz", () => true)
 }

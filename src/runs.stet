@@ -8,13 +8,15 @@ import server/owned
 import server/row
 import server/row_ids { Id }
 import server/verbs { Verbs }
-import ./access { Member, Owner, Runs }
+import ./access { Member, Owner, Runs, Uploader }
 import ./mutants { Mutant }
 import ./upload { Identified, Outcome, Upload }
 
 const max_runs_per_team = 10_000
 
-const large_upload = http.Options {
+// This is the one route that takes a key.
+const upload_options = http.Options {
+  caller_kinds: ["_", "key"],
   max_body: upload.max_bytes,
   memory: 1 << 30,
   cpu: 5s,
@@ -23,7 +25,7 @@ const large_upload = http.Options {
 
 pub fn add_routes(edit router: http.Router<Text>) {
   router.with(
-    large_upload,
+    upload_options,
     group => group.change_after("POST /teams/:team/runs", prepare_run, add_run),
   )
   router.query("GET /teams/:team/runs", list_runs)
@@ -43,7 +45,7 @@ data Prepared { commit: Text, mutants: List<Identified> }
 
 // Hashing comes before the transaction, so that the team isn't locked for it.
 fn prepare_run(
-  _: Member,
+  _: Uploader,
   take _key: http.CallKey,
   request: http.Request,
   sent: Upload,
@@ -62,8 +64,8 @@ data NewMutant is Row {
   outcome: Outcome,
 }
 
-fn add_run(member: Member, edit tx: Tx, new: Prepared) -> Created<Run> {
-  runs = access.runs_for_upload(member)
+fn add_run(uploader: Uploader, edit tx: Tx, new: Prepared) -> Created<Run> {
+  runs = access.runs_for_upload(uploader)
   if row.required(tx.one<Int>("select count(*) from {runs}")) >= max_runs_per_team {
     fail error.conflict(
       "a team can keep {max_runs_per_team} runs, so delete an old one",
@@ -89,7 +91,7 @@ fn add_run(member: Member, edit tx: Tx, new: Prepared) -> Created<Run> {
     outcome: mutant.reported.outcome,
   })
 
-  _ = tx.insert_all(access.mutants_for_upload(member), rows)
+  _ = tx.insert_all(access.mutants_for_upload(uploader), rows)
   Created(run)
 }
 
