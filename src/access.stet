@@ -99,6 +99,8 @@ pub fn people(member: Member) -> sql.Rows<Person> {
     """
 }
 
+pub fn myself(member: Member) -> sql.Rows<Person> { people(member).where("id = {member.me.id}") }
+
 // An owner can add anyone whose name they know.
 pub fn account_named(edit tx: Tx, _owner: Owner, name: Str) -> Text? {
   tx.one<Text>("select id from {members_sql.member_names()} person where name = {name}")
@@ -146,6 +148,7 @@ pub type Mutants {}
 
 Mutants is tables.OfTenant {
   name = "mutant"
+  fixed = ["run_id", "identity", "first_run_id"]
   tenant_column = "team_id"
 }
 
@@ -154,8 +157,16 @@ pub Mutants is row_ids.Table {
   fn column() -> row_ids.Column { Mutants.whole().ids_in("id") }
 }
 
+pub type Marks {}
+
+Marks is tables.OfTenant {
+  name = "mark"
+  tenant_column = "team_id"
+}
+
 pub fn runs(member: Member) -> sql.Rows<Runs> { Runs.readable(member.team) }
-pub fn mutants(member: Member) -> sql.Rows<Mutants> { Mutants.readable(member.team) }
+pub fn mutants(member: Member) -> sql.Writable<Mutants> { Mutants.writable(member.team) }
+pub fn marks(member: Member) -> sql.Writable<Marks> { Marks.writable(member.team) }
 
 pub fn runs_for_upload(by: Uploader) -> sql.Writable<Runs> { Runs.writable(by.team) }
 pub fn mutants_for_upload(by: Uploader) -> sql.Writable<Mutants> { Mutants.writable(by.team) }

@@ -47,5 +47,24 @@ pub Migrations is db.Schema {
     ),
     api_keys_sql.create_table,
     api_keys_sql.membership_foreign_key,
+    db.step(
+      "create_mark",
+      """
+        create table mark (
+          id bigserial primary key,
+          team_id text not null references team,
+          verdict text not null,
+          note text not null,
+          reviewer text not null,
+          marked_at timestamptz not null default now(),
+          unique (team_id, id));
+        alter table mutant
+          add column first_run_id bigint not null,
+          add column mark_id bigint,
+          add foreign key (team_id, mark_id) references mark (team_id, id);
+        create unique index mark_once_in_a_run on mutant (team_id, mark_id, run_id)
+          where mark_id is not null
+        """,
+    ),
   ]
 }

@@ -5,7 +5,7 @@ import server/scenarios { Reply, TestClient, anonymous, as_user }
 import server/test_db
 import ./database
 import ./main
-import ./mutants { Mutant }
+import ./mutants { Mutant, Verdict }
 import ./upload { FilePath }
 
 pub fn with_server(scene: fn()) { test_db.run(main.main, database.Migrations.steps, scene) }
@@ -97,3 +97,10 @@ pub fn Desk.add_key(self) -> (TestClient, Text) {
     as_user("{@owner.name}-ci").with_header("authorization", "Bearer {reply.text_at("key")}")
   (machine, "{@path}/keys/{reply.text_at("id")}")
 }
+
+pub fn Desk.mark(self, by: TestClient, mutant: Mutant, verdict: Verdict, note: Str = "") -> Reply {
+  body = json.object().put("verdict", verdict).put("note", note).finish()
+  by.put("{@path}/mutants/{mutant.id}/verdict", body)
+}
+
+pub fn Desk.verdicts(self, run: Int) -> List<Verdict> { @mutants(run).map(each => each.verdict) }

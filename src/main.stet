@@ -14,12 +14,14 @@ import ./build_keys
 import ./database
 import ./runs
 import ./teams
+import ./verdicts
 
 fn add_routes(edit router: http.Router<Text>) {
   accounts.add_routes(edit router)
   teams.add_routes(edit router)
   build_keys.add_routes(edit router)
   runs.add_routes(edit router)
+  verdicts.add_routes(edit router)
   router.health("/healthz", () => true)
 }
 

@@ -5,6 +5,10 @@ import server/row_ids { Id }
 import ./access { Member, Mutants }
 import ./upload { Outcome }
 
+pub type Verdict = untriaged | equivalent | ignored | needs_test
+pub Verdict is Json
+pub Verdict is Row
+
 pub data Mutant {
   id: Id<Mutants>,
   run_id: Int,
@@ -15,11 +19,23 @@ pub data Mutant {
   original: Text,
   replacement: Text,
   outcome: Outcome,
+  verdict: Verdict,
+  note: Text,
+  reviewer: Text?,
+  marked_at: Moment?,
 }
 
 pub Mutant is Json { writes_null = true }
 pub Mutant is Row
 
+pub fn of_team(member: Member) -> sql.Rows<Mutant> {
+  """
+    select mutant.id, run_id, identity, file, line, operator, original, replacement, outcome,
+      coalesce(verdict, 'untriaged') as verdict, coalesce(note, '') as note, reviewer, marked_at
+    from {access.mutants(member)} left join {access.marks(member)} on mark.id = mutant.mark_id
+    """
+}
+
 pub fn of_run(member: Member, run_id: Int) -> sql.Rows<Mutant> {
-  "select * from {access.mutants(member)} where run_id = {run_id}"
+  of_team(member).where("run_id = {run_id}")
 }

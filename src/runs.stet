@@ -9,8 +9,10 @@ import server/row
 import server/row_ids { Id }
 import server/verbs { Verbs }
 import ./access { Member, Owner, Runs, Uploader }
+import ./carry { Trail }
 import ./mutants { Mutant }
 import ./upload { Identified, Outcome, Upload }
+import ./verdicts
 
 const max_runs_per_team = 10_000
 
@@ -62,6 +64,7 @@ data NewMutant is Row {
   original: Text,
   replacement: Text,
   outcome: Outcome,
+  trail: Trail,
 }
 
 fn add_run(uploader: Uploader, edit tx: Tx, new: Prepared) -> Created<Run> {
@@ -73,6 +76,7 @@ fn add_run(uploader: Uploader, edit tx: Tx, new: Prepared) -> Created<Run> {
     )
   }
 
+  earlier = latest_trails(edit tx, uploader)
   survivors = new.mutants.count(mutant => upload.surviving.has(mutant.reported.outcome))
   run = row.required(tx.execute_one<Run>("""
     insert into {runs} (commit, mutants, survivors)
@@ -80,19 +84,36 @@ fn add_run(uploader: Uploader, edit tx: Tx, new: Prepared) -> Created<Run> {
     returning *
     """))
 
-  rows = new.mutants.map(mutant => NewMutant {
-    run_id: run.id.value,
-    identity: mutant.identity.text(),
-    file: mutant.file,
-    line: mutant.reported.line,
-    operator: mutant.reported.operator,
-    original: mutant.reported.original,
-    replacement: mutant.reported.replacement,
-    outcome: mutant.reported.outcome,
-  })
+  identities = new.mutants.map(mutant => mutant.identity.text())
+  trails = carry.forward(earlier, identities, run.id.value)
+  var rows = List<NewMutant>()
+  for at, mutant in new.mutants {
+    rows.push(NewMutant {
+      run_id: run.id.value,
+      identity: identities[at],
+      file: mutant.file,
+      line: mutant.reported.line,
+      operator: mutant.reported.operator,
+      original: mutant.reported.original,
+      replacement: mutant.reported.replacement,
+      outcome: mutant.reported.outcome,
+      trail: trails[at],
+    })
+  }
 
   _ = tx.insert_all(access.mutants_for_upload(uploader), rows)
   Created(run)
+}
+
+data Earlier is Row { identity: Text, trail: Trail }
+
+// Returns the trails of the latest run's mutants, by their identities.
+fn latest_trails(edit tx: Tx, uploader: Uploader) -> Map<Text, Trail> {
+  latest = tx.all<Earlier>("""
+    select identity, first_run_id, mark_id from {access.mutants_for_upload(uploader)}
+    where run_id = (select max(run.id) from {access.runs_for_upload(uploader)})
+    """)
+  Map.of(latest, mutant => (copy mutant.identity, mutant.trail))
 }
 
 fn list_runs(member: Member, edit tx: Tx, paging: owned.Wanted<100>) -> Page<Run> {
@@ -104,4 +125,8 @@ fn list_mutants(member: Member, edit tx: Tx, id: Int, paging: owned.Wanted<1000>
   tx.page<Mutant>(mutants.of_run(member, id), "id", paging.page())
 }
 
-fn delete_run(owner: Owner, edit tx: Tx, id: Int) { access.delete_run(edit tx, owner, id) }
+// Later runs keep the verdicts that were carried to them.
+fn delete_run(owner: Owner, edit tx: Tx, id: Int) {
+  access.delete_run(edit tx, owner, id)
+  verdicts.delete_unused_marks(edit tx, owner.member, access.marks(owner.member))
+}

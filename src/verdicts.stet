@@ -1,0 +1,52 @@
+// Reviewers' verdicts. Each time that one is given, it's saved as a new mark, which the mutant and
+// its later selves then point to.
+import error
+import json { Json }
+import sql
+import server/db { Tx }
+import server/http
+import server/row
+import server/verbs { Verbs }
+import ./access { Marks, Member }
+import ./carry { Trail }
+import ./mutants { Mutant, Verdict }
+
+pub fn add_routes(edit router: http.Router<Text>) {
+  router.change("PUT /teams/:team/mutants/:id/verdict", set_verdict)
+}
+
+type Note = Text where it.size <= 2_000
+data NewMark is Json { verdict: Verdict, note: Note = "" }
+
+data Place is sql.Row { id: Int, run_id: Int, identity: Text, trail: Trail }
+
+fn set_verdict(member: Member, edit tx: Tx, id: Int, new: NewMark) -> Mutant {
+  place = error.found(tx.find<Place>(access.mutants(member), id))
+  reviewer = row.required(tx.one<Text>("select name from {access.myself(member)}"))
+  mark_id = row.required(tx.execute_one<Int>("""
+    insert into {access.marks(member)} (verdict, note, reviewer)
+    values ({new.verdict}, {new.note}, {reviewer})
+    returning id
+    """))
+
+  // Builds don't wait for reviewers, so later runs may be here already. The verdict goes on through
+  // those that have the same mark as this one, and so stops at one that was given its own.
+  tx.must_change("""
+    update {access.mutants(member)} set mark_id = {mark_id}
+    where identity = {place.identity} and first_run_id = {place.trail.first_run_id}
+      and run_id >= {place.run_id} and mark_id is not distinct from {place.trail.mark_id}
+    """)
+
+  if place.trail.mark_id is some(replaced) {
+    delete_unused_marks(edit tx, member, access.marks(member).where("id = {replaced}"))
+  }
+
+  row.required(tx.find<Mutant>(mutants.of_team(member), id))
+}
+
+pub fn delete_unused_marks(edit tx: Tx, member: Member, among: sql.Writable<Marks>) {
+  tx.execute("""
+    delete from {among}
+    where not exists (select 1 from {access.mutants(member)} where mutant.mark_id = mark.id)
+    """)
+}
