@@ -108,12 +108,15 @@ pub fn account_named(edit tx: Tx, _owner: Owner, name: Str) -> Text? {
 
 pub fn editable_seats(owner: Owner) -> sql.Writable<Seats> { Seats.writable(owner.member.team) }
 
-// An owner can remove anyone, and a reviewer only themselves.
+// An owner can remove anyone, and a reviewer only themselves. The queries that they shared stay.
 pub fn remove_person(edit tx: Tx, member: Member, id: Str) {
   if member.role is not :owner and id != member.me.id {
     fail error.forbidden("only the team's owners may remove someone else")
   }
 
+  tx.execute(
+    "delete from {Queries.by_anyone(member.team)} where author_id = {id} and not is_shared"
+  )
   tx.must_change("delete from {Seats.writable(member.team)} where who = {id}")
 }
 
@@ -173,4 +176,40 @@ pub fn mutants_for_upload(by: Uploader) -> sql.Writable<Mutants> { Mutants.writa
 
 pub fn delete_run(edit tx: Tx, owner: Owner, id: Int) {
   tx.must_change("delete from {Runs.writable(owner.member.team)} where id = {id}")
+}
+
+// ## Saved queries
+pub type Queries {}
+
+Queries is tables.OfAuthor {
+  name = "saved_query"
+  tenant_column = "team_id"
+  author_column = "author_id"
+}
+
+pub Queries is row_ids.Table {
+  Key = Int
+  fn column() -> row_ids.Column { Queries.whole().ids_in("id") }
+}
+
+pub fn visible_queries(member: Member) -> sql.Rows<Queries> {
+  Queries.readable(member.team).where("is_shared or author_id = {member.me.id}")
+}
+
+pub fn own_queries(member: Member) -> sql.Writable<Queries> { Queries.mine(member.team, member.me) }
+
+// An owner can delete anyone's shared query, since its author may have left.
+pub fn delete_query(edit tx: Tx, member: Member, id: Int) {
+  deleted = if member.role is :owner {
+    tx.execute_and_count("""
+      delete from {Queries.by_anyone(member.team)}
+      where id = {id} and (is_shared or author_id = {member.me.id})
+      """)
+  } else {
+    tx.execute_and_count("delete from {own_queries(member)} where id = {id}")
+  }
+
+  if deleted == 0 {
+    fail error.forbidden("only its author or an owner may delete a query")
+  }
 }

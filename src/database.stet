@@ -66,5 +66,19 @@ pub Migrations is db.Schema {
           where mark_id is not null
         """,
     ),
+    db.step(
+      "create_saved_query",
+      """
+        create table saved_query (
+          id bigserial primary key,
+          team_id text not null references team,
+          author_id text not null,
+          name text not null,
+          filter text not null,
+          sort text not null,
+          is_shared boolean not null);
+        create index saved_query_by_team on saved_query (team_id, id)
+        """,
+    ),
   ]
 }

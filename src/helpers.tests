@@ -104,3 +104,17 @@ pub fn Desk.mark(self, by: TestClient, mutant: Mutant, verdict: Verdict, note: S
 }
 
 pub fn Desk.verdicts(self, run: Int) -> List<Verdict> { @mutants(run).map(each => each.verdict) }
+
+pub fn query_of(filter: Str, sort: Str = "", is_shared: Bool = false, name: Str = "To do") -> Text {
+  json.object()
+    .put("name", name)
+    .put("filter", filter)
+    .put("sort", sort)
+    .put("is_shared", is_shared)
+    .finish()
+}
+
+// Returns the new query's path.
+pub fn Desk.save_query(self, by: TestClient, body: Str) -> Text {
+  "{@path}/queries/{by.post("{@path}/queries", body).int_at("id")}"
+}

@@ -12,6 +12,7 @@ import server/session_sql
 import ./accounts
 import ./build_keys
 import ./database
+import ./queries
 import ./runs
 import ./teams
 import ./verdicts
@@ -22,6 +23,7 @@ fn add_routes(edit router: http.Router<Text>) {
   build_keys.add_routes(edit router)
   runs.add_routes(edit router)
   verdicts.add_routes(edit router)
+  queries.add_routes(edit router)
   router.health("/healthz", () => true)
 }
 

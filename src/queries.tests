@@ -1,0 +1,71 @@
+import keys { FakeKeys }
+import server/scenarios
+import server/test_db
+import ./helpers { new_desk, query_of, with_server }
+
+with scenarios
+with Keys, KeyChecks = FakeKeys.with_keys([("DATABASE_URL", "".bytes)])
+
+test "a query is hidden, even from an owner, except while it's shared" {
+  with_server(() => {
+    desk = new_desk()
+    bo = desk.join("bo")
+    path = desk.save_query(bo, query_of("line > 3"))
+    expect bo.get(path).text_at("filter") == "line > 3"
+    expect desk.owner.get("{desk.path}/queries").int_at("items.size") == 0
+    expect desk.owner.get(path).status() == 404 and desk.owner.delete(path).status() == 404
+
+    expect bo.put(path, query_of("line > 4", "-line", is_shared: true)).status() == 200
+    expect desk.owner.get("{desk.path}/queries").text_at("items.0.filter") == "line > 4"
+    expect desk.owner.get(path).text_at("sort") == "-line"
+
+    expect bo.put(path, query_of("line > 4")).status() == 200
+    expect desk.owner.get(path).status() == 404
+    expect bo.delete(path).status() == 204 and bo.get(path).status() == 404
+  })
+}
+
+test "only its author changes a shared query, and an owner may delete it too" {
+  with_server(() => {
+    desk = new_desk()
+    (bo, cy) = (desk.join("bo"), desk.join("cy"))
+    path = desk.save_query(bo, query_of("", is_shared: true))
+    expect cy.put(path, query_of("")).status() == 403 and cy.delete(path).status() == 403
+    expect desk.owner.put(path, query_of("")).status() == 403
+    expect desk.owner.delete(path).status() == 204
+  })
+}
+
+test "someone who leaves takes their private queries with them" {
+  with_server(() => {
+    desk = new_desk()
+    bo = desk.join("bo")
+    _ = desk.save_query(bo, query_of("", name: "Mine"))
+    _ = desk.save_query(bo, query_of("", is_shared: true, name: "Ours"))
+    expect bo.delete(desk.member_path("bo")).status() == 204
+    expect test_db.rows("select name from saved_query") == [[some("Ours")]]
+  })
+}
+
+test "a query that's wrong isn't saved" {
+  with_server(() => {
+    desk = new_desk()
+    path = desk.save_query(desk.owner, query_of(""))
+    for (filter, sort) in [
+      ("line >", ""),
+      ("team_id = 'x'", ""),
+      ("line = 'three'", ""),
+      ("line contains 3", ""),
+      ("run.commit = 'x'", ""),
+      ("file = $me", ""),
+      ("verdict = 'untriage'", ""),
+      ("line = 1 or not ('done' != verdict)", ""),
+      ("outcome in ('survived', 'killed')", ""),
+      ("", "size"),
+      ("", "line,,file"),
+    ] {
+      expect desk.owner.post("{desk.path}/queries", query_of(filter, sort)).status() == 400
+      expect desk.owner.put(path, query_of(filter, sort)).status() == 400
+    }
+  })
+}
