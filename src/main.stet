@@ -13,6 +13,7 @@ import ./accounts
 import ./build_keys
 import ./database
 import ./queries
+import ./results
 import ./runs
 import ./teams
 import ./verdicts
@@ -24,6 +25,7 @@ fn add_routes(edit router: http.Router<Text>) {
   runs.add_routes(edit router)
   verdicts.add_routes(edit router)
   queries.add_routes(edit router)
+  results.add_routes(edit router)
   router.health("/healthz", () => true)
 }
 

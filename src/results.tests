@@ -1,0 +1,61 @@
+import keys { FakeKeys }
+import server/scenarios { Reply }
+import ./helpers { file_of, mutants_in, new_desk, query_of, with_server }
+
+with scenarios
+with Keys, KeyChecks = FakeKeys.with_keys([("DATABASE_URL", "".bytes)])
+
+fn places(reply: Reply) -> List<Text> { mutants_in(reply).map(each => "{each.file}:{each.line}") }
+
+test "the untriaged survivors of the boundary operator under the parser" {
+  with_server(() => {
+    desk = new_desk()
+    bo = desk.join("bo")
+    var parser = file_of(["a < 1", "b < 2", "c < 3 // killed", "d < 4", "e < 5", "f < 6", "g < 7"])
+    parser.mutants[3].operator = "negate"
+    parser.mutants[4].outcome = :no_coverage
+    parser.mutants[5].outcome = :timeout
+    parser.mutants[6].outcome = :error
+    files = [parser, file_of(["h < 8"], "src/emit.c")]
+    run = desk.upload(files)
+
+    filter = `verdict = "untriaged" and operator = "boundary" and file starts_with "src/parser/"`
+    path = "{desk.save_query(bo, query_of(filter, "-line", is_shared: true))}/results"
+    found = desk.owner.get(path)
+    expect places(found) == ["src/parser/lex.c:5", "src/parser/lex.c:2", "src/parser/lex.c:1"]
+    expect found.int_at("total") == 3 and found.int_at("run.id") == run
+
+    _ = desk.mark(bo, mutants_in(found)[1], :needs_test)
+    _ = desk.upload(files)
+    expect places(bo.get(path)) == ["src/parser/lex.c:5", "src/parser/lex.c:1"]
+  })
+}
+
+test "a query reads the latest run, unless it's given another of the team's" {
+  with_server(() => {
+    (desk, other) = (new_desk("ann"), new_desk("bo"))
+    path = "{desk.save_query(desk.owner, query_of(""))}/results"
+    expect desk.owner.get(path).status() == 404
+
+    first = desk.upload([file_of(["a < b"], "old.c")])
+    _ = desk.upload([file_of(["a < b"], "new.c")])
+    theirs = other.upload([file_of(["a < b"], "theirs.c")])
+    expect places(desk.owner.get(path)) == ["new.c:1"]
+    expect places(desk.owner.get("{path}?run={first}")) == ["old.c:1"]
+    expect desk.owner.get("{path}?run={theirs}").status() == 404
+    expect desk.join("cy").get(path).status() == 404
+  })
+}
+
+test "triaging one page doesn't make the next one skip anything" {
+  with_server(() => {
+    desk = new_desk()
+    _ = desk.upload([file_of(["a < 1", "b < 2", "c < 3"], "a.c")])
+    path =
+      "{desk.save_query(desk.owner, query_of("verdict = 'untriaged'", "file"))}/results?limit=2"
+    page = desk.owner.get(path)
+    expect page.int_at("total") == 3
+    for mutant in mutants_in(page) { _ = desk.mark(desk.owner, mutant, :ignored) }
+    expect places(desk.owner.get("{path}&after={page.text_at("next")}")) == ["a.c:3"]
+  })
+}
