@@ -5,15 +5,24 @@ import server/db { Tx }
 import server/http
 import server/owned
 import server/row
+import server/sheets
 import server/verbs { Verbs }
 import ./access { Member }
 import ./mutants { Mutant }
 import ./queries
 import ./runs { Run }
 import ./search { Search }
+import ./sheet
+
+// A sheet is built in memory, and may have all of the largest run.
+const whole_run = http.Options { memory: 1 << 30, cpu: 5s, time_limit: 120s, priority: :low }
 
 pub fn add_routes(edit router: http.Router<Text>) {
   router.query("GET /teams/:team/queries/:id/results", list_results)
+  router.with(
+    whole_run,
+    group => group.read("GET /teams/:team/queries/:id/results.csv", export_results),
+  )
 }
 
 data RunChoice is http.Query { run: Int? = none }
@@ -49,4 +58,15 @@ fn list_results(
     items: page.items,
     next: page.next,
   }
+}
+
+fn export_results(member: Member, id: Int, choice: RunChoice) -> http.Response {
+  (run, found) = db.snapshot(tx => {
+    wanted = saved_search(member, edit tx, id)
+    chosen = chosen_run(member, edit tx, choice)
+    rows = tx.all<Mutant>(wanted.over(mutants.of_run(member, chosen.id.value)).select<Mutant>())
+    (chosen, rows)
+  })
+
+  sheets.download("query-{id}-run-{run.id}.csv", sheet.of(run.commit, found))
 }

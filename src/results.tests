@@ -1,3 +1,4 @@
+import csv
 import keys { FakeKeys }
 import server/scenarios { Reply }
 import ./helpers { file_of, mutants_in, new_desk, query_of, with_server }
@@ -57,5 +58,31 @@ test "triaging one page doesn't make the next one skip anything" {
     expect page.int_at("total") == 3
     for mutant in mutants_in(page) { _ = desk.mark(desk.owner, mutant, :ignored) }
     expect places(desk.owner.get("{path}&after={page.text_at("next")}")) == ["a.c:3"]
+  })
+}
+
+test "a sheet has the query's mutants in its order, and no cell runs as a formula" {
+  with_server(() => {
+    desk = new_desk()
+    var file = file_of(["a < 1", "b < 2 // killed", "c < 3"], "a.c")
+    file.mutants[2].replacement = "== 3"
+    found = desk.mutants(desk.upload([file]))
+    _ = desk.mark(desk.owner, found[2], :needs_test, "Ask \"Zoë\",\nthen add one")
+
+    path = "{desk.save_query(desk.owner, query_of("", "-line"))}/results.csv"
+    reply = desk.owner.get(path)
+    expect reply.header("content-type") == "text/csv; charset=utf-8"
+    expect reply.header("content-disposition").starts_with("attachment")
+
+    rows = csv.rows(reply.body.trim_prefix("\u{feff}"), ',')
+    expect rows.size == 3
+    expect rows[0].join(" ")
+      == "id commit file line operator original replacement outcome verdict note reviewer marked_at identity"
+    expect rows[1][..11].join("|")
+      == "{found[2].id}|c0ffee|a.c|3|boundary|<|'== 3|survived|needs_test|Ask \"Zoë\",\nthen add one|ann"
+    expect rows[1][11].starts_with("2027-03-01T09:")
+    expect rows[2].join("|")
+      == "{found[0].id}|c0ffee|a.c|1|boundary|<|<=|survived|untriaged||||{found[0].identity}"
+    expect desk.join("bo").get(path).status() == 404
   })
 }
