@@ -58,6 +58,10 @@ test "a query that's wrong isn't saved" {
       ("line contains 3", ""),
       ("run.commit = 'x'", ""),
       ("file = $me", ""),
+      ("marked_at > 0000-01-01", ""),
+      ("null = null", ""),
+      ("line < null", ""),
+      ("reviewer in (null)", ""),
       ("verdict = 'untriage'", ""),
       ("line = 1 or not ('done' != verdict)", ""),
       ("outcome in ('survived', 'killed')", ""),

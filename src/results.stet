@@ -60,13 +60,33 @@ fn list_results(
   }
 }
 
-fn export_results(member: Member, id: Int, choice: RunChoice) -> http.Response {
-  (run, found) = db.snapshot(tx => {
-    wanted = saved_search(member, edit tx, id)
+// Where a query runs. Both give the same sheet, so one can be used to check the other.
+type Engine = database | memory
+data EngineChoice is http.Query { engine: Engine = :database }
+
+fn export_results(
+  member: Member,
+  request: http.Request,
+  id: Int,
+  choice: RunChoice,
+  how: EngineChoice,
+) -> http.Response {
+  (wanted, run, rows) = db.snapshot(tx => {
+    saved = saved_search(member, edit tx, id)
     chosen = chosen_run(member, edit tx, choice)
-    rows = tx.all<Mutant>(wanted.over(mutants.of_run(member, chosen.id.value)).select<Mutant>())
-    (chosen, rows)
+    in_run = mutants.of_run(member, chosen.id.value)
+    loaded = match how.engine {
+      :database => tx.all<Mutant>(saved.over(in_run).select<Mutant>())
+      :memory => tx.all<Mutant>("select * from {in_run} mutant")
+    }
+
+    (saved, chosen, loaded)
   })
 
-  sheets.download("query-{id}-run-{run.id}.csv", sheet.of(run.commit, found))
+  written = request.compute(() => match how.engine {
+    :database => sheet.of(run.commit, rows)
+    :memory => sheet.of(run.commit, wanted.among(rows))
+  })
+
+  sheets.download("query-{id}-run-{run.id}.csv", written)
 }

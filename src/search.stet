@@ -1,6 +1,6 @@
 // A filter and a sort order over a run's survivors.
 import error
-import filters { Filter, Sort }
+import filters { Filter, Sort, Value }
 import sql
 import server/db_query { column }
 import ./mutants { Mutant, Verdict }
@@ -12,7 +12,9 @@ pub type Search { filter: Filter, sort: List<Sort> }
 pub fn Search.parse(filter_text: Str, sort_text: Str) -> Search {
   filter = if filter_text.is_blank() { filters.everything() } else { filters.parse(filter_text) }
   check_words(filter)
-  Search { filter, sort: filters.parse_sort(sort_text) }
+
+  // Left to itself, db_query breaks ties in the direction of the last key.
+  Search { filter, sort: filters.parse_sort(sort_text) + [Sort { path: ["id"] }] }
 }
 
 // A misspelled verdict would match nothing, and so look like a desk with no work left.
@@ -26,7 +28,7 @@ fn check_words(filter: Filter) {
   }
 }
 
-fn check_word(field: Str, value: filters.Value) {
+fn check_word(field: Str, value: Value) {
   :text(word) = value else return
   if field == "verdict" and Verdict.from_name(word) is none {
     fail error.bad_request("a verdict is untriaged, equivalent, ignored or needs_test")
@@ -67,6 +69,70 @@ pub fn Search.over(self, rows: sql.Rows<Mutant>) -> db_query.Query {
 }
 
 fn is_survivor() -> Filter {
-  outcomes = upload.surviving.map(outcome => filters.Value.text(outcome.name))
+  outcomes = upload.surviving.map(outcome => Value.text(outcome.name))
   :one_of(:field(filters.Name { text: "outcome" }), outcomes)
+}
+
+// Returns what `over`'s query does, from rows in memory. The search has to be one that `over`
+// accepts.
+pub fn Search.among(self, rows: [Mutant]) -> List<Mutant> {
+  survives = is_survivor()
+  var found = rows.filter(mutant => passes(mutant, survives) and passes(mutant, @filter))
+
+  // Sorts are stable, so the key that matters most goes last.
+  for key in reverse @sort { found = sorted_by_key(found, key) }
+
+  found
+}
+
+fn passes(mutant: Mutant, filter: Filter) -> Bool {
+  filter.evaluate(name => field_of(mutant, name.text), (_, _) => none)
+    else panic("the filter was checked when it was saved")
+}
+
+fn sorted_by_key(take rows: List<Mutant>, key: Sort) -> List<Mutant> {
+  var ranked = List<(Rank, Mutant)>()
+  for mutant in take rows {
+    value = field_of(mutant, key.path[0]) else panic("the order was checked when it was saved")
+    ranked.push((rank_of(value), mutant))
+  }
+
+  ranked.sort_with((a, b) => if key.descending { b.0 < a.0 } else { a.0 < b.0 })
+  var sorted = List<Mutant>()
+  for (_, mutant) in take ranked { sorted.push(mutant) }
+
+  sorted
+}
+
+// Orders the values of one field. A null is the largest, as in SQL.
+data Rank is Ordered { is_null: Bool = false, number: Int = 0, text: Text = "" }
+
+fn rank_of(value: Value) -> Rank {
+  match value {
+    :null => Rank { is_null: true }
+    :int(number) => Rank { number }
+    :time(moment) => Rank { number: moment.micros() }
+    :text(text) => Rank { text }
+    :bool(_) | :float(_) | :decimal(_) | :date(_) => panic("no field is of this kind")
+  }
+}
+
+// These are the fields that `over` lists.
+fn field_of(mutant: Mutant, name: Str) -> Value? {
+  match name {
+    "id" => :int(mutant.id.value)
+    "run_id" => :int(mutant.run_id)
+    "identity" => :text(mutant.identity)
+    "file" => :text(mutant.file)
+    "line" => :int(mutant.line)
+    "operator" => :text(mutant.operator)
+    "original" => :text(mutant.original)
+    "replacement" => :text(mutant.replacement)
+    "outcome" => :text(mutant.outcome.name)
+    "verdict" => :text(mutant.verdict.name)
+    "note" => :text(mutant.note)
+    "reviewer" => if mutant.reviewer is some(who) { Value.text(who) } else { Value.null }
+    "marked_at" => if mutant.marked_at is some(at) { Value.time(at) } else { Value.null }
+    else => none
+  }
 }

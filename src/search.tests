@@ -1,0 +1,178 @@
+// The database and memory have to agree on every query, which these compare through its sheet.
+import csv
+import keys { FakeKeys }
+import random { Rng }
+import server/scenarios { wait }
+import ./helpers { Desk, new_desk, query_of, with_server }
+
+with scenarios
+with Keys, KeyChecks = FakeKeys.with_keys([("DATABASE_URL", "".bytes)])
+
+// These differ by case, by script and by the characters that SQL treats specially.
+const texts: List<Text> = [
+  "a",
+  "A",
+  "ab",
+  "a b",
+  "a ",
+  "a_b",
+  "a%b",
+  "a\\b",
+  "a'b",
+  "a\nb",
+  "B",
+  "é",
+  "É",
+  "ß",
+  "\u{212a}",
+  "k",
+  "😀",
+  "\u{ffee}",
+  "%",
+  "_",
+  "\\",
+  "10",
+  "9",
+]
+
+const patterns: List<Text> = ["", "%", "_", "__", "a%", "%B", "a_b", "%\\%", "\\", "_%_", "%é"]
+
+const text_fields: List<Text> = [
+  "file", "operator", "original", "replacement", "note", "reviewer", "identity",
+]
+
+const number_fields: List<Text> = ["id", "line", "run_id"]
+
+const numbers: List<Text> = [
+  "0", "1", "2", "3", "-1", "2.0", "2.5", "30", "4294967298", "99999999999999999999",
+]
+
+const times: List<Text> = [
+  "2027-03-01", "2027-03-02", "2027-03-01T09:10:00Z", "2027-03-01T10:20:00+01:00",
+]
+
+const orders: List<Text> = ["=", "!=", "<", "<=", ">", ">="]
+const searches: List<Text> = ["contains", "starts_with", "like", "not contains", "not like"]
+
+fn pick(edit rng: Rng, choices: [Text]) -> Text { rng.choice(choices) else panic("no choices") }
+
+fn quoted(text: Str) -> Text { "\"{text.replace("\\", "\\\\")}\"" }
+
+fn random_condition(edit rng: Rng) -> Text {
+  (text_field, order) = (pick(edit rng, text_fields), pick(edit rng, orders))
+  (text, search) = (quoted(pick(edit rng, texts)), pick(edit rng, searches))
+  match rng.below(12) {
+    0 => "{text_field} {order} {text}"
+    1 => "{text_field} {order} {pick(edit rng, text_fields)}"
+    2 => "{text_field} {search} {text}"
+    3 => "{text_field} {search} {quoted(pick(edit rng, patterns))}"
+    4 => "{text_field} {search} {pick(edit rng, text_fields)}"
+    5 => "{text} {search} {text_field}"
+    6 => "{text_field} {pick(edit rng, ["in", "not in"])} ({text}, 'bo')"
+    7 => "{pick(edit rng, number_fields)} {order} {pick(edit rng, numbers + number_fields)}"
+    8 => "marked_at {order} {pick(edit rng, times)}"
+    9 => "{pick(edit rng, ["reviewer", "marked_at", "note"])} {pick(edit rng, ["=", "!="])} null"
+    10 => "verdict {order} '{pick(edit rng, Verdict.all.map(verdict => copy verdict.name))}'"
+    else => "outcome {order} '{pick(edit rng, ["survived", "no_coverage"])}'"
+  }
+}
+
+fn random_filter(edit rng: Rng, depth: Int) -> Text {
+  if depth == 0 { return random_condition(edit rng) }
+  (left, right) = (random_filter(edit rng, depth - 1), random_filter(edit rng, rng.below(depth)))
+  "{pick(edit rng, ["", "not "])}({left} {pick(edit rng, ["and", "or"])} {right})"
+}
+
+fn random_sort(edit rng: Rng) -> Text {
+  fields = text_fields + number_fields + ["marked_at", "verdict", "outcome"]
+  List.filled_by(rng.below(4), _ => pick(edit rng, ["", "-"]) + pick(edit rng, fields)).join(",")
+}
+
+// Returns a desk whose one run has a file for each of the texts, with some verdicts.
+fn varied_desk(edit rng: Rng) -> Desk {
+  desk = new_desk()
+  reviewers = [copy desk.owner, desk.join("bo"), desk.join("Zed")]
+  files = texts.map(path => upload.File {
+    path,
+    source: "x\ny\nz",
+    mutants: List.filled_by(3, _ => upload.Reported {
+      line: rng.below(3) + 1,
+      operator: pick(edit rng, texts),
+      original: pick(edit rng, texts + patterns),
+      replacement: pick(edit rng, texts + patterns),
+      outcome: [Outcome.survived, :survived, :no_coverage, :killed][rng.below(4)],
+    }),
+  })
+
+  for mutant in desk.mutants(desk.upload(files)) {
+    if rng.below(2) == 0 { continue }
+    verdict = Verdict.all[rng.below(Verdict.all.size)]
+    expect desk.mark(reviewers[rng.below(3)], mutant, verdict, pick(edit rng, texts)).status()
+      == 200
+    wait(1m)
+  }
+
+  desk
+}
+
+// Returns how many mutants the query found.
+fn expect_agreement(desk: Desk, filter: Str, sort: Str = "") -> Int {
+  saved = desk.owner.post("{desk.path}/queries", query_of(filter, sort))
+  expect (filter, sort, saved.status()) == (filter, sort, 201)
+
+  path = "{desk.path}/queries/{saved.int_at("id")}/results"
+  (in_database, in_memory) =
+    (desk.owner.get("{path}.csv"), desk.owner.get("{path}.csv?engine=memory"))
+  expect (filter, in_database.status(), in_memory.status()) == (filter, 200, 200)
+  expect (filter, sort, in_memory.body) == (filter, sort, in_database.body)
+
+  ids = csv.rows(in_memory.body.trim_prefix("\u{feff}"), ',')[1..].map(row => copy row[0])
+  expect helpers.mutants_in(desk.owner.get("{path}?limit=1000")).map(mutant => "{mutant.id}") == ids
+  ids.size
+}
+
+test "random queries find the same mutants, in the same order, in the database and in memory" {
+  set_time_limit(120s)
+  var rng = random.new(each(1, 2))
+  with_server(() => {
+    desk = varied_desk(edit rng)
+    survivors = expect_agreement(desk, "")
+    var telling = 0
+    for _ in 0..200 {
+      (depth, sort) = (rng.below(3), random_sort(edit rng))
+      if 0 < expect_agreement(desk, random_filter(edit rng, depth), sort) < survivors {
+        telling += 1
+      }
+    }
+
+    // A query that finds everything or nothing shows little.
+    expect telling >= 100
+  })
+}
+
+test "they agree on odd queries too" {
+  var rng = random.new(3)
+  with_server(() => {
+    desk = varied_desk(edit rng)
+    for filter in [
+      "true",
+      "false",
+      "1 = 1.0",
+      "'a' < 'B'",
+      "reviewer = reviewer",
+      "marked_at = marked_at",
+      "line in ()",
+      "line in (1, 2.0, 2.5)",
+      "line > -9223372036854775808",
+      "line < 2.0000000000000000000000000000000000000001",
+      "line < 1{"0".repeat(1_000)}",
+      "marked_at > 0001-01-01",
+      "marked_at < 9999-12-31T23:59:59.999999Z",
+      "{"not ".repeat(31)}line = 1",
+      "{"line = 1 or ".repeat(300)}line = 2",
+      "file like '{"%_".repeat(500)}'",
+    ] {
+      _ = expect_agreement(desk, filter)
+    }
+  })
+}
