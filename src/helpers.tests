@@ -35,7 +35,7 @@ pub fn Desk.set_role(self, name: Str, role: Str) -> Reply {
 
 pub fn Desk.join(self, name: Str, role: Str = "reviewer") -> TestClient {
   person = sign_up(name)
-  expect @set_role(name, role).status() == 204
+  expect @set_role(name, role).status() == 200
   person
 }
 
@@ -83,7 +83,7 @@ pub fn Desk.mutants(self, run: Int) -> List<Mutant> {
 }
 
 pub fn mutants_in(reply: Reply) -> List<Mutant> {
-  json.decode<List<Mutant>>(reply.json_at("items"))
+  json.try_decode<List<Mutant>>(reply.json_at("items")) else panic("the items aren't mutants")
 }
 
 pub fn key_request(owner_name: Str) -> Text {

@@ -14,7 +14,7 @@ pub fn add_routes(edit router: http.Router<Text>) {
   router.change("POST /teams", add_team)
   router.read("GET /teams", list_teams)
   router.query("GET /teams/:team/members", list_people)
-  router.change("POST /teams/:team/members", set_role)
+  router.change("POST /teams/:team/members", set_role, key: :ignored)
   router.change("DELETE /teams/:team/members/:id", remove_person)
 }
 
@@ -40,8 +40,8 @@ fn list_people(member: Member, edit tx: Tx, paging: owned.Wanted<100>) -> Page<P
 
 data NewRole is Json { name: Text, role: Role }
 
-// Adds someone to the team, or changes their role if they're in it.
-fn set_role(owner: Owner, edit tx: Tx, new: NewRole) {
+// Adds someone to the team, or changes their role if they're in it. That's safe to repeat.
+fn set_role(owner: Owner, edit tx: Tx, new: NewRole) -> http.Response {
   id = access.account_named(edit tx, owner, new.name)
     else fail error.bad_request("no account has that name", code: "unknown_account")
 
@@ -50,6 +50,7 @@ fn set_role(owner: Owner, edit tx: Tx, new: NewRole) {
     on conflict (tenant, who) do update set role = excluded.role
     """)
   check_has_owner(edit tx, owner.member)
+  http.json(200, json.encode(Person { id, name: new.name, role: new.role }))
 }
 
 fn remove_person(member: Member, edit tx: Tx, id: Str) {

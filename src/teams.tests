@@ -12,7 +12,7 @@ test "a team is hidden from everyone but its members" {
     expect bo.get("{desk.path}/members").status() == 404
     expect bo.get("/teams").int_at("items.size") == 0
 
-    expect desk.set_role("bo", "reviewer").status() == 204
+    expect desk.set_role("bo", "reviewer").text_at("name") == "bo"
     expect bo.get("{desk.path}/members").text_at("items.1.role") == "reviewer"
     expect bo.get("/teams").text_at("items.0.name") == "ann's team"
 

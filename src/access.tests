@@ -1,0 +1,52 @@
+import keys { FakeKeys }
+import server/access_test { Customer }
+import server/scenarios
+import server/test_db
+import ./helpers { file_of, new_desk, query_of, upload_of, with_server }
+
+with scenarios
+with Keys, KeyChecks = FakeKeys.with_keys([("DATABASE_URL", "".bytes)])
+
+fn set_up_team(name: Str) -> Customer {
+  desk = new_desk(name)
+  (reviewer, spare) = (desk.join("{name}-reviewer"), desk.join("{name}-spare", "owner"))
+  (machine, _) = desk.add_key()
+  (spare_machine, spare_key) = desk.add_key()
+
+  body = upload_of([file_of(["a < b", "c < d"], "{name}.c")], "{name}-commit")
+  _ = spare_machine.post("{desk.path}/runs", body)
+  run = machine.post("{desk.path}/runs", body).int_at("id")
+  _ = desk.mark(reviewer, desk.mutants(run)[0], :ignored, "{name}'s note")
+
+  shared_query =
+    desk.save_query(desk.owner, query_of("line > 0", is_shared: true, name: "{name}'s list"))
+  _ = desk.save_query(desk.owner, query_of("line > 1", name: "{name}'s private list"))
+  _ = reviewer.get("{shared_query}/results?run={run}")
+  _ = reviewer.get("{shared_query}/results.csv?run={run}")
+
+  team = desk.path.trim_prefix("/teams/")
+  Customer {
+    people: [desk.owner, reviewer, machine],
+    never_sees: [
+      ([reviewer, machine], "select name from saved_query where name like '%private list'"),
+    ],
+    never_changes: [
+      ([reviewer, machine], "select * from st_seat where tenant = {team} and role <> 'reviewer'"),
+      ([machine], "select * from mark"),
+    ],
+    refused: [(reviewer, "/teams/:team/keys/*"), (reviewer, "DELETE /teams/:team/runs/*")],
+    leavers: [
+      (spare, desk.owner.new_request("DELETE", desk.member_path("{name}-spare"), "")),
+      (spare_machine, desk.owner.new_request("DELETE", spare_key, "")),
+    ],
+  }
+}
+
+// This finds each route by itself, including any that's added later.
+test "each route keeps teams apart" {
+  set_time_limit(10m)
+
+  // An account isn't any one team's, so a team can add someone who's already in another.
+  exceptions: List<access_test.Exception> = [:shared_input("POST /teams/:team/members", "name")]
+  access_test.run(with_server, set_up_team, exceptions, read_rows: test_db.rows)
+}
