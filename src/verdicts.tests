@@ -1,4 +1,5 @@
 import keys { FakeKeys }
+import random { Rng }
 import tasks
 import server/scenarios { kill, start }
 import server/test_db
@@ -111,6 +112,59 @@ test "verdicts that are given during uploads reach every one of them" {
     expect runs.int_at("items.size") == 3
     for at in 0..3 {
       expect desk.verdicts(runs.int_at("items.{at}.id")) == [:equivalent, :needs_test]
+    }
+  })
+}
+
+// ## A model of a team's history
+// It keeps only what was uploaded and what was given, and looks back through the runs for a
+// verdict.
+data ModelRun { id: Int, blocks: List<Int>, given: Map<Int, (Verdict, Text)> }
+
+fn modeled_verdict(runs: [ModelRun], block_number: Int) -> (Verdict, Text) {
+  for run in reverse runs {
+    if not run.blocks.has(block_number) { break }
+    if run.given.get(block_number) is some(given) { return given }
+  }
+
+  (:untriaged, "")
+}
+
+// Each block has one mutant. They're in any order, with any number of other lines between them.
+fn random_file(edit rng: Rng) -> (List<Int>, List<Text>) {
+  var blocks = List.filled_by(4, number => number), lines = List<Text>()
+  blocks.retain(_ => rng.below(5) > 0)
+  rng.shuffle(edit blocks)
+  for number in blocks {
+    lines.grow_by(rng.below(3), "filler {rng.below(3)}")
+    lines.extend(["p", "q", "{" ".repeat(rng.below(3))}a < {number}", "r", "s"])
+  }
+
+  (blocks, lines)
+}
+
+test "after any uploads and verdicts, each mutant has the nearest verdict in its past" {
+  set_time_limit(120s)
+  var rng = random.new(each(0..4))
+  with_server(() => {
+    desk = new_desk()
+    var runs = List<ModelRun>()
+    for step in 0..30 {
+      if runs.is_empty() or rng.below(3) == 0 {
+        (blocks, lines) = random_file(edit rng)
+        runs.push(ModelRun { id: upload_lines(desk, lines), blocks, given: Map() })
+      } else {
+        edit run = runs[rng.below(runs.size)]
+        if run.blocks.is_empty() { continue }
+        (at, verdict) = (rng.below(run.blocks.size), Verdict.all[rng.below(Verdict.all.size)])
+        _ = desk.mark(desk.owner, desk.mutants(run.id)[at], verdict, "step {step}")
+        run.given[run.blocks[at]] = (verdict, "step {step}")
+      }
+
+      for at, run in runs {
+        expect desk.mutants(run.id).map(mutant => (mutant.verdict, copy mutant.note))
+          == run.blocks.map(number => modeled_verdict(runs[..at + 1], number))
+      }
     }
   })
 }
