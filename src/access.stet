@@ -9,6 +9,7 @@ import server/db { Tx }
 import server/http { SignedIn }
 import server/members_sql
 import server/owned
+import server/row
 import server/row_ids
 import server/tables { Admits, OfTenant }
 import server/verbs
@@ -80,8 +81,17 @@ pub Teams is row_ids.Table {
   fn column() -> row_ids.Column { Teams.whole().ids_in("id") }
 }
 
+const max_owned_teams = 100
+
 // Starts a team that the caller owns, and returns where its row goes.
 pub fn start_team(edit tx: Tx, founder: SignedIn<Text>) -> sql.Writable<Teams> {
+  tx.lock(founder.owner())
+  seats = Seats.rows_naming(founder.owner())
+  if row.required(tx.one<Int>("select count(*) from {seats} where role = 'owner'"))
+      >= max_owned_teams {
+    fail error.conflict("you already own {max_owned_teams} teams", code: "too_many_teams")
+  }
+
   Teams.writable(owned.create_tenant(edit tx, founder.owner(), Role.owner.name))
 }
 

@@ -1,5 +1,6 @@
 // Helpers for the tests that run the real server, beside an empty database.
 import json
+import sql
 import server/db { Schema }
 import server/scenarios { Reply, TestClient, anonymous, as_user }
 import server/test_db
@@ -117,4 +118,9 @@ pub fn query_of(filter: Str, sort: Str = "", is_shared: Bool = false, name: Str 
 // Returns the new query's path.
 pub fn Desk.save_query(self, by: TestClient, body: Str) -> Text {
   "{@path}/queries/{by.post("{@path}/queries", body).int_at("id")}"
+}
+
+// Adds rows directly, where it would take thousands of requests.
+pub fn change_database(statement: sql.Statement) {
+  with db.Pool = db.new_pool(), db.Db = test_db.of_scene() { _ = db.execute(statement) }
 }

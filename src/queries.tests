@@ -73,3 +73,17 @@ test "a query that's wrong isn't saved" {
     }
   })
 }
+
+test "each member can save 1,000 queries" {
+  with_server(() => {
+    desk = new_desk()
+    _ = desk.save_query(desk.owner, query_of(""))
+    helpers.change_database("""
+      insert into saved_query (team_id, author_id, name, filter, sort, is_shared)
+      select team_id, author_id, name, filter, sort, is_shared from saved_query, generate_series(1, 998)
+      """)
+    expect desk.owner.post("{desk.path}/queries", query_of("")).status() == 201
+    expect desk.owner.post("{desk.path}/queries", query_of("")).status() == 409
+    expect desk.join("bo").post("{desk.path}/queries", query_of("")).status() == 201
+  })
+}

@@ -69,3 +69,17 @@ test "only an owner deletes a run" {
     expect desk.owner.delete(path).status() == 404
   })
 }
+
+test "a team with 10,000 runs has to delete one before it uploads another" {
+  with_server(() => {
+    desk = new_desk()
+    helpers.change_database("""
+      insert into run (team_id, commit, mutants, survivors)
+      select team.id, 'old', 0, 0 from team, generate_series(1, 9999)
+      """)
+    last = desk.upload([])
+    expect desk.owner.post("{desk.path}/runs", upload_of([])).status() == 409
+    expect desk.owner.delete("{desk.path}/runs/{last}").status() == 204
+    expect desk.owner.post("{desk.path}/runs", upload_of([])).status() == 201
+  })
+}

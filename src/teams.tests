@@ -45,3 +45,14 @@ test "a team keeps an owner, even if two leave at once" {
     expect statuses.sorted() == [204, 409]
   })
 }
+
+test "someone who owns 100 teams can't start another" {
+  with_server(() => {
+    ann = sign_up("ann")
+    for _ in 0..100 {
+      expect ann.post("/teams", `{"name":"One more"}`).status() == 201
+    }
+
+    expect ann.post("/teams", `{"name":"One more"}`).status() == 409
+  })
+}
