@@ -28,10 +28,17 @@ pub data Mutant {
 pub Mutant is Json { writes_null = true }
 pub Mutant is Row
 
+// "C" sorts text by its bytes, as memory does, whatever the database's own language is.
 pub fn of_team(member: Member) -> sql.Rows<Mutant> {
   """
-    select mutant.id, run_id, identity, file, line, operator, original, replacement, outcome,
-      coalesce(verdict, 'untriaged') as verdict, coalesce(note, '') as note, reviewer, marked_at
+    select mutant.id, run_id, identity, line, outcome, marked_at,
+      file collate "C" as file,
+      operator collate "C" as operator,
+      original collate "C" as original,
+      replacement collate "C" as replacement,
+      coalesce(verdict, 'untriaged') as verdict,
+      coalesce(note, '') collate "C" as note,
+      reviewer collate "C" as reviewer
     from {access.mutants(member)} left join {access.marks(member)} on mark.id = mutant.mark_id
     """
 }

@@ -15,7 +15,7 @@ import ./search { Search }
 import ./sheet
 
 // A sheet is built in memory, and may have all of the largest run.
-const whole_run = http.Options { memory: 1 << 30, cpu: 5s, time_limit: 120s, priority: :low }
+const whole_run = http.Options { memory: 2 << 30, cpu: 5s, time_limit: 120s, priority: :low }
 
 pub fn add_routes(edit router: http.Router<Text>) {
   router.query("GET /teams/:team/queries/:id/results", list_results)

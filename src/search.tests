@@ -176,3 +176,25 @@ test "they agree on odd queries too" {
     }
   })
 }
+
+// The test database sorts text by its bytes, and most others by a language's rules.
+test "they agree on a database that sorts text as English does" {
+  var rng = random.new(4)
+  with_server(() => {
+    desk = varied_desk(edit rng)
+    helpers.change_database("""
+      alter table mutant
+        alter column file type text collate "en-US-x-icu",
+        alter column operator type text collate "en-US-x-icu",
+        alter column original type text collate "en-US-x-icu",
+        alter column replacement type text collate "en-US-x-icu"
+      """)
+    helpers.change_database("""
+      alter table mark
+        alter column note type text collate "en-US-x-icu",
+        alter column reviewer type text collate "en-US-x-icu"
+      """)
+
+    for field in text_fields { _ = expect_agreement(desk, "{field} > 'B'", field) }
+  })
+}
