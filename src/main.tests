@@ -16,3 +16,16 @@ test "a session lasts from logging in to logging out" {
     expect ann.post("/teams", `{"name":"Linker"}`).status() == 401
   })
 }
+
+test "a new password takes the old one, and ends the old sessions" {
+  with_server(() => {
+    ann = sign_up("ann")
+    wrong = `{"old_password":"a wrong guess","new_password":"a brand new secret"}`
+    expect ann.post("/password", wrong).status() == 403
+
+    changed = ann.post("/password", wrong.replace("a wrong guess", "ann's long password"))
+    expect as_user("ann").with_login(changed).get("/teams").status() == 200
+    expect ann.get("/teams").status() == 401
+    expect anonymous().post("/login", login_of("ann")).status() == 401
+  })
+}
