@@ -26,3 +26,47 @@
 6. Nobody outside my team sees or changes our runs, verdicts or queries, and nobody else sees a
    query of mine until I share it.
 7. A build machine's key can only upload runs, only to its own team, and only until it's revoked.
+
+## Other rules
+**Identities**
+- Normalizing trims a line, and turns each run of whitespace into one space. So `a<b` isn't `a < b`.
+- A path is compared exactly as it's sent, so the mutants of a renamed file start untriaged.
+- Identical mutants on one line are in the order that they were sent, so send them left to right.
+- Near the top or bottom of a file, the end of the file is part of the surroundings. A line that's
+  added there changes the identity of a mutant that had fewer than two lines of code on that side.
+
+**Runs**
+- Each upload is a new run, even for a commit that has one. It's stored whole or not at all.
+- An upload is refused if it repeats a path, has a line past the end of its source, or has a NUL in
+  a text that's stored. Sources aren't stored.
+- Deleting a run leaves the verdicts that later runs got from it. Deleting the latest makes the one
+  before it "the earlier run" again, which is how to undo a partial upload.
+
+**Verdicts**
+- A verdict goes forward from the run it was given in, including into runs that are already there,
+  and never back. It stops at a run where the mutant was given a verdict of its own.
+- A verdict is carried whatever the outcome, so it outlasts a run in which its mutant was killed.
+- A new verdict replaces the old one and its note. If two reviewers mark one mutant, the last wins.
+
+**Queries**
+- A query that can't run, or that tests `verdict` or `outcome` for a value that no survivor can
+  have, is refused when it's saved.
+- `contains`, `starts_with` and `like` ignore the case of ASCII letters. Other comparisons, and
+  sorting, go by bytes. Ties are in the order of path and then line.
+- `reviewer` and `marked_at` are null until a mutant is marked. A null sorts as the largest value.
+- Results are 404 until the team has a run. Pass `run` when paging, or an upload can change the run
+  between pages.
+- In a sheet, a cell that a spreadsheet would run or convert, such as `== 3`, has a `'` before it.
+
+**Teams**
+- An owner adds someone by their account's exact name, without asking them. They can leave.
+- A team always keeps an owner.
+- When someone leaves, their private queries are deleted. Their shared queries, their verdicts and
+  the keys that they made stay.
+
+**Limits**
+- An upload can have 32 MiB, 100,000 mutants, and 4 MiB for one source. Any other body can have 64 KiB.
+- In bytes, a path can have 1,000, a commit or an operator 200, a note 2,000, a filter 4,000 and a
+  sort 200. A team's or a query's name, or a key's label, can have 100 characters.
+- A team can keep 10,000 runs and 1,000 keys, and each member 1,000 queries in it. Someone who owns
+  100 teams can't start another.
