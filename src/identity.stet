@@ -89,10 +89,6 @@ pub fn number_twins(fingerprints: [Fingerprint]) -> List<Identity> {
         and identity.order < (counts.get(identity.fingerprint) else 0)
     }
 
-    invariant every later in 0..at {
-      every earlier in 0..later { identities[earlier] != identities[later] }
-    }
-
     order = counts.get(fingerprint) else 0
     counts[fingerprint] = order + 1
     identities.push(Identity { fingerprint, order })

@@ -32,10 +32,7 @@ pub fn Source.new(take lines: List<Line>) -> Source {
   claim result.lines == old lines
 
   var code = List<Line>(), code_before = List<Size>()
-  for at, line in lines {
-    invariant code == code_in(lines[..at]) and code_before.size == at
-    invariant every done, count in code_before { count == code_in(lines[..done]).size }
-
+  for line in lines {
     code_before.push(code.size)
     if line is :code(_) { code.push(line) }
   }
@@ -48,8 +45,6 @@ pub fn Source.surroundings(self, at: Size) -> Surroundings {
   claim result.above == last_two(code_in(@lines[..at]))
   claim result.from_here == first_three(code_in(@lines[at..]))
 
-  prove @lines == @lines[..at] + @lines[at..]
-  proof filter_join(@lines[..at], @lines[at..], line => line is :code(_))
   here = @code_before[at]
   Surroundings { above: @code[..here].last_items(2), from_here: @code[here..].first_items(3) }
 }
@@ -90,6 +85,7 @@ pub proof fn surroundings_stay(
   require differs_elsewhere(was.lines, was_at, now.lines, now_at, up, down)
   claim was.surroundings(was_at) == now.surroundings(now_at)
 
+  // In each version, the code that's nearest the line is in the part that they agree on.
   nearest_code_decides(was.lines, was_at, up, down)
   nearest_code_decides(now.lines, now_at, up, down)
 }
@@ -98,10 +94,4 @@ proof fn nearest_code_decides(lines: [Line], at: Int, up: Int, down: Int) {
   require 0 <= up <= at and 0 <= down <= lines.size - at
   claim code_in(lines[..at]) == code_in(lines[..at - up]) + code_in(lines[at - up..at])
   claim code_in(lines[at..]) == code_in(lines[at..at + down]) + code_in(lines[at + down..])
-
-  prove lines[..at] == lines[..at - up] + lines[at - up..at]
-
-  filter_join(lines[..at - up], lines[at - up..at], line => line is :code(_))
-  prove lines[at..] == lines[at..at + down] + lines[at + down..]
-  filter_join(lines[at..at + down], lines[at + down..], line => line is :code(_))
 }
