@@ -1,5 +1,4 @@
 // The identity by which a mutant is recognized in a later run.
-import arrays
 import codec
 import sha256
 import ./source { Source, Surroundings, differs_elsewhere, normalize }
@@ -55,7 +54,10 @@ fn digest_of(path: Str, around: Surroundings, mutation: Mutation) -> Fingerprint
   }
 
   whole = hash.digest()
-  arrays.filled_by(i => whole[i])
+  var first_half: Fingerprint = [0; 16]
+  for i in 0..16 { first_half[i] = whole[i] }
+
+  first_half
 }
 
 pub data Identity { fingerprint: Fingerprint, order: Size }
