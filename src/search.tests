@@ -198,3 +198,22 @@ test "they agree on a database that sorts text as English does" {
     for field in text_fields { _ = expect_agreement(desk, "{field} > 'B'", field) }
   })
 }
+
+test "a query at the edge of what can run is either refused, or runs in both" {
+  set_time_limit(120s)
+  var rng = random.new(5)
+  with_server(() => {
+    desk = varied_desk(edit rng)
+    var edges = ["1e131071", "1e131073", "1e-16383", "1e-16385"].map(number => "line < {number}")
+    for depth in [20, 24, 25, 49, 50, 51, 99, 100, 150, 250] {
+      for opening in ["(", "not (", "line=1 or (", "id>0 and not ("] {
+        edges.push("{opening.repeat(depth)}line = 2{")".repeat(depth)}")
+      }
+    }
+
+    for filter in edges {
+      if desk.owner.post("{desk.path}/queries", query_of(filter)).status() == 400 { continue }
+      _ = expect_agreement(desk, filter)
+    }
+  })
+}
