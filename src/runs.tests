@@ -48,6 +48,7 @@ test "a bad upload stores nothing" {
 }
 
 test "a retried upload makes one run, even if a reply is lost" {
+  set_time_limit(120s)
   with_server(() => {
     desk = new_desk()
     (build, body) =

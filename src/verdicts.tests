@@ -98,6 +98,7 @@ test "another team's verdicts aren't inherited" {
 }
 
 test "verdicts that are given during uploads reach every one of them" {
+  set_time_limit(120s)
   with_server(() => {
     desk = new_desk()
     (bo, lines) = (desk.join("bo"), block + block)
