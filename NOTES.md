@@ -40,7 +40,8 @@
 - An upload is refused if it repeats a path, has a line past the end of its source, or has a NUL in
   a text that's stored. Sources aren't stored.
 - Deleting a run leaves the verdicts that later runs got from it. Deleting the latest makes the one
-  before it "the earlier run" again, which is how to undo a partial upload.
+  before it "the earlier run" again, which is how to undo a partial upload. Deleting any other
+  doesn't join the runs on each side of it, so a mutant that it lacked still starts afresh after it.
 
 **Verdicts**
 - A verdict goes forward from the run it was given in, including into runs that are already there,

@@ -3,7 +3,8 @@ import random { Rng }
 import tasks
 import server/scenarios { kill, start }
 import server/test_db
-import ./helpers { Desk, file_of, new_desk, with_server }
+import ./helpers { Desk, file_of, new_desk, upload_of, with_server }
+import ./upload { FilePath, Outcome }
 
 with scenarios
 with Keys, KeyChecks = FakeKeys.with_keys([("DATABASE_URL", "".bytes)])
@@ -32,6 +33,24 @@ test "a verdict and its note follow a mutant that moves, and a new mutant starts
     expect now.map(mutant => (mutant.line, mutant.verdict)) == [(1, :untriaged), (6, :equivalent)]
     expect now[1].identity == was.identity
     expect now[1].note == "b is never a" and now[1].reviewer == "bo"
+  })
+}
+
+test "a verdict outlasts a run in which its mutant didn't survive, even if it's given late" {
+  outcome = each(Outcome.killed, :timeout, :error)
+  is_late = each(false, true)
+  with_server(() => {
+    desk = new_desk()
+    first = upload_lines(desk, block)
+    if not is_late { mark_first(desk, first, :equivalent) }
+
+    var caught = file_of(block)
+    caught.mutants[0].outcome = outcome
+    (second, third) = (desk.upload([caught]), upload_lines(desk, block))
+    if is_late { mark_first(desk, first, :equivalent) }
+
+    expect desk.mutants(second).map(m => (m.outcome, m.verdict)) == [(outcome, :equivalent)]
+    expect desk.mutants(third).map(m => (m.outcome, m.verdict)) == [(:survived, :equivalent)]
   })
 }
 
@@ -85,6 +104,26 @@ test "deleting a bad run lets the next one inherit from the run before" {
   })
 }
 
+test "deleting a run doesn't change how far a late verdict goes" {
+  with_server(() => {
+    desk = new_desk()
+    (both, one) = (block + block, copy block)
+    runs = [both, one, both, both, both].map(lines => upload_lines(desk, lines))
+    mark_first(desk, runs[3], :needs_test)
+    for at in [1, 3] {
+      expect desk.owner.delete("{desk.path}/runs/{runs[at]}").status() == 204
+    }
+
+    // The second twin missed one deleted run, and the first was marked in the other.
+    for twin in desk.mutants(runs[0]) {
+      expect desk.mark(desk.owner, twin, :ignored).status() == 200
+    }
+
+    expect desk.verdicts(runs[2]) == [:ignored, :untriaged]
+    expect desk.verdicts(runs[4]) == [:needs_test, :untriaged]
+  })
+}
+
 test "another team's verdicts aren't inherited" {
   with_server(() => {
     (desk, other) = (new_desk("ann"), new_desk("bo"))
@@ -117,55 +156,133 @@ test "verdicts that are given during uploads reach every one of them" {
   })
 }
 
+test "a late verdict reaches a run that's uploaded while the one between them is deleted" {
+  set_time_limit(120s)
+  with_server(() => {
+    desk = new_desk()
+    (first, second) = (upload_lines(desk, block), upload_lines(desk, block))
+    mutant = desk.mutants(first)[0]
+    mark_first(desk, first, :ignored)
+    statuses = simulate(only: [], () => tasks.map_index(3, i => match i {
+      0 => desk.mark(desk.owner, mutant, :equivalent).status()
+      1 => desk.owner.delete("{desk.path}/runs/{second}").status()
+      else => desk.owner.post("{desk.path}/runs", upload_of([file_of(block)])).status()
+    }))
+
+    expect statuses == [200, 204, 201]
+    latest = desk.owner.get("{desk.path}/runs").int_at("items.0.id")
+    expect latest != first and desk.verdicts(latest) == [:equivalent]
+    expect test_db.rows("select id from mark").size == 1
+  })
+}
+
 // ## A model of a team's history
 // It keeps only what was uploaded and what was given, and looks back through the runs for a
-// verdict.
-data ModelRun { id: Int, blocks: List<Int>, given: Map<Int, (Verdict, Text)> }
+// verdict. It knows a mutant by the block that it was made from, and never sees an identity.
+data ModelMutant { path: Text, block_number: Int, twins_before: Int }
 
-fn modeled_verdict(runs: [ModelRun], block_number: Int) -> (Verdict, Text) {
-  for run in reverse runs {
-    if not run.blocks.has(block_number) { break }
-    if run.given.get(block_number) is some(given) { return given }
-  }
-
-  (:untriaged, "")
+// A deleted run stays, since later ones may have come from it. `earlier` is a position in the list.
+data ModelRun {
+  id: Int,
+  earlier: Int?,
+  mutants: List<ModelMutant>,
+  given: Map<ModelMutant, (Verdict, Text)> = Map(),
+  is_deleted: Bool = false,
 }
 
-// Each block has one mutant. They're in any order, with any number of other lines between them.
-fn random_file(edit rng: Rng) -> (List<Int>, List<Text>) {
-  var blocks = List.filled_by(4, number => number), lines = List<Text>()
-  blocks.retain(_ => rng.below(5) > 0)
+fn modeled_verdict(runs: [ModelRun], at: Int, mutant: ModelMutant) -> (Verdict, Text) {
+  run = runs[at]
+  if not run.mutants.has(mutant) { return (:untriaged, "") }
+  if run.given.get(mutant) is some(given) { return given }
+  earlier = run.earlier else return (:untriaged, "")
+  modeled_verdict(runs, earlier, mutant)
+}
+
+// A file has up to three copies of each block, in any order, with any other lines between them.
+// Block 0 has two identical mutants on its line, and the others have one.
+fn random_file(edit rng: Rng, path: FilePath) -> (List<ModelMutant>, upload.File) {
+  var blocks: List<Int> = [0, 1, 1, 2, 2, 2], lines = List<Text>(), mutants = List<ModelMutant>()
+  blocks.retain(_ => rng.below(8) > 0)
   rng.shuffle(edit blocks)
-  for number in blocks {
+  for block_number in blocks {
+    code = if block_number == 0 { "a < 0 < b" } else { "a < {block_number}" }
     lines.grow_by(rng.below(3), "filler {rng.below(3)}")
-    lines.extend(["p", "q", "{" ".repeat(rng.below(3))}a < {number}", "r", "s"])
+    lines.extend(["p", "q", " ".repeat(rng.below(3)) + code, "r", "s"])
+    for _ in 0..code.count("<") {
+      twins_before = mutants.count(other => other.block_number == block_number)
+      mutants.push(ModelMutant { path, block_number, twins_before })
+    }
   }
 
-  (blocks, lines)
+  var file = file_of(lines, path)
+  for edit mutant in file.mutants { mutant.outcome = Outcome.all[rng.below(Outcome.all.size)] }
+
+  (mutants, file)
 }
 
-test "after any uploads and verdicts, each mutant has the nearest verdict in its past" {
+// The files have the same blocks. Now and then one is left out, and they're sent in any order.
+fn upload_random_run(edit rng: Rng, desk: Desk, earlier: Int?) -> ModelRun {
+  var mutants = List<ModelMutant>(), files = List<upload.File>()
+  for path in ["a.c", "b.c"] {
+    if rng.below(12) == 0 { continue }
+    (in_file, file) = random_file(edit rng, path)
+    mutants.append(in_file)
+    files.push(file)
+  }
+
+  rng.shuffle(edit files)
+  ModelRun { id: desk.upload(files), earlier, mutants }
+}
+
+// Gives a verdict to each of about a third of a run's mutants.
+fn mark_at_random(edit rng: Rng, desk: Desk, edit run: ModelRun, note: Str) {
+  for at, stored in desk.mutants(run.id) {
+    if rng.below(3) > 0 { continue }
+    verdict = Verdict.all[rng.below(Verdict.all.size)]
+    expect desk.mark(desk.owner, stored, verdict, note).status() == 200
+    run.given[run.mutants[at]] = (verdict, note)
+  }
+}
+
+// Says whether the verdict with this note has gone past a deleted run, to a second or third twin.
+fn has_reached_a_far_twin(runs: [ModelRun], at: Int, note: Str) -> Bool {
+  earlier = runs[at].earlier else return false
+  runs[earlier].is_deleted and runs[at].mutants.any(mutant => {
+    mutant.twins_before > 0
+      and modeled_verdict(runs, earlier, mutant).1 == note
+      and modeled_verdict(runs, at, mutant).1 == note
+  })
+}
+
+test "after any uploads, deletions and verdicts, each mutant has the nearest verdict in its past" {
   set_time_limit(120s)
   var rng = random.new(each(0..4))
   with_server(() => {
     desk = new_desk()
-    var runs = List<ModelRun>()
-    for step in 0..30 {
-      if runs.is_empty() or rng.below(3) == 0 {
-        (blocks, lines) = random_file(edit rng)
-        runs.push(ModelRun { id: upload_lines(desk, lines), blocks, given: Map() })
+    var runs = List<ModelRun>(), kept = List<Int>(), is_telling = false
+    for step in 0..200 {
+      if step >= 50 and is_telling { break }
+      (choice, note) = (rng.below(6), "step {step}")
+      if kept.is_empty() or choice < 2 {
+        runs.push(upload_random_run(edit rng, desk, kept.last()))
+        kept.push(runs.size - 1)
+      } else if choice == 2 {
+        edit run = runs[kept.remove(rng.below(kept.size))]
+        expect desk.owner.delete("{desk.path}/runs/{run.id}").status() == 204
+        run.is_deleted = true
       } else {
-        edit run = runs[rng.below(runs.size)]
-        if run.blocks.is_empty() { continue }
-        (at, verdict) = (rng.below(run.blocks.size), Verdict.all[rng.below(Verdict.all.size)])
-        _ = desk.mark(desk.owner, desk.mutants(run.id)[at], verdict, "step {step}")
-        run.given[run.blocks[at]] = (verdict, "step {step}")
+        marked = kept[rng.below(kept.size)]
+        mark_at_random(edit rng, desk, edit runs[marked], note)
       }
 
-      for at, run in runs {
-        expect desk.mutants(run.id).map(mutant => (mutant.verdict, copy mutant.note))
-          == run.blocks.map(number => modeled_verdict(runs[..at + 1], number))
+      for at in kept {
+        expect desk.mutants(runs[at].id).map(mutant => (mutant.verdict, copy mutant.note))
+          == runs[at].mutants.map(mutant => modeled_verdict(runs, at, mutant))
+        if has_reached_a_far_twin(runs, at, note) { is_telling = true }
       }
     }
+
+    // A history shows little unless a late verdict, a twin and a deleted run have come together.
+    expect is_telling
   })
 }
