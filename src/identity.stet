@@ -99,7 +99,7 @@ pub fn number_twins(fingerprints: [Fingerprint]) -> List<Identity> {
   identities
 }
 
-spec fn twins_before(fingerprints: [Fingerprint], at: Int) -> Int {
+pub spec fn twins_before(fingerprints: [Fingerprint], at: Int) -> Int {
   require 0 <= at < fingerprints.size
 
   fingerprints[..at].count(other => other == fingerprints[at])

@@ -10,11 +10,17 @@ pub fn normalize(text: Str) -> Text { unicode.words(text).join(" ") }
 // A line is hashed just once, so a very long one with many mutants costs no more than its size.
 pub type Line = blank | code(Digest)
 
+fn line_of(text: Str) -> Line {
+  words = normalize(text)
+  if words.is_empty() { :blank } else { :code(sha256.sha256(words)) }
+}
+
 pub fn lines_of(text: Str) -> List<Line> {
-  text.lines().map(line => {
-    words = normalize(line)
-    if words.is_empty() { Line.blank } else { Line.code(sha256.sha256(words)) }
-  })
+  // Each line keeps its number, and depends on no other.
+  claim result.size == text.lines().size
+  claim every at, line in text.lines() { result[at] == line_of(line) }
+
+  text.lines().map(line => line_of(line))
 }
 
 // The two lines of code above a line, and the three that begin with it. There are fewer at the ends

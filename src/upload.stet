@@ -34,13 +34,64 @@ pub data Reported {
 
 pub data Identified { identity: Identity, file: Text, reported: Reported }
 
+// Returns the mutants in the order of their files' paths and then their lines.
+pub fn Upload.identify(self) -> List<Identified> {
+  claim succeeds == is_acceptable(@files)
+
+  // **Each file's mutants are all there,** once each and as they were sent.
+  claim if succeeds {
+    every file in @files {
+      result.filter(mutant => mutant.file == file.path).map(mutant => mutant.reported)
+        == file.mutants_by_line()
+    }
+  }
+
+  // **Each has the fingerprint of its own file and line.**
+  claim if succeeds {
+    every mutant in result {
+      any file in @files {
+        file.path == mutant.file
+          and mutant.identity.fingerprint == own_fingerprint(file, mutant.reported)
+      }
+    }
+  }
+
+  // Its number is how many twins are before it.
+  claim if succeeds {
+    every at, mutant in result {
+      mutant.identity.order
+        == identity.twins_before(result.map(each => each.identity.fingerprint), at)
+    }
+  }
+
+  @validate()
+
+  mutants = number_all(fingerprint_all(@files.sorted_by(each => each.path[..])))
+  prove every file in @files {
+    mutants.filter(mutant => mutant.file == file.path).map(mutant => mutant.reported)
+      == file.mutants_by_line()
+  } by {
+    same_reports(mutants, file.path)
+  }
+
+  mutants
+}
+
 fn Upload.validate(self) {
+  claim succeeds == is_acceptable(@files)
+
   if @files.sum(file => file.mutants.size) > max_mutants {
     fail error.new(413, "a run can have at most {max_mutants} mutants")
   }
 
   var paths = Set<Text>()
   for at, file in @files {
+    invariant every path in paths {
+      any earlier in 0..at { @files[earlier].path == path }
+    }
+
+    invariant every earlier in 0..at { paths.has(@files[earlier].path) }
+
     if paths.has(file.path) {
       fail error.bad_request("files[{at}] repeats an earlier file's path", code: "repeated_file")
     }
@@ -56,31 +107,154 @@ fn Upload.validate(self) {
   }
 }
 
-// Returns the mutants in the order of their files' paths and then their lines. Those on one line
-// stay in the order that they were sent.
-pub fn Upload.identify(self) -> List<Identified> {
-  @validate()
+// Those on one line stay in the order that they were sent.
+fn File.mutants_by_line(self) -> List<Reported> {
+  claim is_permutation(result, @mutants)
+  claim every at in 1..result.size { result[at - 1].line <= result[at].line }
 
-  var found = List<(Text, Reported)>(), fingerprints = List<Fingerprint>()
-  for file in @files.sorted_by(each => each.path[..]) {
-    text = Source(source.lines_of(file.source))
-    for mutant in file.mutants.sorted_by(each => each.line) {
-      mutation = Mutation {
-        operator: mutant.operator,
-        original: mutant.original,
-        replacement: mutant.replacement,
-      }
+  @mutants.sorted_by(each => each.line)
+}
 
-      fingerprints.push(identity.fingerprint(file.path, text, mutant.line - 1, mutation))
-      found.push((file.path, mutant))
+// A mutant that has yet to be told apart from its twins.
+data Found { file: Text, reported: Reported, fingerprint: Fingerprint }
+
+fn File.fingerprint_each(self) -> List<Found> {
+  claim result.map(found => found.reported) == @mutants_by_line()
+  claim every found in result {
+    found.file == @path and found.fingerprint == own_fingerprint(self, found.reported)
+  }
+
+  text = Source(source.lines_of(@source))
+  @mutants_by_line().map(mutant => {
+    mutation = Mutation {
+      operator: mutant.operator,
+      original: mutant.original,
+      replacement: mutant.replacement,
+    }
+
+    fingerprint = identity.fingerprint(@path, text, mutant.line - 1, mutation)
+    Found { file: @path, reported: mutant, fingerprint }
+  })
+}
+
+fn fingerprint_all(files: [File]) -> List<Found> {
+  proved require has_no_repeated_path(files)
+  claim every file in files {
+    result.filter(found => found.file == file.path).map(found => found.reported)
+      == file.mutants_by_line()
+  }
+
+  claim every found in result {
+    any file in files {
+      file.path == found.file and found.fingerprint == own_fingerprint(file, found.reported)
     }
   }
 
-  identities = identity.number_twins(fingerprints)
+  var all = List<Found>()
+  for at, file in files {
+    invariant every found in all {
+      any done in 0..at {
+        files[done].path == found.file
+          and found.fingerprint == own_fingerprint(files[done], found.reported)
+      }
+    }
+
+    invariant every done in 0..at {
+      all.filter(found => found.file == files[done].path).map(found => found.reported)
+        == files[done].mutants_by_line()
+    }
+
+    all.append(file.fingerprint_each())
+  }
+
+  all
+}
+
+fn number_all(take found: List<Found>) -> List<Identified> {
+  claim result.map(mutant => mutant.found()) == old found
+  claim every at, mutant in result {
+    mutant.identity.order
+      == identity.twins_before(result.map(each => each.identity.fingerprint), at)
+  }
+
+  identities = identity.number_twins(found.map(each => each.fingerprint))
   var mutants = List<Identified>()
-  for at, (file, reported) in take found {
+  for at, Found { file, reported, fingerprint: _ } in take found {
     mutants.push(Identified { identity: identities[at], file, reported })
   }
 
   mutants
+}
+
+// ## What the claims say
+spec fn is_acceptable(files: [File]) -> Bool {
+  files.sum(file => file.mutants.size) <= 100_000
+    and has_no_repeated_path(files)
+    and every file in files { has_every_line(file) }
+}
+
+spec fn has_no_repeated_path(files: [File]) -> Bool {
+  every later in 0..files.size {
+    every earlier in 0..later { files[earlier].path != files[later].path }
+  }
+}
+
+spec fn has_every_line(file: File) -> Bool {
+  every mutant in file.mutants { mutant.line <= file.source.lines().size }
+}
+
+// What a mutant's fingerprint has to be. Only claims call this, since it reads the whole source.
+fn own_fingerprint(file: File, mutant: Reported) -> Fingerprint {
+  identity.fingerprint(file.path, Source(source.lines_of(file.source)), mutant.line - 1, Mutation {
+    operator: mutant.operator,
+    original: mutant.original,
+    replacement: mutant.replacement,
+  })
+}
+
+// **Lines elsewhere in an uploaded file never change a mutant's fingerprint,** and nor does its
+// outcome.
+pub proof fn own_fingerprint_stays(
+  was_file: File,
+  was: Reported,
+  now_file: File,
+  now: Reported,
+  up: Size,
+  down: Size,
+) {
+  require was_file.path == now_file.path
+  require was.operator == now.operator
+  require was.original == now.original and was.replacement == now.replacement
+  require source.differs_elsewhere(
+    source.lines_of(was_file.source),
+    was.line - 1,
+    source.lines_of(now_file.source),
+    now.line - 1,
+    up,
+    down,
+  )
+  claim if own_fingerprint(was_file, was) returns before {
+    if own_fingerprint(now_file, now) returns after { before == after }
+  }
+
+  source.surroundings_stay(
+    Source(source.lines_of(was_file.source)),
+    was.line - 1,
+    Source(source.lines_of(now_file.source)),
+    now.line - 1,
+    up,
+    down,
+  )
+}
+
+spec fn Identified.found(self) -> Found {
+  Found { file: @file, reported: @reported, fingerprint: @identity.fingerprint }
+}
+
+proof fn same_reports(mutants: [Identified], path: Str) {
+  claim mutants.filter(mutant => mutant.file == path).map(mutant => mutant.reported)
+    == mutants
+      .map(mutant => mutant.found())
+      .filter(found => found.file == path)
+      .map(found => found.reported)
 }
