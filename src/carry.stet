@@ -7,6 +7,7 @@ pub data Trail is Row { first_run_id: Int, mark_id: Int? }
 
 // Returns a trail for each of the identities in the new run `run_id`.
 pub fn forward(earlier: Map<Text, Trail>, identities: [Text], run_id: Int) -> List<Trail> {
+  proved require is_each_different(identities)
   claim result.size == identities.size
 
   // **A verdict follows its mutant.**
@@ -22,7 +23,7 @@ pub fn forward(earlier: Map<Text, Trail>, identities: [Text], run_id: Int) -> Li
   }
 
   // **A verdict lands on at most one mutant,** if it was on at most one in the earlier run.
-  claim if is_each_different(identities) and is_each_mark_used_once(earlier) {
+  claim if is_each_mark_used_once(earlier) {
     every later in 0..result.size {
       every first in 0..later { not share_a_mark(result[first], result[later]) }
     }
@@ -32,17 +33,17 @@ pub fn forward(earlier: Map<Text, Trail>, identities: [Text], run_id: Int) -> Li
     else Trail { first_run_id: run_id, mark_id: none })
 }
 
-spec fn share_a_mark(a: Trail, b: Trail) -> Bool {
+pub spec fn share_a_mark(a: Trail, b: Trail) -> Bool {
   a.mark_id is not none and a.mark_id == b.mark_id
 }
 
-spec fn is_each_different(identities: [Text]) -> Bool {
+pub spec fn is_each_different(identities: [Text]) -> Bool {
   every later in 0..identities.size {
     every first in 0..later { identities[first] != identities[later] }
   }
 }
 
-spec fn is_each_mark_used_once(trails: Map<Text, Trail>) -> Bool {
+pub spec fn is_each_mark_used_once(trails: Map<Text, Trail>) -> Bool {
   every one, its_trail in trails {
     every other, other_trail in trails { one == other or not share_a_mark(its_trail, other_trail) }
   }

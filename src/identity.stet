@@ -64,6 +64,18 @@ pub data Identity { fingerprint: Fingerprint, order: Size }
 
 pub fn Identity.text(self) -> Text { "{codec.hex(@fingerprint)}-{@order}" }
 
+// **Different identities are never stored as the same text.**
+pub proof fn texts_differ(a: Identity, b: Identity) {
+  require a != b
+  claim a.text() != b.text()
+
+  codec.hex_round_trip(a.fingerprint)
+  codec.hex_round_trip(b.fingerprint)
+  distinct_ints_print_differently(a.order, b.order)
+  prove a.text()[..32] == codec.hex(a.fingerprint) and b.text()[..32] == codec.hex(b.fingerprint)
+  prove a.text()[33..] == signed_decimal(a.order) and b.text()[33..] == signed_decimal(b.order)
+}
+
 // Takes the fingerprints of all of a run's mutants, with each file's in the order of their lines.
 pub fn number_twins(fingerprints: [Fingerprint]) -> List<Identity> {
   claim result.size == fingerprints.size

@@ -8,10 +8,11 @@ import server/owned
 import server/row
 import server/row_ids { Id }
 import server/verbs { Verbs }
-import ./access { Member, Owner, Runs, Uploader }
+import ./access { Member, Mutants, Owner, Runs, Uploader }
 import ./carry { Trail }
 import ./mutants { Mutant }
-import ./upload { Identified, Outcome, Upload }
+import ./new_run { NewMutant, NewRun }
+import ./upload { Upload }
 import ./verdicts
 
 const max_runs_per_team = 10_000
@@ -43,31 +44,30 @@ pub data Run is Json, Row {
   survivors: Int,
 }
 
-data Prepared { commit: Text, mutants: List<Identified> }
-
 // Hashing comes before the transaction, so that the team isn't locked for it.
 fn prepare_run(
   _: Uploader,
   take _key: http.CallKey,
   request: http.Request,
   sent: Upload,
-) -> Prepared {
-  Prepared { commit: sent.commit, mutants: request.compute(() => sent.identify()) }
+) -> NewRun {
+  claim if succeeds {
+    result.commit == sent.commit and result.mutants == sent.identify()
+  }
+
+  request.compute(() => NewRun(sent))
 }
 
-data NewMutant is Row {
-  run_id: Int,
-  identity: Text,
-  file: Text,
-  line: Int,
-  operator: Text,
-  original: Text,
-  replacement: Text,
-  outcome: Outcome,
-  trail: Trail,
-}
+fn add_run(uploader: Uploader, edit tx: Tx, new: NewRun) -> Created<Run> {
+  // **What's stored is those rows,** with the verdicts that were read in this transaction.
+  claim before Tx.insert_all<Mutants, sql.OneOwner, NewMutant>(_, _, items, _) {
+    any latest_trails(_, _) returned earlier {
+      any Tx.execute_one<Run>(_, _) returned some(run) { items == new.rows(run.id.value, earlier) }
+    }
+  }
 
-fn add_run(uploader: Uploader, edit tx: Tx, new: Prepared) -> Created<Run> {
+  claim if succeeds { Tx.insert_all.calls.size == 1 and Tx.insert_all never failed }
+
   runs = access.runs_for_upload(uploader)
   if row.required(tx.one<Int>("select count(*) from {runs}")) >= max_runs_per_team {
     fail error.conflict(
@@ -84,24 +84,7 @@ fn add_run(uploader: Uploader, edit tx: Tx, new: Prepared) -> Created<Run> {
     returning *
     """))
 
-  identities = new.mutants.map(mutant => mutant.identity.text())
-  trails = carry.forward(earlier, identities, run.id.value)
-  var rows = List<NewMutant>()
-  for at, mutant in new.mutants {
-    rows.push(NewMutant {
-      run_id: run.id.value,
-      identity: identities[at],
-      file: mutant.file,
-      line: mutant.reported.line,
-      operator: mutant.reported.operator,
-      original: mutant.reported.original,
-      replacement: mutant.reported.replacement,
-      outcome: mutant.reported.outcome,
-      trail: trails[at],
-    })
-  }
-
-  _ = tx.insert_all(access.mutants_for_upload(uploader), rows)
+  _ = tx.insert_all(access.mutants_for_upload(uploader), new.rows(run.id.value, earlier))
   Created(run)
 }
 

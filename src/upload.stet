@@ -64,6 +64,8 @@ pub fn Upload.identify(self) -> List<Identified> {
     }
   }
 
+  claim if succeeds { has_no_repeated_identity(result) }
+
   @validate()
 
   mutants = number_all(fingerprint_all(@files.sorted_by(each => each.path[..])))
@@ -177,6 +179,8 @@ fn number_all(take found: List<Found>) -> List<Identified> {
       == identity.twins_before(result.map(each => each.identity.fingerprint), at)
   }
 
+  claim has_no_repeated_identity(result)
+
   identities = identity.number_twins(found.map(each => each.fingerprint))
   var mutants = List<Identified>()
   for at, Found { file, reported, fingerprint: _ } in take found {
@@ -187,7 +191,7 @@ fn number_all(take found: List<Found>) -> List<Identified> {
 }
 
 // ## What the claims say
-spec fn is_acceptable(files: [File]) -> Bool {
+pub spec fn is_acceptable(files: [File]) -> Bool {
   files.sum(file => file.mutants.size) <= 100_000
     and has_no_repeated_path(files)
     and every file in files { has_every_line(file) }
@@ -196,6 +200,12 @@ spec fn is_acceptable(files: [File]) -> Bool {
 spec fn has_no_repeated_path(files: [File]) -> Bool {
   every later in 0..files.size {
     every earlier in 0..later { files[earlier].path != files[later].path }
+  }
+}
+
+pub spec fn has_no_repeated_identity(mutants: [Identified]) -> Bool {
+  every later in 0..mutants.size {
+    every earlier in 0..later { mutants[earlier].identity != mutants[later].identity }
   }
 }
 

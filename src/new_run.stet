@@ -1,0 +1,93 @@
+// An upload on its way into the database, and the rows that it becomes.
+import sql { Row }
+import ./carry { Trail }
+import ./identity
+import ./upload { Identified, Outcome, Upload }
+
+pub type NewRun { pub readonly commit: Text, pub readonly mutants: List<Identified> }
+  claim upload.has_no_repeated_identity(@mutants)
+
+pub fn NewRun.new(sent: Upload) -> NewRun {
+  claim succeeds == upload.is_acceptable(sent.files)
+  claim if succeeds {
+    result.commit == sent.commit and result.mutants == sent.identify()
+  }
+
+  NewRun { commit: sent.commit, mutants: sent.identify() }
+}
+
+pub data NewMutant is Row {
+  run_id: Int,
+  identity: Text,
+  file: Text,
+  line: Int,
+  operator: Text,
+  original: Text,
+  replacement: Text,
+  outcome: Outcome,
+  trail: Trail,
+}
+
+// `earlier` has the trails of the run before, by their identities.
+pub fn NewRun.rows(self, run_id: Int, earlier: Map<Text, Trail>) -> List<NewMutant> {
+  claim result.size == @mutants.size
+  claim every at, row in result { row.run_id == run_id and describes(row, @mutants[at]) }
+
+  // **No two of a run's rows share an identity.**
+  claim every later in 0..result.size {
+    every first in 0..later { result[first].identity != result[later].identity }
+  }
+
+  // **A verdict follows its mutant,** whatever its outcome, **and any other starts untriaged.**
+  claim every row in result {
+    if earlier.has(row.identity) {
+      row.trail == earlier[row.identity]
+    } else {
+      row.trail.mark_id is none and row.trail.first_run_id == run_id
+    }
+  }
+
+  // **A verdict lands on at most one row.** The index mark_once_in_a_run meets the condition.
+  claim if carry.is_each_mark_used_once(earlier) {
+    every later in 0..result.size {
+      every first in 0..later {
+        not carry.share_a_mark(result[first].trail, result[later].trail)
+      }
+    }
+  }
+
+  identities = @mutants.map(mutant => mutant.identity.text())
+  prove every later in 0..identities.size {
+    every first in 0..later { identities[first] != identities[later] }
+  } by {
+    identity.texts_differ(@mutants[first].identity, @mutants[later].identity)
+  }
+
+  trails = carry.forward(earlier, identities, run_id)
+  var rows = List<NewMutant>()
+  for at, mutant in @mutants {
+    rows.push(NewMutant {
+      run_id,
+      identity: identities[at],
+      file: mutant.file,
+      line: mutant.reported.line,
+      operator: mutant.reported.operator,
+      original: mutant.reported.original,
+      replacement: mutant.reported.replacement,
+      outcome: mutant.reported.outcome,
+      trail: trails[at],
+    })
+  }
+
+  rows
+}
+
+spec fn describes(row: NewMutant, mutant: Identified) -> Bool {
+  row.identity == mutant.identity.text()
+    and row.file == mutant.file
+    and row.line == mutant.reported.line
+    and row.operator == mutant.reported.operator
+    and row.original == mutant.reported.original
+    and row.replacement == mutant.reported.replacement
+    and row.outcome == mutant.reported.outcome
+}
