@@ -50,6 +50,7 @@
 - A new verdict replaces the old one and its note. If two reviewers mark one mutant, the last wins.
 
 **Queries**
+- A query's id is random, so that no gap shows a private one. They're listed oldest first.
 - A query that can't run, or that tests `verdict` or `outcome` for a value that no survivor can
   have, is refused when it's saved.
 - `contains`, `starts_with` and `like` ignore the case of ASCII letters. Other comparisons, and

@@ -80,5 +80,13 @@ pub Migrations is db.Schema {
         create index saved_query_by_team on saved_query (team_id, id)
         """,
     ),
+    db.step(
+      "add_query_created_at",
+      """
+        alter table saved_query add column created_at timestamptz not null default now();
+        create index saved_query_by_age on saved_query (team_id, created_at, id);
+        drop index saved_query_by_team
+        """,
+    ).ignorable(),
   ]
 }

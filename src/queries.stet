@@ -1,4 +1,5 @@
 // Reviewers' saved queries. One is private to its author until they share it with the team.
+import clock
 import error
 import json { Json }
 import sql { Row }
@@ -13,6 +14,9 @@ import ./mutants
 import ./search { Search }
 
 const max_queries_per_member = 1_000
+
+// Ids are random, since a gap in a series would give away a private query. They fit in a double.
+const id_limit = 1 << 53
 
 pub fn add_routes(edit router: http.Router<Text>) {
   router.change("POST /teams/:team/queries", add_query)
@@ -40,6 +44,7 @@ pub data SavedQuery is Json, Row {
   filter: Text,
   sort: Text,
   is_shared: Bool,
+  created_at: Moment,
 }
 
 // A query that can't run is refused now, and not when a teammate opens it.
@@ -58,14 +63,14 @@ fn add_query(member: Member, edit tx: Tx, new: Draft) -> Created<SavedQuery> {
   }
 
   Created(row.required(tx.execute_one<SavedQuery>("""
-    insert into {mine} (name, "filter", sort, is_shared)
-    values ({new.name}, {new.filter}, {new.sort}, {new.is_shared})
+    insert into {mine} (id, name, "filter", sort, is_shared)
+    values ({clock.random_id(id_limit)}, {new.name}, {new.filter}, {new.sort}, {new.is_shared})
     returning *
     """)))
 }
 
 fn list_queries(member: Member, edit tx: Tx, paging: owned.Wanted<100>) -> Page<SavedQuery> {
-  tx.page<SavedQuery>(access.visible_queries(member), "id", paging.page())
+  tx.page<SavedQuery>(access.visible_queries(member), "created_at, id", paging.page())
 }
 
 pub fn find_query(member: Member, edit tx: Tx, id: Int) -> SavedQuery {

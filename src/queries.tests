@@ -25,6 +25,20 @@ test "a query is hidden, even from an owner, except while it's shared" {
   })
 }
 
+test "queries are listed oldest first, a page at a time, even after a change" {
+  with_server(() => {
+    desk = new_desk()
+    names: List<Text> = ["e", "b", "d", "a", "c"]
+    paths = names.map(name => desk.save_query(desk.owner, query_of("", name: name)))
+    expect desk.owner.put(paths[0], query_of("line > 1", name: "e")).status() == 200
+
+    first = desk.owner.get("{desk.path}/queries?limit=3")
+    rest = desk.owner.get("{desk.path}/queries?after={first.text_at("next")}")
+    expect [0, 1, 2].map(at => first.text_at("items.{at}.name")) == names[..3]
+    expect [0, 1].map(at => rest.text_at("items.{at}.name")) == names[3..]
+  })
+}
+
 test "only its author changes a shared query, and an owner may delete it too" {
   with_server(() => {
     desk = new_desk()
