@@ -37,6 +37,9 @@
 
 **Runs**
 - Each upload is a new run, even for a commit that has one. It's stored whole or not at all.
+- Each team numbers its own runs and mutants, and never uses a number again. So an id means nothing
+  without its team, and no gap counts another team's uploads.
+- A repeat of an upload, by its `idempotency-key`, gets the first reply even once the run is gone.
 - An upload is refused if it repeats a path, has a line past the end of its source, or has a NUL in
   a text that's stored. Sources aren't stored.
 - Deleting a run leaves the verdicts that later runs got from it. Deleting the latest makes the one
@@ -48,6 +51,7 @@
   and never back. It stops at a run where the mutant was given a verdict of its own.
 - A verdict is carried whatever the outcome, so it outlasts a run in which its mutant was killed.
 - A new verdict replaces the old one and its note. If two reviewers mark one mutant, the last wins.
+  The reply shows the mutant as it is by then.
 
 **Queries**
 - A query's id is random, so that no gap shows a private one. They're listed oldest first.

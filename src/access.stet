@@ -152,22 +152,12 @@ Runs is tables.OfTenant {
   tenant_column = "team_id"
 }
 
-pub Runs is row_ids.Table {
-  Key = Int
-  fn column() -> row_ids.Column { Runs.whole().ids_in("id") }
-}
-
 pub type Mutants {}
 
 Mutants is tables.OfTenant {
   name = "mutant"
   fixed = ["run_id", "identity", "first_run_id"]
   tenant_column = "team_id"
-}
-
-pub Mutants is row_ids.Table {
-  Key = Int
-  fn column() -> row_ids.Column { Mutants.whole().ids_in("id") }
 }
 
 pub type Marks {}
@@ -181,6 +171,7 @@ pub fn runs(member: Member) -> sql.Rows<Runs> { Runs.readable(member.team) }
 pub fn mutants(member: Member) -> sql.Writable<Mutants> { Mutants.writable(member.team) }
 pub fn marks(member: Member) -> sql.Writable<Marks> { Marks.writable(member.team) }
 
+pub fn team_for_upload(by: Uploader) -> sql.Writable<Teams> { Teams.writable(by.team) }
 pub fn runs_for_upload(by: Uploader) -> sql.Writable<Runs> { Runs.writable(by.team) }
 pub fn mutants_for_upload(by: Uploader) -> sql.Writable<Mutants> { Mutants.writable(by.team) }
 

@@ -9,6 +9,17 @@ with Keys, KeyChecks = FakeKeys.with_keys([("DATABASE_URL", "".bytes)])
 
 fn set_up_team(name: Str) -> Customer {
   desk = new_desk(name)
+  team = desk.path.trim_prefix("/teams/")
+
+  // The test can only tell whose an id is if the teams' ids are different.
+  helpers.change_database("""
+    update team set (last_run_id, last_mutant_id) =
+      (select count(*) * 1000, count(*) * 100000 from team)
+    where id = {team}
+    """) catch _ {
+    panic("the ids couldn't be moved")
+  }
+
   (reviewer, spare) = (desk.join("{name}-reviewer"), desk.join("{name}-spare", "owner"))
   (machine, _) = desk.add_key()
   (spare_machine, spare_key) = desk.add_key()
@@ -24,7 +35,6 @@ fn set_up_team(name: Str) -> Customer {
   _ = reviewer.get("{shared_query}/results?run={run}")
   _ = reviewer.get("{shared_query}/results.csv?run={run}")
 
-  team = desk.path.trim_prefix("/teams/")
   Customer {
     people: [desk.owner, reviewer, machine],
     never_sees: [

@@ -88,5 +88,43 @@ pub Migrations is db.Schema {
         drop index saved_query_by_team
         """,
     ).ignorable(),
+
+    // Each team numbers its own runs and mutants. An older build would give out ids from the series
+    // that all teams shared, and so put a team's runs out of order.
+    db.step(
+      "key_run_by_team",
+      """
+        alter table run
+          alter column id drop default,
+          drop constraint run_pkey,
+          add primary key (team_id, id)
+        """,
+    ).block_rollback(),
+    db.step(
+      "index_mutant_by_team",
+      "create unique index concurrently if not exists mutant_by_team on mutant (team_id, id)",
+    ),
+    db.step(
+      "key_mutant_by_team",
+      """
+        alter table mutant
+          alter column id drop default,
+          drop constraint mutant_pkey,
+          add primary key using index mutant_by_team
+        """,
+    ),
+
+    // A team that's already here goes on from those series, so a deleted row's id isn't used again.
+    db.step(
+      "add_team_last_ids",
+      """
+        alter table team
+          add column last_run_id bigint not null default 0,
+          add column last_mutant_id bigint not null default 0;
+        update team set
+          last_run_id = (select last_value from run_id_seq),
+          last_mutant_id = (select last_value from mutant_id_seq)
+        """,
+    ),
   ]
 }

@@ -1,8 +1,7 @@
 // A stored mutant, as reviewers see it.
 import json { Json }
 import sql { Row }
-import server/row_ids { Id }
-import ./access { Member, Mutants }
+import ./access { Member }
 import ./upload { Outcome }
 
 pub type Verdict = untriaged | equivalent | ignored | needs_test
@@ -10,7 +9,7 @@ pub Verdict is Json
 pub Verdict is Row
 
 pub data Mutant {
-  id: Id<Mutants>,
+  id: Int,
   run_id: Int,
   identity: Text,
   file: Text,

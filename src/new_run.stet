@@ -16,7 +16,11 @@ pub fn NewRun.new(sent: Upload) -> NewRun {
   NewRun { commit: sent.commit, mutants: sent.identify() }
 }
 
+// The ids that an upload has been given. Its other mutants' follow the first.
+pub data Ids is Row { run: Int, first_mutant: Int }
+
 pub data NewMutant is Row {
+  id: Int,
   run_id: Int,
   identity: Text,
   file: Text,
@@ -29,9 +33,11 @@ pub data NewMutant is Row {
 }
 
 // `earlier` has the trails of the run before, by their identities.
-pub fn NewRun.rows(self, run_id: Int, earlier: Map<Text, Trail>) -> List<NewMutant> {
+pub fn NewRun.rows(self, ids: Ids, earlier: Map<Text, Trail>) -> List<NewMutant> {
   claim result.size == @mutants.size
-  claim every at, row in result { row.run_id == run_id and describes(row, @mutants[at]) }
+  claim every at, row in result {
+    row.id == ids.first_mutant + at and row.run_id == ids.run and describes(row, @mutants[at])
+  }
 
   // **No two of a run's rows share an identity.**
   claim every later in 0..result.size {
@@ -43,7 +49,7 @@ pub fn NewRun.rows(self, run_id: Int, earlier: Map<Text, Trail>) -> List<NewMuta
     if earlier.has(row.identity) {
       row.trail == earlier[row.identity]
     } else {
-      row.trail.mark_id is none and row.trail.first_run_id == run_id
+      row.trail.mark_id is none and row.trail.first_run_id == ids.run
     }
   }
 
@@ -63,11 +69,12 @@ pub fn NewRun.rows(self, run_id: Int, earlier: Map<Text, Trail>) -> List<NewMuta
     identity.texts_differ(@mutants[first].identity, @mutants[later].identity)
   }
 
-  trails = carry.forward(earlier, identities, run_id)
+  trails = carry.forward(earlier, identities, ids.run)
   var rows = List<NewMutant>()
   for at, mutant in @mutants {
     rows.push(NewMutant {
-      run_id,
+      id: ids.first_mutant + at,
+      run_id: ids.run,
       identity: identities[at],
       file: mutant.file,
       line: mutant.reported.line,

@@ -50,7 +50,7 @@ fn list_results(
 ) -> Results {
   wanted = saved_search(member, edit tx, id)
   run = chosen_run(member, edit tx, choice)
-  query = wanted.over(mutants.of_run(member, run.id.value))
+  query = wanted.over(mutants.of_run(member, run.id))
   page = query.page_in<Mutant>(edit tx, paging.page())
   Results {
     run,
@@ -74,7 +74,7 @@ fn export_results(
   (wanted, run, rows) = db.snapshot(tx => {
     saved = saved_search(member, edit tx, id)
     chosen = chosen_run(member, edit tx, choice)
-    in_run = mutants.of_run(member, chosen.id.value)
+    in_run = mutants.of_run(member, chosen.id)
     loaded = match how.engine {
       :database => tx.all<Mutant>(saved.over(in_run).select<Mutant>())
       :memory => tx.all<Mutant>("select * from {in_run} mutant")

@@ -40,7 +40,9 @@ test "a query reads the latest run, unless it's given another of the team's" {
 
     first = desk.upload([file_of(["a < b"], "old.c")])
     _ = desk.upload([file_of(["a < b"], "new.c")])
-    theirs = other.upload([file_of(["a < b"], "theirs.c")])
+
+    // Their first two runs have the same ids as ours.
+    theirs = List.filled_by(3, _ => other.upload([file_of(["a < b"], "theirs.c")]))[2]
     expect places(desk.owner.get(path)) == ["new.c:1"]
     expect places(desk.owner.get("{path}?run={first}")) == ["old.c:1"]
     expect desk.owner.get("{path}?run={theirs}").status() == 404

@@ -6,12 +6,12 @@ import server/db { Page, Tx }
 import server/http { Created }
 import server/owned
 import server/row
-import server/row_ids { Id }
+import server/row_ids
 import server/verbs { Verbs }
-import ./access { Member, Mutants, Owner, Runs, Uploader }
+import ./access { Member, Mutants, Owner, Uploader }
 import ./carry { Trail }
 import ./mutants { Mutant }
-import ./new_run { NewMutant, NewRun }
+import ./new_run { Ids, NewMutant, NewRun }
 import ./upload { Upload }
 import ./verdicts
 
@@ -37,12 +37,16 @@ pub fn add_routes(edit router: http.Router<Text>) {
 }
 
 pub data Run is Json, Row {
-  id: Id<Runs>,
+  id: Int,
   commit: Text,
   uploaded_at: Moment,
   mutants: Int,
   survivors: Int,
 }
+
+// A repeated upload gets its first reply even if the run has gone, since it sent that commit
+// itself.
+pub Run is row_ids.Searchable { skip commit }
 
 // Hashing comes before the transaction, so that the team isn't locked for it.
 fn prepare_run(
@@ -62,7 +66,7 @@ fn add_run(uploader: Uploader, edit tx: Tx, new: NewRun) -> Created<Run> {
   // **What's stored is those rows,** with the verdicts that were read in this transaction.
   claim before Tx.insert_all<Mutants, sql.OneOwner, NewMutant>(_, _, items, _) {
     any latest_trails(_, _) returned earlier {
-      any Tx.execute_one<Run>(_, _) returned some(run) { items == new.rows(run.id.value, earlier) }
+      any take_ids(_, _, _) returned ids { items == new.rows(ids, earlier) }
     }
   }
 
@@ -77,15 +81,25 @@ fn add_run(uploader: Uploader, edit tx: Tx, new: NewRun) -> Created<Run> {
   }
 
   earlier = latest_trails(edit tx, uploader)
+  ids = take_ids(edit tx, uploader, new.mutants.size)
   survivors = new.mutants.count(mutant => upload.surviving.has(mutant.reported.outcome))
   run = row.required(tx.execute_one<Run>("""
-    insert into {runs} (commit, mutants, survivors)
-    values ({new.commit}, {new.mutants.size}, {survivors})
+    insert into {runs} (id, commit, mutants, survivors)
+    values ({ids.run}, {new.commit}, {new.mutants.size}, {survivors})
     returning *
     """))
 
-  _ = tx.insert_all(access.mutants_for_upload(uploader), new.rows(run.id.value, earlier))
+  _ = tx.insert_all(access.mutants_for_upload(uploader), new.rows(ids, earlier))
   Created(run)
+}
+
+// Each team has its own series, since gaps in a shared one would count other teams' uploads.
+fn take_ids(edit tx: Tx, uploader: Uploader, mutant_count: Size) -> Ids {
+  row.required(tx.execute_one<Ids>("""
+    update {access.team_for_upload(uploader)}
+    set last_run_id = last_run_id + 1, last_mutant_id = last_mutant_id + {mutant_count}
+    returning last_run_id as run, last_mutant_id - {mutant_count} + 1 as first_mutant
+    """))
 }
 
 data Earlier is Row { identity: Text, trail: Trail }

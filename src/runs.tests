@@ -60,6 +60,29 @@ test "a retried upload makes one run, even if a reply is lost" {
   })
 }
 
+test "a retried upload doesn't bring back a run that was deleted" {
+  with_server(() => {
+    desk = new_desk()
+    build = desk.owner.with_header("idempotency-key", "build 7")
+    run = build.post("{desk.path}/runs", upload_of([])).int_at("id")
+    expect desk.owner.delete("{desk.path}/runs/{run}").status() == 204
+    expect build.post("{desk.path}/runs", upload_of([])).int_at("id") == run
+    expect desk.owner.get("{desk.path}/runs").int_at("items.size") == 0
+  })
+}
+
+test "each team numbers its own runs and mutants, and never uses an id again" {
+  with_server(() => {
+    (desk, other, files) = (new_desk("ann"), new_desk("bo"), [file_of(["a < b", "c < d"])])
+    expect (desk.upload(files), other.upload(files), desk.upload(files)) == (1, 1, 2)
+    expect desk.owner.delete("{desk.path}/runs/2").status() == 204
+    expect desk.mutants(desk.upload(files)).map(m => (m.run_id, m.id)) == [(3, 5), (3, 6)]
+
+    expect desk.owner.delete("{desk.path}/runs/1").status() == 204
+    expect other.mutants(1).map(m => (m.run_id, m.id)) == [(1, 1), (1, 2)]
+  })
+}
+
 test "only an owner deletes a run" {
   with_server(() => {
     desk = new_desk()
@@ -75,9 +98,10 @@ test "a team with 10,000 runs has to delete one before it uploads another" {
   with_server(() => {
     desk = new_desk()
     helpers.change_database("""
-      insert into run (team_id, commit, mutants, survivors)
-      select team.id, 'old', 0, 0 from team, generate_series(1, 9999)
+      insert into run (id, team_id, commit, mutants, survivors)
+      select n, team.id, 'old', 0, 0 from team, generate_series(1, 9999) n
       """)
+    helpers.change_database("update team set last_run_id = 9999")
     last = desk.upload([])
     expect desk.owner.post("{desk.path}/runs", upload_of([])).status() == 409
     expect desk.owner.delete("{desk.path}/runs/{last}").status() == 204

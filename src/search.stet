@@ -120,7 +120,7 @@ fn rank_of(value: Value) -> Rank {
 // These are the fields that `over` lists.
 fn field_of(mutant: Mutant, name: Str) -> Value? {
   match name {
-    "id" => :int(mutant.id.value)
+    "id" => :int(mutant.id)
     "run_id" => :int(mutant.run_id)
     "identity" => :text(mutant.identity)
     "file" => :text(mutant.file)

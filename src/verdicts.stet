@@ -12,7 +12,7 @@ import ./carry { Trail }
 import ./mutants { Mutant, Verdict }
 
 pub fn add_routes(edit router: http.Router<Text>) {
-  router.change("PUT /teams/:team/mutants/:id/verdict", set_verdict)
+  router.change_then("PUT /teams/:team/mutants/:id/verdict", set_verdict, find_mutant)
 }
 
 type Note = Text where it.size <= 2_000
@@ -20,7 +20,8 @@ data NewMark is Json { verdict: Verdict, note: Note = "" }
 
 data Place is sql.Row { id: Int, run_id: Int, identity: Text, trail: Trail }
 
-fn set_verdict(member: Member, edit tx: Tx, id: Int, new: NewMark) -> Mutant {
+// Returns the mutant's id.
+fn set_verdict(member: Member, edit tx: Tx, id: Int, new: NewMark) -> http.Noted<db.NoNote, Int> {
   place = error.found(tx.find<Place>(access.mutants(member), id))
   reviewer = row.required(tx.one<Text>("select name from {access.myself(member)}"))
   mark_id = row.required(tx.execute_one<Int>("""
@@ -41,7 +42,11 @@ fn set_verdict(member: Member, edit tx: Tx, id: Int, new: NewMark) -> Mutant {
     delete_unused_marks(edit tx, member, access.marks(member).where("id = {replaced}"))
   }
 
-  row.required(tx.find<Mutant>(mutants.of_team(member), id))
+  http.Noted { note: (), reply: id }
+}
+
+fn find_mutant(member: Member, edit tx: Tx, id: Int) -> Mutant? {
+  tx.find<Mutant>(mutants.of_team(member), id)
 }
 
 pub fn delete_unused_marks(edit tx: Tx, member: Member, among: sql.Writable<Marks>) {

@@ -127,12 +127,30 @@ test "deleting a run doesn't change how far a late verdict goes" {
 test "another team's verdicts aren't inherited" {
   with_server(() => {
     (desk, other) = (new_desk("ann"), new_desk("bo"))
-    (ours, theirs) = (upload_lines(desk, block), upload_lines(other, block))
+    (ours, theirs) = (upload_lines(desk, block + block), upload_lines(other, block))
     mark_first(desk, ours, :ignored)
-    expect other.mark(other.owner, desk.mutants(ours)[0], :equivalent).status() == 404
+
+    // The first mutant's id is also one of theirs, and the second's isn't.
+    expect other.mark(other.owner, desk.mutants(ours)[1], :equivalent).status() == 404
+    expect desk.mark(other.owner, desk.mutants(ours)[0], :equivalent).status() == 404
     expect other.verdicts(theirs) == [:untriaged]
     expect other.verdicts(upload_lines(other, block)) == [:untriaged]
+    expect other.mark(other.owner, desk.mutants(ours)[0], :equivalent).status() == 200
     expect desk.verdicts(upload_lines(desk, block)) == [:ignored]
+  })
+}
+
+test "a repeated request doesn't undo a verdict that was given since" {
+  with_server(() => {
+    desk = new_desk()
+    run = upload_lines(desk, block)
+    (ann, mutant) = (desk.owner.with_header("idempotency-key", "click 1"), desk.mutants(run)[0])
+    expect desk.mark(ann, mutant, :ignored).text_at("verdict") == "ignored"
+    mark_first(desk, run, :needs_test)
+    expect desk.mark(ann, mutant, :ignored).text_at("verdict") == "needs_test"
+
+    expect desk.owner.delete("{desk.path}/runs/{run}").status() == 204
+    expect desk.mark(ann, mutant, :ignored).status() == 409
   })
 }
 
