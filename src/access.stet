@@ -31,13 +31,29 @@ pub type Seats = tables.Seats<Seat>
 
 data InTeam { team: Text }
 
+// Fails with 404 if they have none. Claims can name this, but not the library's function.
+fn find_seat(edit tx: Tx, who: auth.Owner, team_id: Str) -> (owned.Tenant, Seat) {
+  Seats.admit_in(edit tx, who, team_id)
+}
+
 // A person in the team, in either role.
 pub check Member { team: owned.Tenant, me: auth.Owner, role: Role }
 
 pub Member is verbs.Caller<Text> {
   checks = ["member"]
   fn admit(take by: SignedIn<Text>, given: InTeam, edit tx: Tx) -> Member {
-    (team, seat) = Seats.admit_in(edit tx, by.owner(), given.team)
+    // **A member has a seat in the team that they named.** It isn't a key's, and has their role.
+    claim if succeeds {
+      result.me.id == by.owner().id and any find_seat(_, who, id) returned (team, seat) {
+        who.id == result.me.id
+          and id == given.team
+          and identical(team, result.team)
+          and seat.role is not :builder
+          and (result.role is :owner) == (seat.role is :owner)
+      }
+    }
+
+    (team, seat) = find_seat(edit tx, by.owner(), given.team)
     role: Role = match seat.role {
       :builder => fail error.forbidden("a key can only upload runs")
       :reviewer => :reviewer
@@ -54,7 +70,13 @@ pub check Uploader { team: owned.Tenant }
 pub Uploader is verbs.Caller<Text> {
   checks = ["member or key"]
   fn admit(take by: SignedIn<Text>, given: InTeam, edit tx: Tx) -> Uploader {
-    Uploader { team: Seats.admit_in(edit tx, by.owner(), given.team).0 }
+    claim if succeeds {
+      any find_seat(_, who, id) returned (team, _) {
+        who.id == by.owner().id and id == given.team and identical(team, result.team)
+      }
+    }
+
+    Uploader { team: find_seat(edit tx, by.owner(), given.team).0 }
   }
 }
 
@@ -63,6 +85,13 @@ pub check Owner { pub readonly member: Member, pub readonly session: SignedIn<Te
 pub Owner is verbs.Caller<Text> {
   checks = ["member", "owner"]
   fn admit(take by: SignedIn<Text>, given: InTeam, edit tx: Tx) -> Owner {
+    claim if succeeds {
+      result.member.role is :owner
+        and any Member.admit(who, asked, _) returned admitted {
+          who.id == (old by).id and asked.team == given.team and identical(admitted, result.member)
+        }
+    }
+
     member = Member.admit(copy by, given, edit tx)
     if member.role is not :owner { fail error.forbidden("only the team's owners may do that") }
     Owner { member, session: by }
@@ -168,8 +197,11 @@ Marks is tables.OfTenant {
 }
 
 pub fn runs(member: Member) -> sql.Rows<Runs> { Runs.readable(member.team) }
-pub fn mutants(member: Member) -> sql.Writable<Mutants> { Mutants.writable(member.team) }
-pub fn marks(member: Member) -> sql.Writable<Marks> { Marks.writable(member.team) }
+pub fn mutants(member: Member) -> sql.Rows<Mutants> { Mutants.readable(member.team) }
+pub fn marks(member: Member) -> sql.Rows<Marks> { Marks.readable(member.team) }
+
+pub fn editable_mutants(member: Member) -> sql.Writable<Mutants> { Mutants.writable(member.team) }
+pub fn editable_marks(member: Member) -> sql.Writable<Marks> { Marks.writable(member.team) }
 
 pub fn team_for_upload(by: Uploader) -> sql.Writable<Teams> { Teams.writable(by.team) }
 pub fn runs_for_upload(by: Uploader) -> sql.Writable<Runs> { Runs.writable(by.team) }

@@ -9,6 +9,7 @@ import server/db { Db }
 import server/http
 import server/session
 import server/session_sql
+import ./access { Member, Owner, Uploader }
 import ./accounts
 import ./build_keys
 import ./database
@@ -18,7 +19,42 @@ import ./runs
 import ./teams
 import ./verdicts
 
+// **A team's rows are only changed for a caller who was admitted in the same transaction,** which
+// has therefore locked the team. Only these and `start_team` let a statement write to them.
+claim before access.team_for_upload(by) inside db.change { is_admitted_uploader(by) }
+claim before access.runs_for_upload(by) inside db.change { is_admitted_uploader(by) }
+claim before access.mutants_for_upload(by) inside db.change { is_admitted_uploader(by) }
+claim before access.editable_mutants(by) inside db.change { is_admitted(by) }
+claim before access.editable_marks(by) inside db.change { is_admitted(by) }
+claim before access.own_queries(by) inside db.change { is_admitted(by) }
+claim before access.delete_query(_, by, _) inside db.change { is_admitted(by) }
+claim before access.remove_person(_, by, _) inside db.change { is_admitted(by) }
+claim before access.delete_run(_, by, _) inside db.change { is_admitted_owner(by) }
+claim before access.editable_seats(by) inside db.change { is_admitted_owner(by) }
+claim before access.key_rights(by) inside db.change { is_admitted_owner(by) }
+claim before access.revoke_key(_, by, _) inside db.change { is_admitted_owner(by) }
+
+spec fn is_admitted_uploader(uploader: Uploader) -> Bool {
+  any Uploader.admit(_, _, _) returned admitted { identical(admitted, uploader) }
+}
+
+spec fn is_admitted(member: Member) -> Bool {
+  any Member.admit(_, _, _) returned admitted { identical(admitted, member) }
+}
+
+spec fn is_admitted_owner(owner: Owner) -> Bool {
+  any Owner.admit(_, _, _) returned admitted { identical(admitted, owner) }
+}
+
 fn add_routes(edit router: http.Router<Text>) {
+  // **All but three routes need a session or a key.**
+  claim before http.Router.adds(_, route, _) {
+    route.entry is :credential
+      or route.text == "POST /accounts"
+      or route.text == "POST /login"
+      or route.text == "GET /healthz"
+  }
+
   accounts.add_routes(edit router)
   teams.add_routes(edit router)
   build_keys.add_routes(edit router)

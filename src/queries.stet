@@ -78,6 +78,9 @@ pub fn find_query(member: Member, edit tx: Tx, id: Int) -> SavedQuery {
 }
 
 fn replace_query(member: Member, edit tx: Tx, id: Int, new: Draft) -> SavedQuery {
+  // The 403 mustn't come first, or it would be the reply for a query that's hidden from the caller.
+  claim before access.own_queries(_) { was_found(member, id) }
+
   _ = find_query(member, edit tx, id)
   new.validate(member)
   tx.execute_one<SavedQuery>("""
@@ -89,6 +92,12 @@ fn replace_query(member: Member, edit tx: Tx, id: Int, new: Draft) -> SavedQuery
 }
 
 fn delete_query(member: Member, edit tx: Tx, id: Int) {
+  claim before access.delete_query(_, by, deleted) { was_found(by, deleted) }
+
   _ = find_query(member, edit tx, id)
   access.delete_query(edit tx, member, id)
+}
+
+spec fn was_found(member: Member, id: Int) -> Bool {
+  any find_query(by, _, sought) returned _ { identical(by, member) and sought == id }
 }

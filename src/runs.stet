@@ -125,5 +125,5 @@ fn list_mutants(member: Member, edit tx: Tx, id: Int, paging: owned.Wanted<1000>
 // Later runs keep the verdicts that were carried to them.
 fn delete_run(owner: Owner, edit tx: Tx, id: Int) {
   access.delete_run(edit tx, owner, id)
-  verdicts.delete_unused_marks(edit tx, owner.member, access.marks(owner.member))
+  verdicts.delete_unused_marks(edit tx, owner.member, access.editable_marks(owner.member))
 }

@@ -25,7 +25,7 @@ fn set_verdict(member: Member, edit tx: Tx, id: Int, new: NewMark) -> http.Noted
   place = error.found(tx.find<Place>(access.mutants(member), id))
   reviewer = row.required(tx.one<Text>("select name from {access.myself(member)}"))
   mark_id = row.required(tx.execute_one<Int>("""
-    insert into {access.marks(member)} (verdict, note, reviewer)
+    insert into {access.editable_marks(member)} (verdict, note, reviewer)
     values ({new.verdict}, {new.note}, {reviewer})
     returning id
     """))
@@ -33,13 +33,13 @@ fn set_verdict(member: Member, edit tx: Tx, id: Int, new: NewMark) -> http.Noted
   // Builds don't wait for reviewers, so later runs may be here already. The verdict goes on through
   // those that have the same mark as this one, and so stops at one that was given its own.
   tx.must_change("""
-    update {access.mutants(member)} set mark_id = {mark_id}
+    update {access.editable_mutants(member)} set mark_id = {mark_id}
     where identity = {place.identity} and first_run_id = {place.trail.first_run_id}
       and run_id >= {place.run_id} and mark_id is not distinct from {place.trail.mark_id}
     """)
 
   if place.trail.mark_id is some(replaced) {
-    delete_unused_marks(edit tx, member, access.marks(member).where("id = {replaced}"))
+    delete_unused_marks(edit tx, member, access.editable_marks(member).where("id = {replaced}"))
   }
 
   http.Noted { note: (), reply: id }
