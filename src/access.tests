@@ -44,7 +44,12 @@ fn set_up_team(name: Str) -> Customer {
       ([reviewer, machine], "select * from st_seat where tenant = {team} and role <> 'reviewer'"),
       ([machine], "select * from mark"),
     ],
-    refused: [(reviewer, "/teams/:team/keys/*"), (reviewer, "DELETE /teams/:team/runs/*")],
+    refused: [
+      (reviewer, "/teams/:team/keys/*"),
+      (reviewer, "DELETE /teams/:team/runs/*"),
+      (machine, "GET PUT PATCH DELETE /* except /healthz"),
+      (machine, "POST /* except /teams/:team/runs /accounts /login"),
+    ],
     leavers: [
       (spare, desk.owner.new_request("DELETE", desk.member_path("{name}-spare"), "")),
       (spare_machine, desk.owner.new_request("DELETE", spare_key, "")),

@@ -1,12 +1,34 @@
+import error
 import keys { FakeKeys }
 import sql
 import server/scenarios
 import server/test_db
-import ./helpers { Desk, file_of, sign_up }
+import ./helpers { Desk, change_database, file_of, new_desk, sign_up, with_server }
 import ./main
 
 with scenarios
 with Keys, KeyChecks = FakeKeys.with_keys([("DATABASE_URL", "".bytes)])
+
+// The proof that a verdict lands on at most one mutant relies on the second of these.
+test "the database refuses an identity, or a verdict, on two mutants of one run" {
+  with_server(() => {
+    desk = new_desk()
+    run = desk.upload([file_of(["a < b", "c < d"])])
+    expect desk.mark(desk.owner, desk.mutants(run)[0], :ignored).status() == 200
+
+    expect change_database("update mutant set identity = 'same'") fails error.Error {
+      code: "23505",
+      ..,
+    }
+
+    expect change_database("update mutant set mark_id = (select id from mark)") fails error.Error {
+      code: "23505",
+      ..,
+    }
+
+    expect desk.verdicts(run) == [:ignored, :untriaged]
+  })
+}
 
 // Run 3 and its mutant were deleted.
 const old_rows: Sql = """
@@ -25,7 +47,7 @@ const old_rows: Sql = """
 test "a team from before ids were its own keeps them, and its verdicts go on being carried" {
   test_db.run(main.main, Migrations.steps[..11], inserts: [old_rows], scene: () => {
     desk = Desk { owner: sign_up("ann"), path: "/teams/tenant:old" }
-    helpers.change_database(
+    change_database(
       "insert into st_seat (tenant, who, role) select 'tenant:old', id, 'owner' from st_member"
     )
 

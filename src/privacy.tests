@@ -27,6 +27,22 @@ test "nobody in the team can tell that someone has a private query" {
   })
 }
 
+test "a query that's no longer shared can't be told from one that was deleted" {
+  set_time_limit(10m)
+  two_worlds.run(with_server, worlds => {
+    desk = new_desk()
+    bo = desk.join("bo")
+    path = desk.save_query(bo, query_of("", is_shared: true))
+    expect desk.owner.get(path).status() == 200
+    _ = worlds.secretly_either(
+      owner: bo,
+      outsiders: [desk.owner],
+      () => bo.put(path, query_of("line > 0", name: "Hunch")),
+      () => bo.delete(path),
+    )
+  })
+}
+
 // Both teams have the same code, so their mutants have the same identity.
 fn do_a_days_work(desk: Desk, verdict: Verdict) -> Reply {
   (machine, _) = desk.add_key()

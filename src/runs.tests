@@ -1,4 +1,5 @@
 import keys { FakeKeys }
+import tasks
 import server/scenarios
 import ./helpers { file_of, new_desk, upload_of, with_server }
 
@@ -80,6 +81,19 @@ test "each team numbers its own runs and mutants, and never uses an id again" {
 
     expect desk.owner.delete("{desk.path}/runs/1").status() == 204
     expect other.mutants(1).map(m => (m.run_id, m.id)) == [(1, 1), (1, 2)]
+  })
+}
+
+test "uploads that arrive together get ids of their own, and one verdict reaches them all" {
+  set_time_limit(120s)
+  with_server(() => {
+    (desk, files) = (new_desk(), [file_of(["a < b", "c < d"])])
+    runs = simulate(only: [], () => tasks.map_index(3, _ => desk.upload(files))).sorted()
+    expect runs == [1, 2, 3]
+
+    expect desk.mark(desk.owner, desk.mutants(1)[0], :ignored).status() == 200
+    expect runs.flat_map(run => desk.mutants(run)).map(m => (m.id, m.verdict == :ignored))
+      == [(1, true), (2, false), (3, true), (4, false), (5, true), (6, false)]
   })
 }
 
