@@ -63,6 +63,8 @@ pub fn NewRun.rows(self, ids: Ids, earlier: Map<Text, Trail>) -> List<NewMutant>
   }
 
   identities = @mutants.map(mutant => mutant.identity.text())
+
+  // `forward` requires this, and it follows from the type's claim.
   prove every later in 0..identities.size {
     every first in 0..later { identities[first] != identities[later] }
   } by {

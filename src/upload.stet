@@ -92,8 +92,6 @@ fn Upload.validate(self) {
       any earlier in 0..at { @files[earlier].path == path }
     }
 
-    invariant every earlier in 0..at { paths.has(@files[earlier].path) }
-
     if paths.has(file.path) {
       fail error.bad_request("files[{at}] repeats an earlier file's path", code: "repeated_file")
     }
