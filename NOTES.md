@@ -24,7 +24,7 @@
 4. A mutant whose identity matches nothing in the earlier run starts untriaged.
 5. A saved query returns the same mutants whether it runs in the database or on rows in memory.
 6. Nobody outside my team sees or changes our runs, verdicts or queries, and nobody else sees a
-   query of mine until I share it.
+   query of mine until I share it. No count, order, id or refusal gives any of them away.
 7. A build machine's key can only upload runs, only to its own team, and only until it's revoked.
 
 ## Other rules
@@ -65,7 +65,8 @@
 - In a sheet, a cell that a spreadsheet would run or convert, such as `== 3`, has a `'` before it.
 
 **Teams**
-- An owner adds someone by their account's exact name, without asking them. They can leave.
+- An owner adds someone by their account's exact name, without asking them. They can leave. So
+  anyone can find out whether a name has an account.
 - A team always keeps an owner.
 - When someone leaves, their private queries are deleted. Their shared queries, their verdicts and
   the keys that they made stay.

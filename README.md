@@ -13,6 +13,9 @@ when its code moves. NOTES.md has the open questions about SPEC.md, and the fine
 It listens on `HOST` and `PORT`, which are 127.0.0.1 and 8080 unless you set them. Set `HOSTS` to
 the names that it's called by. Anyone who can reach it can sign up, but sees only their own teams.
 
+Once this build has migrated a database, one from before teams numbered their own runs can't store
+an upload there, and won't start again.
+
 ## A first session
 ```sh
 desk=http://127.0.0.1:8080
@@ -71,22 +74,41 @@ parentheses. A blank one finds every survivor. A sort lists fields, as in `file,
 A mutant's identity is a fingerprint of its file, its mutation and its surrounding lines, followed
 by a number.
 
-**Proved,** for every input:
-- Inserting, deleting or changing lines outside a mutant's surroundings leaves its fingerprint as it
-  was. Its number is how many mutants before it have the same fingerprint, so no others affect it.
-- No two mutants of a run get the same fingerprint and number.
-- At an upload, a mutant that's among the earlier run's gets the verdict that it had there, and any
-  other starts untriaged. If identities don't repeat, and no verdict was on two of the earlier run's
-  mutants, none lands on two of the new one's.
+**Proved of an upload,** from its decoded body to the rows that are handed to the database:
+- It gets identities unless it has over 100,000 mutants, repeats a path or has a line past the end
+  of its source. Every mutant then becomes one row, with its file, line, code and outcome as sent.
+- Each has the fingerprint of its own file and line. Inserting, deleting or changing lines outside
+  its surroundings leaves that as it was. Its number is how many mutants before it have the same
+  fingerprint, so no others affect it.
+- No two rows have the same identity, as it's written in the database.
+- A mutant that's among those loaded from the earlier run gets the verdict that it had there,
+  whatever its outcome, and any other starts untriaged. If no verdict was on two of those, none
+  lands on two of the new rows.
+
+**Proved of the routes:**
+- All but signing up, logging in and `/healthz` need a session or a key.
+- A caller is admitted to a team only if the library finds their seat in it. A key's seat only
+  admits an uploader, and only an owner's admits an owner.
+- Each function that allows a write to a team's rows, apart from starting the team, is only called
+  for someone who was admitted in the same transaction. src/main.stet lists those functions.
+- A query is only replaced or deleted after it's been looked up for the caller.
+
+These are for calls that return, and they trust the server library. No proof sees what a SQL
+statement does, so none says that a reply keeps teams or private queries apart.
 
 **Checked by the database** at every write: no identity, and no verdict, is on two mutants of a run.
 
 **Only tested:**
-- The code around those proofs: splitting and normalizing lines, that different code gets different
-  fingerprints, putting mutants in order, writing an identity as text, and loading the earlier run.
+- What the proofs of an upload stop at: reading its JSON, normalizing a line, that different code
+  gets different fingerprints, the order of files and of mutants on one line, giving out ids,
+  loading the earlier run, and the insert itself.
 - That a verdict reaches runs that were uploaded before it was given, or at the same time. Random
-  histories are compared with a model.
+  histories with two files, twins, every outcome and deleted runs are compared with a model.
 - That a query gives the same mutants, in the same order, in the database and in memory. Hundreds of
   random and odd queries are compared.
 - That teams are kept apart on every route, and what each role and key may do.
-- The sheets, the limits, and the largest uploads, which test/largest_run.py sends to the program.
+- That no count, order, id or refusal gives away a private query, or a team's work. A few scenes are
+  played with the secret and without it, and an outsider's replies have to match to the byte. How
+  long a reply takes isn't compared.
+- The sheets, the other limits, and the largest uploads, which test/largest_run.py sends to the
+  program.
