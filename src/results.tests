@@ -88,3 +88,18 @@ test "a sheet has the query's mutants in its order, and no cell runs as a formul
     expect desk.join("bo").get(path).status() == 404
   })
 }
+
+test "a search that would keep the database busy with one mutant is refused" {
+  with_server(() => {
+    desk = new_desk()
+    var file = file_of(["a < b"])
+    file.mutants[0].original = "a".repeat(60_000)
+    file.mutants[0].replacement = "%{"a".repeat(30_000)}b"
+    _ = desk.upload([file])
+
+    path = "{desk.save_query(desk.owner, query_of("original like replacement"))}/results"
+    for ending in ["", ".csv", ".csv?engine=memory"] {
+      expect desk.owner.get("{path}{ending}").status() == 422
+    }
+  })
+}
