@@ -1,33 +1,9 @@
 #!/usr/bin/env python3
 """Sends the largest uploads that the limits allow through the built program, and each route after them."""
-import csv, io, json, os, subprocess, time, urllib.error, urllib.parse, urllib.request
+import csv, io
+from desk import call, mutant, running
 
-URL = os.environ["URL"]
 MAX_BYTES, MAX_MUTANTS, MAX_SOURCE = 32 << 20, 100_000, 4 << 20
-
-
-def call(method, path, token="", body=None, status=200):
-    request = urllib.request.Request(URL + path, method=method)
-    if token:
-        request.add_header("authorization", "Bearer " + token)
-    if body is not None:
-        request.data = json.dumps(body, separators=(",", ":")).encode()
-        request.add_header("content-type", "application/json")
-
-    began = time.monotonic()
-    try:
-        reply = urllib.request.urlopen(request, timeout=150)
-    except urllib.error.HTTPError as refusal:
-        reply = refusal
-    content = reply.read()
-    print(f"{time.monotonic() - began:5.2f}s {method} {path[-40:]}: "
-          f"{len(request.data or b'')} bytes in, {len(content)} out", flush=True)
-    assert reply.status == status, (reply.status, content[:300])
-    return json.loads(content) if "json" in reply.headers.get("content-type", "") else content
-
-
-def mutant(line, original="<"):
-    return {"line": line, "operator": "boundary", "original": original, "replacement": "<=", "outcome": "survived"}
 
 
 def ordinary_files(lines_on_top):
@@ -88,15 +64,5 @@ def check():
     upload([{"path": "a", "source": "x" * (MAX_SOURCE + 1), "mutants": []}], 400)
 
 
-server = subprocess.Popen([os.environ["PROGRAM"]])
-try:
-    for attempt in range(300):
-        try:
-            call("GET", "/healthz")
-            break
-        except (urllib.error.URLError, AssertionError):
-            time.sleep(0.1)
+with running():
     check()
-finally:
-    server.terminate()
-    server.wait()

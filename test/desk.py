@@ -1,0 +1,50 @@
+"""What the scripts share: a client, and the built program to call with it."""
+import contextlib, json, os, subprocess, time, urllib.error, urllib.request
+
+URL = os.environ["URL"]
+
+
+def send(method, path, token="", body=None):
+    """Returns the reply's status and its content."""
+    request = urllib.request.Request(URL + path, method=method)
+    if token:
+        request.add_header("authorization", "Bearer " + token)
+    if body is not None:
+        request.data = json.dumps(body, separators=(",", ":")).encode()
+        request.add_header("content-type", "application/json")
+
+    began = time.monotonic()
+    try:
+        reply = urllib.request.urlopen(request, timeout=150)
+    except urllib.error.HTTPError as refusal:
+        reply = refusal
+    content = reply.read()
+    print(f"{time.monotonic() - began:5.2f}s {method} {path[-40:]}: "
+          f"{len(request.data or b'')} bytes in, {len(content)} out", flush=True)
+    return reply.status, json.loads(content) if "json" in reply.headers.get("content-type", "") else content
+
+
+def call(method, path, token="", body=None, status=200):
+    found, content = send(method, path, token, body)
+    assert found == status, (found, str(content)[:300])
+    return content
+
+
+def mutant(line, original="<", replacement="<="):
+    return {"line": line, "operator": "boundary", "original": original, "replacement": replacement, "outcome": "survived"}
+
+
+@contextlib.contextmanager
+def running():
+    server = subprocess.Popen([os.environ["PROGRAM"]])
+    try:
+        for attempt in range(300):
+            try:
+                call("GET", "/healthz")
+                break
+            except (urllib.error.URLError, AssertionError):
+                time.sleep(0.1)
+        yield
+    finally:
+        server.terminate()
+        server.wait()
