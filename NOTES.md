@@ -75,5 +75,7 @@
 - An upload can have 32 MiB, 100,000 mutants, and 4 MiB for one source. Any other body can have 64 KiB.
 - In bytes, a path can have 1,000, a commit or an operator 200, a note 2,000, a filter 4,000 and a
   sort 200. A team's or a query's name, or a key's label, can have 100 characters.
+- A query gets 422 on a run whose longest `original` or `replacement` could take it over a billion
+  steps for one mutant. A `contains` or a `like` costs the two texts' sizes multiplied together.
 - A team can keep 10,000 runs and 1,000 keys, and each member 1,000 queries in it. Someone who owns
   100 teams can't start another.

@@ -11,7 +11,7 @@ import ./access { Member }
 import ./mutants { Mutant }
 import ./queries
 import ./runs { Run }
-import ./search { Search }
+import ./search { Longest, Search }
 import ./sheet
 
 // A sheet is built in memory, and may have all of the largest run.
@@ -34,9 +34,19 @@ fn chosen_run(member: Member, edit tx: Tx, choice: RunChoice) -> Run {
     else fail error.not_found("the team has no runs")
 }
 
-fn saved_search(member: Member, edit tx: Tx, id: Int) -> Search {
+// Returns a saved query's search, and a run that it's safe to try it on.
+fn search_and_run(member: Member, edit tx: Tx, id: Int, choice: RunChoice) -> (Search, Run) {
   saved = queries.find_query(member, edit tx, id)
-  Search.parse(saved.filter, saved.sort)
+  wanted = Search.parse(saved.filter, saved.sort)
+  run = chosen_run(member, edit tx, choice)
+  wanted.check_cost(row.required(tx.one<Longest>("""
+    select
+      coalesce(max(octet_length(original)), 0) as original,
+      coalesce(max(octet_length(replacement)), 0) as replacement
+    from {access.mutants(member)} where run_id = {run.id}
+    """)))
+
+  (wanted, run)
 }
 
 data Results is Json { run: Run, total: Int, items: List<Mutant>, next: Text? }
@@ -48,8 +58,7 @@ fn list_results(
   choice: RunChoice,
   paging: owned.Wanted<1000>,
 ) -> Results {
-  wanted = saved_search(member, edit tx, id)
-  run = chosen_run(member, edit tx, choice)
+  (wanted, run) = search_and_run(member, edit tx, id, choice)
   query = wanted.over(mutants.of_run(member, run.id))
   page = query.page_in<Mutant>(edit tx, paging.page())
   Results {
@@ -72,8 +81,7 @@ fn export_results(
   how: EngineChoice,
 ) -> http.Response {
   (wanted, run, rows) = db.snapshot(tx => {
-    saved = saved_search(member, edit tx, id)
-    chosen = chosen_run(member, edit tx, choice)
+    (saved, chosen) = search_and_run(member, edit tx, id, choice)
     in_run = mutants.of_run(member, chosen.id)
     loaded = match how.engine {
       :database => tx.all<Mutant>(saved.over(in_run).select<Mutant>())

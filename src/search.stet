@@ -1,6 +1,6 @@
 // A filter and a sort order over a run's survivors.
 import error
-import filters { Filter, Sort, Value }
+import filters { Filter, Operand, Sort, Value }
 import sql
 import server/db_query { column }
 import ./mutants { Mutant, Verdict }
@@ -66,6 +66,47 @@ pub fn Search.over(self, rows: sql.Rows<Mutant>) -> db_query.Query {
       rule: is_survivor(),
     ),
   )
+}
+
+// The sizes of a run's longest code, in bytes. No other text of a mutant's is over
+// `max_short_text`.
+pub data Longest is sql.Row { original: Int, replacement: Int }
+
+const max_short_text = 2_000
+const max_steps = 1_000_000_000  // That takes about two seconds.
+
+// Postgres can't be stopped in the middle of a row, even once its caller has gone. So this fails if
+// testing just one mutant might take long.
+pub fn Search.check_cost(self, longest: Longest) {
+  if steps(@filter, longest) > max_steps {
+    fail error.new(
+      422,
+      "this run's code is too long for that search, so search it for less text",
+      code: "too_costly",
+    )
+  }
+}
+
+// Returns about how many bytes may be compared to test one mutant.
+fn steps(filter: Filter, longest: Longest) -> Int {
+  match filter {
+    :all_of(parts) | :any_of(parts) | :none_of(parts) => parts.sum(part => steps(part, longest))
+    :compare(text, :contains | :like, pattern) =>
+      (size_of(text, longest) + 1) * (size_of(pattern, longest) + 1)
+    :compare(left, _, right) => size_of(left, longest) + size_of(right, longest)
+    :one_of(operand, values) => size_of(operand, longest) * values.size
+    :is_null(_) | :exists(_, _) => 0
+  }
+}
+
+fn size_of(operand: Operand, longest: Longest) -> Int {
+  match operand {
+    :field(name) if name.text == "original" => longest.original
+    :field(name) if name.text == "replacement" => longest.replacement
+    :field(_) => max_short_text
+    :value(:text(text)) => text.size
+    :value(_) => 0
+  }
 }
 
 fn is_survivor() -> Filter {
