@@ -34,6 +34,32 @@ def mutant(line, original="<", replacement="<="):
     return {"line": line, "operator": "boundary", "original": original, "replacement": replacement, "outcome": "survived"}
 
 
+def sign_up(name):
+    """Returns a session's token."""
+    return call("POST", "/accounts", body={"name": name, "password": "a long password"})["token"]
+
+
+def start_team(token):
+    """Returns the path that the team's routes begin with."""
+    return "/teams/" + call("POST", "/teams", token, {"name": "Compiler"}, 201)["id"]
+
+
+@contextlib.contextmanager
+def database():
+    """Gives a function that runs a statement and returns its output, all in one session."""
+    command = ["psql", "-XAtq", "-v", "ON_ERROR_STOP=1", os.environ["DATABASE_URL"]]
+    with subprocess.Popen(command, stdin=subprocess.PIPE, stdout=subprocess.PIPE, text=True) as psql:
+        def run(statement):
+            print(statement + ";\n\\echo .", file=psql.stdin, flush=True)
+            output = ""
+            while (line := psql.stdout.readline()) != ".\n":
+                assert line, "psql has stopped"
+                output += line
+            return output.strip()
+
+        yield run
+
+
 @contextlib.contextmanager
 def running():
     server = subprocess.Popen([os.environ["PROGRAM"]])

@@ -2,7 +2,7 @@
 """Runs each kind of search on the text that's slowest for it. Postgres can't be stopped in the middle
 of a row, so a search of one mutant has to be quick, or else be refused."""
 import itertools, time
-from desk import call, mutant, running, send
+from desk import call, mutant, running, send, sign_up, start_team
 
 OPERATORS = ["=", "<", "contains", "starts_with", "like"]
 ENDINGS = ["", ".csv", ".csv?engine=memory"]
@@ -26,8 +26,8 @@ def filters():
 
 
 def check():
-    ann = call("POST", "/accounts", body={"name": "ann", "password": "a long password for ann"})["token"]
-    team = "/teams/" + call("POST", "/teams", ann, {"name": "Compiler"}, 201)["id"]
+    ann = sign_up("ann")
+    team = start_team(ann)
 
     def upload(size, pattern_size):
         file = {"path": "a.c", "source": "x", "mutants": [mutant(1, "a" * size, near_miss(pattern_size))]}

@@ -1,0 +1,25 @@
+#!/usr/bin/env python3
+"""All teams share the database's connections, so one caller's slow requests mustn't take them all."""
+import time
+from concurrent.futures import ThreadPoolExecutor
+from desk import call, database, mutant, running, send, sign_up, start_team
+
+CROWD = 24  # The program has 16 connections.
+RUN = {"commit": "c0ffee", "files": [{"path": "a.c", "source": "a < b", "mutants": [mutant(1)]}]}
+
+with running(), ThreadPoolExecutor(CROWD + 1) as threads, database() as sql:
+    ann, bo = sign_up("ann"), sign_up("bo")
+    quiet, busy = start_team(ann), start_team(bo)
+    call("POST", busy + "/runs", bo, RUN, 201)
+    query = f"{busy}/queries/{call('POST', busy + '/queries', bo, {'name': 'q', 'filter': ''}, 201)['id']}"
+
+    def crowd(method, path, token, body=None):
+        """Returns the statuses of many requests that are held up. Meanwhile another team has to be served."""
+        sql("begin; lock table mutant")
+        replies = [threads.submit(send, method, path, token, body) for _ in range(CROWD)]
+        time.sleep(1)
+        threads.submit(call, "POST", quiet + "/queries", ann, {"name": "q", "filter": ""}, 201).result(timeout=10)
+        sql("commit")
+        return [reply.result()[0] for reply in replies]
+
+    assert crowd("GET", query + "/results", bo) == [200] * CROWD
