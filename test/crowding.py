@@ -2,7 +2,7 @@
 """All teams share the database's connections, so one caller's slow requests mustn't take them all."""
 import time
 from concurrent.futures import ThreadPoolExecutor
-from desk import call, database, mutant, running, send, sign_up, start_team
+from desk import PASSWORD, call, database, mutant, running, send, sign_up, start_team
 
 CROWD = 24  # The program has 16 connections.
 RUN = {"commit": "c0ffee", "files": [{"path": "a.c", "source": "a < b", "mutants": [mutant(1)]}]}
@@ -23,3 +23,11 @@ with running(), ThreadPoolExecutor(CROWD + 1) as threads, database() as sql:
         return [reply.result()[0] for reply in replies]
 
     assert crowd("GET", query + "/results", bo) == [200] * CROWD
+    assert crowd("GET", query + "/results.csv", bo) == [200] * CROWD
+    assert crowd("GET", busy + "/runs/1/mutants", bo) == [200] * CROWD
+    assert crowd("PUT", busy + "/mutants/1/verdict", bo, {"verdict": "ignored"}) == [200] * CROWD
+
+    # Builds that finish together share a key, and each of them has to get its run stored.
+    key = call("POST", busy + "/keys", bo, {"label": "CI", "password": PASSWORD}, 201)["key"]
+    assert crowd("POST", busy + "/runs", key, RUN) == [201] * CROWD
+    assert sorted(crowd("DELETE", busy + "/runs/1", bo)) == [204] + [404] * (CROWD - 1)

@@ -2,6 +2,7 @@
 import contextlib, json, os, subprocess, time, urllib.error, urllib.request
 
 URL = os.environ["URL"]
+PASSWORD = "a long password"
 
 
 def send(method, path, token="", body=None):
@@ -36,7 +37,7 @@ def mutant(line, original="<", replacement="<="):
 
 def sign_up(name):
     """Returns a session's token."""
-    return call("POST", "/accounts", body={"name": name, "password": "a long password"})["token"]
+    return call("POST", "/accounts", body={"name": name, "password": PASSWORD})["token"]
 
 
 def start_team(token):
