@@ -79,3 +79,5 @@
   steps for one mutant. A `contains` or a `like` costs the two texts' sizes multiplied together.
 - A team can keep 10,000 runs and 1,000 keys, and each member 1,000 queries in it. Someone who owns
   100 teams can't start another.
+- An account or a key runs four requests at a time, and its others wait their turn. One gets 429 if
+  it has waited two minutes, or if its caller already has 100 open.

@@ -17,6 +17,7 @@ import ./queries
 import ./results
 import ./runs
 import ./teams
+import ./turns
 import ./verdicts
 
 // **A team's rows are only changed for a caller who was admitted in the same transaction,** which
@@ -83,7 +84,15 @@ pub fn main() {
 
   cores.each(config.core_count(port), _ => {
     with Db = opened, session.Sessions = session_sql.in_db() {
-      http.serve(host, port, http_config, accounts.sign_in, http.json_errors, add_routes)
+      http.serve(
+        host,
+        port,
+        http_config,
+        accounts.sign_in,
+        http.json_errors,
+        add_routes,
+        order: turns.TakeTurns {},
+      )
     }
   })
 }

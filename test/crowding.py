@@ -1,13 +1,15 @@
 #!/usr/bin/env python3
 """All teams share the database's connections, so one caller's slow requests mustn't take them all."""
 import time
-from concurrent.futures import ThreadPoolExecutor
+from concurrent.futures import ThreadPoolExecutor, as_completed
 from desk import PASSWORD, call, database, mutant, running, send, sign_up, start_team
 
 CROWD = 24  # The program has 16 connections.
+MAX_RUNNING, MAX_OPEN = 4, 100
+WAITING = "select count(*) from pg_locks where not granted and relation = 'mutant'::regclass"
 RUN = {"commit": "c0ffee", "files": [{"path": "a.c", "source": "a < b", "mutants": [mutant(1)]}]}
 
-with running(), ThreadPoolExecutor(CROWD + 1) as threads, database() as sql:
+with running(), ThreadPoolExecutor(MAX_OPEN + 1) as threads, database() as sql:
     ann, bo = sign_up("ann"), sign_up("bo")
     quiet, busy = start_team(ann), start_team(bo)
     call("POST", busy + "/runs", bo, RUN, 201)
@@ -19,6 +21,7 @@ with running(), ThreadPoolExecutor(CROWD + 1) as threads, database() as sql:
         replies = [threads.submit(send, method, path, token, body) for _ in range(CROWD)]
         time.sleep(1)
         threads.submit(call, "POST", quiet + "/queries", ann, {"name": "q", "filter": ""}, 201).result(timeout=10)
+        assert int(sql(WAITING)) <= MAX_RUNNING
         sql("commit")
         return [reply.result()[0] for reply in replies]
 
@@ -26,6 +29,13 @@ with running(), ThreadPoolExecutor(CROWD + 1) as threads, database() as sql:
     assert crowd("GET", query + "/results.csv", bo) == [200] * CROWD
     assert crowd("GET", busy + "/runs/1/mutants", bo) == [200] * CROWD
     assert crowd("PUT", busy + "/mutants/1/verdict", bo, {"verdict": "ignored"}) == [200] * CROWD
+
+    # Past the limit on open requests, a caller is told to come back.
+    sql("begin; lock table mutant")
+    replies = [threads.submit(send, "GET", query + "/results", bo) for _ in range(MAX_OPEN + 1)]
+    assert next(as_completed(replies, timeout=20)).result()[0] == 429
+    sql("commit")
+    assert sorted(reply.result()[0] for reply in replies) == [200] * MAX_OPEN + [429]
 
     # Builds that finish together share a key, and each of them has to get its run stored.
     key = call("POST", busy + "/keys", bo, {"label": "CI", "password": PASSWORD}, 201)["key"]
