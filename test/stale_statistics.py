@@ -1,0 +1,61 @@
+#!/usr/bin/env python3
+"""Postgres plans by statistics that may be from before a team's work, and then expects it to have one
+row. A request still has to read only a few times as many rows as there are."""
+import time
+from desk import call, database, mutant, running, sign_up, start_team
+
+ROWS_READ = """select sum(seq_tup_read + coalesce(idx_tup_fetch, 0)) from pg_stat_user_tables"""
+CONNECTIONS = """select count(*) from pg_stat_activity
+  where datname = current_database() and backend_type = 'client backend' and pid <> pg_backend_pid()"""
+
+
+def run_of(size):
+    source = "\n".join(f"a < {n}" for n in range(size))
+    return {"commit": "c0ffee", "files": [{"path": "a.c", "source": source, "mutants": [mutant(n + 1) for n in range(size)]}]}
+
+
+def mark_first(team, count):
+    """Gives verdicts to a team's first mutants, as thousands of requests would."""
+    team_id = team.removeprefix("/teams/")
+    first = int(sql(f"""with added as (
+        insert into mark (team_id, verdict, note, reviewer)
+        select '{team_id}', 'ignored', '', 'ann' from generate_series(1, {count}) returning id)
+      select min(id) from added"""))
+    sql(f"update mutant set mark_id = id - 1 + {first} where team_id = '{team_id}' and id <= {count}")
+
+
+def rows_read():
+    """A connection reports what it has read as it ends."""
+    while sql(CONNECTIONS) != "0":
+        time.sleep(0.05)
+    return int(sql(ROWS_READ))
+
+
+def check_reads(method, path, body=None, status=200):
+    stored, before = int(sql("select (select count(*) from mutant) + (select count(*) from mark)")), rows_read()
+    with running():
+        call(method, path, ann, body, status)
+    read = rows_read() - before
+    assert 0 < read <= 10 * stored, f"{method} {path[-30:]} read {read} rows, and {stored} are stored"
+
+
+def check_new_team():
+    with running():
+        team = start_team(ann)
+        query = call("POST", team + "/queries", ann, {"name": "q", "filter": "verdict = 'untriaged'"}, 201)
+        call("POST", team + "/runs", ann, run_of(3000), 201)
+    mark_first(team, 1000)
+
+    results = f"{team}/queries/{query['id']}/results"
+    check_reads("GET", results)
+
+
+with database() as sql:
+    with running():
+        sql("alter table mutant set (autovacuum_enabled = off); alter table mark set (autovacuum_enabled = off)")
+        ann = sign_up("ann")
+        established = start_team(ann)
+        call("POST", established + "/runs", ann, run_of(10_000), 201)
+    mark_first(established, 10_000)
+    sql("analyze")
+    check_new_team()
