@@ -39,15 +39,30 @@ def check_reads(method, path, body=None, status=200):
     assert 0 < read <= 10 * stored, f"{method} {path[-30:]} read {read} rows, and {stored} are stored"
 
 
-def check_new_team():
+def check_new_team(analyzed_after):
+    def reach(stage):
+        if stage == analyzed_after:
+            sql("analyze")
+
+    print("With statistics from after:", analyzed_after)
+    reach("other teams' work")
     with running():
         team = start_team(ann)
         query = call("POST", team + "/queries", ann, {"name": "q", "filter": "verdict = 'untriaged'"}, 201)
         call("POST", team + "/runs", ann, run_of(3000), 201)
+    reach("the first run")
     mark_first(team, 1000)
+    reach("the verdicts")
 
-    results = f"{team}/queries/{query['id']}/results"
-    check_reads("GET", results)
+    check_reads("POST", team + "/runs", run_of(3000), 201)
+    for ending in ["", "?run=1", ".csv", ".csv?engine=memory"]:
+        check_reads("GET", f"{team}/queries/{query['id']}/results{ending}")
+    check_reads("GET", team + "/runs/2/mutants")
+    check_reads("PUT", team + "/mutants/1/verdict", {"verdict": "equivalent"})
+
+    # The first leaves every verdict in use, and the second leaves none.
+    check_reads("DELETE", team + "/runs/2", status=204)
+    check_reads("DELETE", team + "/runs/1", status=204)
 
 
 with database() as sql:
@@ -57,5 +72,6 @@ with database() as sql:
         established = start_team(ann)
         call("POST", established + "/runs", ann, run_of(10_000), 201)
     mark_first(established, 10_000)
-    sql("analyze")
-    check_new_team()
+
+    for stage in ["nothing", "other teams' work", "the first run", "the verdicts"]:
+        check_new_team(stage)
