@@ -27,7 +27,9 @@ pub data Mutant {
 pub Mutant is Json { writes_null = true }
 pub Mutant is Row
 
-// "C" sorts text by its bytes, as memory does, whatever the database's own language is.
+// "C" sorts text by its bytes, as memory does, whatever the database's own language is. The limit
+// makes Postgres look each mark up. In a plain join, it reads all of a team's marks for each mutant
+// if its statistics are older than the team or the run.
 pub fn of_team(member: Member) -> sql.Rows<Mutant> {
   """
     select mutant.id, run_id, identity, line, outcome, marked_at,
@@ -38,7 +40,9 @@ pub fn of_team(member: Member) -> sql.Rows<Mutant> {
       coalesce(verdict, 'untriaged') as verdict,
       coalesce(note, '') collate "C" as note,
       reviewer collate "C" as reviewer
-    from {access.mutants(member)} left join {access.marks(member)} on mark.id = mutant.mark_id
+    from {access.mutants(member)} left join lateral (
+      select * from {access.marks(member)} where mark.id = mutant.mark_id limit 1
+    ) mark on true
     """
 }
 

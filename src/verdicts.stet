@@ -49,9 +49,13 @@ fn find_mutant(member: Member, edit tx: Tx, id: Int) -> Mutant? {
   tx.find<Mutant>(mutants.of_team(member), id)
 }
 
+// Each mark is looked for among the mutants, both here and by the foreign key. If Postgres plans
+// for a team that's newer than its statistics, it may read all of the team's mutants each time. So
+// it's told to plan for any team, and isn't given a `not exists`, which it could turn into a join.
 pub fn delete_unused_marks(edit tx: Tx, member: Member, among: sql.Writable<Marks>) {
+  tx.execute("set local plan_cache_mode = force_generic_plan")
   tx.execute("""
     delete from {among}
-    where not exists (select 1 from {access.mutants(member)} where mutant.mark_id = mark.id)
+    where (select 1 from {access.mutants(member)} where mutant.mark_id = mark.id limit 1) is null
     """)
 }

@@ -14,18 +14,24 @@ def run_of(size):
     return {"commit": "c0ffee", "files": [{"path": "a.c", "source": source, "mutants": [mutant(n + 1) for n in range(size)]}]}
 
 
-def mark_first(team, count):
-    """Gives verdicts to a team's first mutants, as thousands of requests would."""
+def sql(statement):
+    """A connection reports what it has read as it ends, so each statement has its own."""
+    with database() as run:
+        return run(statement)
+
+
+def mark(team, ids):
+    """Gives verdicts to a range of a team's mutants, as thousands of requests would."""
     team_id = team.removeprefix("/teams/")
     first = int(sql(f"""with added as (
         insert into mark (team_id, verdict, note, reviewer)
-        select '{team_id}', 'ignored', '', 'ann' from generate_series(1, {count}) returning id)
+        select '{team_id}', 'ignored', '', 'ann' from generate_series(1, {len(ids)}) returning id)
       select min(id) from added"""))
-    sql(f"update mutant set mark_id = id - 1 + {first} where team_id = '{team_id}' and id <= {count}")
+    sql(f"""update mutant set mark_id = id - {ids[0]} + {first}
+      where team_id = '{team_id}' and id between {ids[0]} and {ids[-1]}""")
 
 
 def rows_read():
-    """A connection reports what it has read as it ends."""
     while sql(CONNECTIONS) != "0":
         time.sleep(0.05)
     return int(sql(ROWS_READ))
@@ -51,7 +57,7 @@ def check_new_team(analyzed_after):
         query = call("POST", team + "/queries", ann, {"name": "q", "filter": "verdict = 'untriaged'"}, 201)
         call("POST", team + "/runs", ann, run_of(3000), 201)
     reach("the first run")
-    mark_first(team, 1000)
+    mark(team, range(1, 1001))
     reach("the verdicts")
 
     check_reads("POST", team + "/runs", run_of(3000), 201)
@@ -60,18 +66,18 @@ def check_new_team(analyzed_after):
     check_reads("GET", team + "/runs/2/mutants")
     check_reads("PUT", team + "/mutants/1/verdict", {"verdict": "equivalent"})
 
-    # The first leaves every verdict in use, and the second leaves none.
+    # Half of the second run's verdicts go with it, and half stay in the first.
+    mark(team, range(4001, 5001))
     check_reads("DELETE", team + "/runs/2", status=204)
     check_reads("DELETE", team + "/runs/1", status=204)
 
 
-with database() as sql:
-    with running():
-        sql("alter table mutant set (autovacuum_enabled = off); alter table mark set (autovacuum_enabled = off)")
-        ann = sign_up("ann")
-        established = start_team(ann)
-        call("POST", established + "/runs", ann, run_of(10_000), 201)
-    mark_first(established, 10_000)
+with running():
+    sql("alter table mutant set (autovacuum_enabled = off); alter table mark set (autovacuum_enabled = off)")
+    ann = sign_up("ann")
+    established = start_team(ann)
+    call("POST", established + "/runs", ann, run_of(10_000), 201)
+mark(established, range(1, 10_001))
 
-    for stage in ["nothing", "other teams' work", "the first run", "the verdicts"]:
-        check_new_team(stage)
+for stage in ["nothing", "other teams' work", "the first run", "the verdicts"]:
+    check_new_team(stage)
