@@ -1,7 +1,7 @@
 import keys { FakeKeys }
 import tasks
 import server/scenarios
-import ./helpers { new_desk, sign_up, with_server }
+import ./helpers { Desk, new_desk, sign_up, with_server }
 
 with scenarios
 with Keys, KeyChecks = FakeKeys.with_keys([("DATABASE_URL", "".bytes)])
@@ -54,5 +54,22 @@ test "someone who owns 100 teams can't start another" {
     }
 
     expect ann.post("/teams", `{"name":"One more"}`).status() == 409
+  })
+}
+
+test "a stranger can't stop someone from starting a team by leaving them 100" {
+  with_server(() => {
+    (ann, eve) = (sign_up("ann"), sign_up("eve"))
+    for _ in 0..100 {
+      desk = Desk {
+        owner: eve,
+        path: "/teams/{eve.post("/teams", `{"name":"Junk"}`).text_at("id")}",
+      }
+
+      expect desk.set_role("ann", "owner").status() == 200
+      expect eve.delete(desk.member_path("eve")).status() == 204
+    }
+
+    expect ann.post("/teams", `{"name":"Compiler"}`).status() == 201
   })
 }
