@@ -73,3 +73,19 @@ test "a stranger can't stop someone from starting a team by leaving them 100" {
     expect ann.post("/teams", `{"name":"Compiler"}`).status() == 201
   })
 }
+
+test "whatever teams someone is put in or given, they can start exactly 100 of their own" {
+  role = each("reviewer", "owner")
+  does_founder_leave = each(false, true)
+  with_server(() => {
+    theirs = new_desk("eve")
+    ann = theirs.join("ann", role)
+    if does_founder_leave {
+      _ = theirs.join("bo", "owner")
+      expect theirs.owner.delete(theirs.member_path("eve")).status() == 204
+    }
+
+    statuses = List.filled_by(101, _ => ann.post("/teams", `{"name":"One more"}`).status())
+    expect statuses == List.filled(100, 201) + [409]
+  })
+}
