@@ -77,7 +77,7 @@
   sort 200. A team's or a query's name, or a key's label, can have 100 characters.
 - A query gets 422 on a run whose longest `original` or `replacement` could take it over a billion
   steps for one mutant. A `contains` or a `like` costs the two texts' sizes multiplied together.
-- A team can keep 10,000 runs and 1,000 keys, and each member 1,000 queries in it. Someone who owns
-  100 teams can't start another.
+- A team can keep 10,000 runs and 1,000 keys, and each member 1,000 queries in it. Someone who's in
+  100 teams that they started can't start another. Teams that others put them in don't count.
 - An account or a key runs four requests at a time, and its others wait their turn. One gets 429 if
   it has waited two minutes, or if its caller already has 100 open.

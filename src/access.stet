@@ -110,15 +110,15 @@ pub Teams is row_ids.Table {
   fn column() -> row_ids.Column { Teams.whole().ids_in("id") }
 }
 
-const max_owned_teams = 100
+const max_started_teams = 100
 
-// Starts a team that the caller owns, and returns where its row goes.
+// Starts a team that the caller owns, and returns where its row goes. Anyone can make them the
+// owner of other teams, so those don't count toward their limit.
 pub fn start_team(edit tx: Tx, founder: SignedIn<Text>) -> sql.Writable<Teams> {
   tx.lock(founder.owner())
-  seats = Seats.rows_naming(founder.owner())
-  if row.required(tx.one<Int>("select count(*) from {seats} where role = 'owner'"))
-      >= max_owned_teams {
-    fail error.conflict("you already own {max_owned_teams} teams", code: "too_many_teams")
+  started = teams_of(founder).where("founder_id = {founder.id}")
+  if row.required(tx.one<Int>("select count(*) from {started}")) >= max_started_teams {
+    fail error.conflict("you've already started {max_started_teams} teams", code: "too_many_teams")
   }
 
   Teams.writable(owned.create_tenant(edit tx, founder.owner(), Role.owner.name))

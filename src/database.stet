@@ -126,5 +126,8 @@ pub Migrations is db.Schema {
           last_mutant_id = (select last_value from mutant_id_seq)
         """,
     ),
+
+    // It's null for the teams that are already here, which count toward nobody's limit.
+    db.step("add_team_founder", "alter table team add column founder_id text").ignorable(),
   ]
 }

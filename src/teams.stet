@@ -25,9 +25,9 @@ data Team is Json, Row { id: Id<Teams>, name: Text }
 
 fn add_team(founder: SignedIn<Text>, edit tx: Tx, new: NewTeam) -> Created<Team> {
   teams = access.start_team(edit tx, founder)
-  Created(
-    row.required(tx.execute_one<Team>("insert into {teams} (name) values ({new.name}) returning *"))
-  )
+  Created(row.required(tx.execute_one<Team>("""
+    insert into {teams} (name, founder_id) values ({new.name}, {founder.id}) returning *
+    """)))
 }
 
 fn list_teams(caller: SignedIn<Text>, paging: owned.Wanted<100>) -> Page<Team> {

@@ -46,7 +46,7 @@ test "a team keeps an owner, even if two leave at once" {
   })
 }
 
-test "someone who owns 100 teams can't start another" {
+test "someone who has started 100 teams can't start another" {
   with_server(() => {
     ann = sign_up("ann")
     for _ in 0..100 {
