@@ -103,3 +103,14 @@ test "a search that would keep the database busy with one mutant is refused" {
     }
   })
 }
+
+test "an upload between two pages doesn't cut the results short" {
+  with_server(() => {
+    (desk, files) = (new_desk(), [file_of(["a < 1", "b < 2", "c < 3"], "a.c")])
+    _ = desk.upload(files)
+    path = "{desk.save_query(desk.owner, query_of("", "-id"))}/results?limit=2"
+    page = desk.owner.get(path)
+    _ = desk.upload(files)
+    expect places(desk.owner.get("{path}&after={page.text_at("next")}")) == ["a.c:1"]
+  })
+}
