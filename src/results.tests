@@ -114,3 +114,22 @@ test "an upload between two pages doesn't cut the results short" {
     expect places(desk.owner.get("{path}&after={page.text_at("next")}")) == ["a.c:1"]
   })
 }
+
+test "in any order, the pages add up to the list that was begun, whatever is uploaded meanwhile" {
+  sort = each("", "-id", "file,line", "-line", "identity", "verdict,-file", "run_id")
+  with_server(() => {
+    (desk, lines) = (new_desk(), List.filled_by(3, n => "a < {n}"))
+    _ = desk.upload([file_of(lines, "a.c"), file_of(lines, "b.c")])
+    path = "{desk.save_query(desk.owner, query_of("", sort))}/results"
+    whole = mutants_in(desk.owner.get(path))
+
+    var after = ""
+    for at in 0..6 by 2 {
+      page = desk.owner.get("{path}?limit=2&after={after}")
+      expect mutants_in(page) == whole[at..at + 2] and page.int_at("total") == 6
+      expect page.contains(`"next"`) == (at < 4)
+      if at < 4 { after = page.text_at("next") }
+      _ = desk.upload([file_of(["moved"] + lines, "b.c")])
+    }
+  })
+}
