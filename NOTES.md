@@ -60,8 +60,8 @@
 - `contains`, `starts_with` and `like` ignore the case of ASCII letters. Other comparisons, and
   sorting, go by bytes. Ties are in the order of path and then line.
 - `reviewer` and `marked_at` are null until a mutant is marked. A null sorts as the largest value.
-- Results are 404 until the team has a run. Pass `run` when paging, or an upload can change the run
-  between pages.
+- Results are 404 until the team has a run. Later pages are of the same run as the first, and are 404
+  if it's been deleted.
 - In a sheet, a cell that a spreadsheet would run or convert, such as `== 3`, has a `'` before it.
 
 **Teams**

@@ -49,6 +49,19 @@ fn search_and_run(member: Member, edit tx: Tx, id: Int, choice: RunChoice) -> (S
   (wanted, run)
 }
 
+// A page's `next` begins with its run's id and a dot, so an upload can't change the run between
+// pages.
+fn resume(choice: RunChoice, asked: db.PageRequest) -> (RunChoice, db.PageRequest) {
+  next = asked.after else return (choice, asked)
+  (head, after) = next.cut('.')
+  run = head.to_int()
+  if run is none or after is none or (choice.run is not none and choice.run != run) {
+    fail error.bad_request("after has to be the value of next from an earlier page of this run")
+  }
+
+  (RunChoice { run }, db.PageRequest { after, limit: asked.limit })
+}
+
 data Results is Json { run: Run, total: Int, items: List<Mutant>, next: Text? }
 
 fn list_results(
@@ -58,14 +71,15 @@ fn list_results(
   choice: RunChoice,
   paging: owned.Wanted<1000>,
 ) -> Results {
-  (wanted, run) = search_and_run(member, edit tx, id, choice)
+  (same_run, asked) = resume(choice, paging.page())
+  (wanted, run) = search_and_run(member, edit tx, id, same_run)
   query = wanted.over(mutants.of_run(member, run.id))
-  page = query.page_in<Mutant>(edit tx, paging.page())
+  page = query.page_in<Mutant>(edit tx, asked)
   Results {
     run,
     total: row.required(tx.one<Int>(query.select_count())),
     items: page.items,
-    next: page.next,
+    next: page.next.map(after => "{run.id}.{after}"),
   }
 }
 

@@ -133,3 +133,20 @@ test "in any order, the pages add up to the list that was begun, whatever is upl
     }
   })
 }
+
+test "a page's next only works for its own run, while that's there" {
+  with_server(() => {
+    (desk, files) = (new_desk(), [file_of(["a < 1", "b < 2"], "a.c")])
+    (first, second) = (desk.upload(files), desk.upload(files))
+    path = "{desk.save_query(desk.owner, query_of(""))}/results?limit=1"
+    next = desk.owner.get("{path}&run={first}").text_at("next")
+    expect places(desk.owner.get("{path}&run={first}&after={next}")) == ["a.c:2"]
+    expect desk.owner.get("{path}&run={second}&after={next}").status() == 400
+    for wrong in ["1", "1.x", ".", next.trim_prefix("1.")] {
+      expect desk.owner.get("{path}&after={wrong}").status() == 400
+    }
+
+    expect desk.owner.delete("{desk.path}/runs/{first}").status() == 204
+    expect desk.owner.get("{path}&after={next}").status() == 404
+  })
+}
