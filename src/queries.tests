@@ -77,6 +77,8 @@ test "a query that's wrong isn't saved" {
       ("line < null", ""),
       ("reviewer in (null)", ""),
       ("verdict = 'untriage'", ""),
+      ("verdict = null", ""),
+      ("verdict like 'needs test'", ""),
       ("line = 1 or not ('done' != verdict)", ""),
       ("outcome in ('survived', 'killed')", ""),
       ("", "size"),
