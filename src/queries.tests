@@ -1,7 +1,8 @@
 import keys { FakeKeys }
 import server/scenarios
 import server/test_db
-import ./helpers { new_desk, query_of, with_server }
+import ./helpers { file_of, new_desk, query_of, with_server }
+import ./mutants { Verdict }
 
 with scenarios
 with Keys, KeyChecks = FakeKeys.with_keys([("DATABASE_URL", "".bytes)])
@@ -101,5 +102,39 @@ test "each member can save 1,000 queries" {
     expect desk.owner.post("{desk.path}/queries", query_of("")).status() == 201
     expect desk.owner.post("{desk.path}/queries", query_of("")).status() == 409
     expect desk.join("bo").post("{desk.path}/queries", query_of("")).status() == 201
+  })
+}
+
+test "a test for a verdict or an outcome is only saved if it can find a survivor" {
+  with_server(() => {
+    desk = new_desk()
+    var file = file_of(Verdict.all.map(verdict => "a < {verdict.name}"))
+    file.mutants[0].outcome = :no_coverage
+    for at, mutant in desk.mutants(desk.upload([file])) {
+      expect desk.mark(desk.owner, mutant, Verdict.all[at]).status() == 200
+    }
+
+    var saved = 0
+    for field in ["verdict", "outcome"] {
+      for value in [
+        "null", "'ignored'", "'survived'", "'killed'", "'Ignored'", "'NEEDS%'", "'no_'", "''",
+      ] {
+        var filters: List<Text> = ["{field} in ({value})"]
+        for operator in ["=", "contains", "starts_with", "like"] {
+          filters.extend(["{field} {operator} {value}", "{value} {operator} {field}"])
+        }
+
+        for filter in filters {
+          reply = desk.owner.post("{desk.path}/queries", query_of(filter))
+          if reply.status() == 400 { continue }
+          found = desk.owner.get("{desk.path}/queries/{reply.int_at("id")}/results")
+          expect (filter, found.int_at("total") > 0) == (filter, true)
+          saved += 1
+        }
+      }
+    }
+
+    // Each whole word works in 9 ways, 'Ignored' in 6, 'NEEDS%' in 1, 'no_' in 2 and each '' in 2.
+    expect saved == 31
   })
 }
