@@ -49,7 +49,9 @@ pub data SavedQuery is Json, Row {
 
 // A query that can't run is refused now, and not when a teammate opens it.
 fn Draft.validate(self, member: Member) {
-  _ = Search.parse(@filter, @sort).over(mutants.of_team(member))
+  wanted = Search.parse(@filter, @sort)
+  wanted.check_words()
+  _ = wanted.over(mutants.of_team(member))
 }
 
 fn add_query(member: Member, edit tx: Tx, new: Draft) -> Created<SavedQuery> {

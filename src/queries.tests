@@ -138,3 +138,13 @@ test "a test for a verdict or an outcome is only saved if it can find a survivor
     expect saved == 31
   })
 }
+
+test "a query that an earlier build saved still runs, even if it couldn't be saved now" {
+  with_server(() => {
+    desk = new_desk()
+    _ = desk.upload([file_of(["a < b"])])
+    path = desk.save_query(desk.owner, query_of(""))
+    helpers.change_database("update saved_query set filter = 'verdict = null or line = 1'")
+    expect desk.owner.get("{path}/results").int_at("total") == 1
+  })
+}

@@ -11,32 +11,39 @@ pub type Search { filter: Filter, sort: List<Sort> }
 // A blank filter passes every survivor. This doesn't look at the fields' names, as `over` does.
 pub fn Search.parse(filter_text: Str, sort_text: Str) -> Search {
   filter = if filter_text.is_blank() { filters.everything() } else { filters.parse(filter_text) }
-  check_words(filter)
 
   // Left to itself, db_query breaks ties in the direction of the last key.
   Search { filter, sort: filters.parse_sort(sort_text) + [Sort { path: ["id"] }] }
 }
 
 // A misspelled verdict would match nothing, and so look like a desk with no work left.
-fn check_words(filter: Filter) {
+pub fn Search.check_words(self) { check_words_in(@filter) }
+
+fn check_words_in(filter: Filter) {
   match filter {
-    :all_of(parts) | :any_of(parts) | :none_of(parts) => for part in parts { check_words(part) }
-    :compare(:field(name), :equal, :value(value)) | :compare(:value(value), :equal, :field(name)) =>
-      check_word(name.text, value)
-    :one_of(:field(name), values) => for value in values { check_word(name.text, value) }
-    :compare(_, _, _) | :one_of(_, _) | :is_null(_) | :exists(_, _) => {}
+    :all_of(parts) | :any_of(parts) | :none_of(parts) => for part in parts { check_words_in(part) }
+    :compare(_, :equal | :contains | :starts_with | :like, _) | :is_null(_) =>
+      check_can_pass(filter)
+    :one_of(operand, values) => for value in values { check_can_pass(:one_of(operand, [value])) }
+    :compare(_, _, _) | :exists(_, _) => {}
   }
 }
 
-fn check_word(field: Str, value: Value) {
-  :text(word) = value else return
-  if field == "verdict" and Verdict.from_name(word) is none {
+fn check_can_pass(condition: Filter) {
+  if rules_out(condition, "verdict", Verdict.all.map(verdict => verdict.name)) {
     fail error.bad_request("a verdict is untriaged, equivalent, ignored or needs_test")
   }
 
-  if field == "outcome" and not upload.surviving.any(outcome => outcome.name == word) {
+  if rules_out(condition, "outcome", upload.surviving.map(outcome => outcome.name)) {
     fail error.bad_request("a survivor's outcome is survived or no_coverage")
   }
+}
+
+// Says whether the condition is about this field alone, and is false for each of the words.
+fn rules_out(condition: Filter, field: Str, words: [Str]) -> Bool {
+  condition.paths() is some([[name]])
+    and name == field
+    and words.all(word => condition.evaluate(_ => Value.text(word), (_, _) => none) == false)
 }
 
 // Returns the SQL query for the survivors among `rows` that pass. Ties are in the order of their
