@@ -187,15 +187,18 @@ test "they agree on a database that sorts text as English does" {
         alter column file type text collate "en-US-x-icu",
         alter column operator type text collate "en-US-x-icu",
         alter column original type text collate "en-US-x-icu",
-        alter column replacement type text collate "en-US-x-icu"
+        alter column replacement type text collate "en-US-x-icu",
+        alter column outcome type text collate "en-US-x-icu"
       """)
     helpers.change_database("""
       alter table mark
+        alter column verdict type text collate "en-US-x-icu",
         alter column note type text collate "en-US-x-icu",
         alter column reviewer type text collate "en-US-x-icu"
       """)
 
     for field in text_fields { _ = expect_agreement(desk, "{field} > 'B'", field) }
+    for field in ["verdict", "outcome"] { _ = expect_agreement(desk, "{field} > 'Z'", field) }
   })
 }
 

@@ -62,6 +62,19 @@ test "a verdict lands on one of several identical mutants" {
   })
 }
 
+// This is the first open question in NOTES.md.
+test "when the first of two identical mutants stops being identical, the second takes its verdict" {
+  with_server(() => {
+    desk = new_desk()
+    twins = desk.mutants(upload_lines(desk, block + block))
+    _ = desk.mark(desk.owner, twins[0], :equivalent)
+    _ = desk.mark(desk.owner, twins[1], :needs_test)
+
+    commented: List<Text> = ["p", "q", "// A comment", "if (a < b)", "r", "s"]
+    expect desk.verdicts(upload_lines(desk, commented + block)) == [:untriaged, :equivalent]
+  })
+}
+
 test "a mutant starts untriaged if a line next to it changed, or if it missed a run" {
   with_server(() => {
     desk = new_desk()
