@@ -1,11 +1,14 @@
 # Notes
 
 ## Open questions about the spec
-1. **What if the lines that are inserted or deleted are an exact copy of a mutant's surroundings?**
-   The spec says that lines elsewhere never change an identity, and also that an identity has the
-   mutant's order among identical neighbours. Both can't hold when a copy, with the same mutant in
-   it, comes or goes *above* the original. The desk goes by the order, so the first copy in the file
-   always has the first identity, and its verdict. A copy below changes nothing.
+1. **Should a verdict be carried when the number of identical mutants changes?** The spec says that
+   lines elsewhere never change an identity, and also that an identity has the mutant's order among
+   identical neighbours. Both can't hold when an identical mutant *above* it comes or goes. That
+   happens when a block is copied or deleted, when a line as small as a comment is added next to the
+   upper one, or when a build leaves it out. The desk goes by the order, so **the lower mutant can
+   lose its "needs a test" and get the upper one's "equivalent",** with no warning. A copy below
+   changes nothing. The alternative is to start all of them untriaged whenever their number changes,
+   which would lose some verdicts that were right.
 2. **Is "its operator" only the operator's name?** One operator often makes several mutants of one
    line, such as `<` to `<=` and `<` to `>=`. If only their order told them apart, a run that lacked
    one would hand its "equivalent" to the other. So the original and the replaced code, with
@@ -15,10 +18,21 @@
    and the two lines on each side that aren't blank. "Elsewhere" is anywhere outside those.
 4. **Which run is "the earlier run"?** It's the one that the team uploaded last, since the desk isn't
    told how commits are related. So a team is one line of history of one code base, and a mutant
-   that's missing from one run comes back untriaged.
+   that's missing from one run comes back untriaged. One empty or partial upload, or one from another
+   branch, does that to every mutant that it lacks. An owner can only undo it by deleting that run and
+   all later ones. The alternative is to look further back, or to have builds name a parent commit.
+5. **Should anyone be able to sign up?** They can today, and the limits are for each account, key or
+   team. So someone with several of those can still keep the database busy. Nothing limits a team's
+   bytes either, and a 9 MB upload can take 170 MiB. The alternatives are invitations, or quotas.
+6. **Should someone have to accept a place in a team?** They don't today. A stranger can fill their
+   list of teams, and leave them as the last owner of one that they can't leave or delete. An owner
+   can also add the wrong person by a name that only looks the same, such as one with a Cyrillic "а".
+7. **Should a key end when the owner who made it leaves?** It doesn't, so that builds go on working.
+   But if they kept a copy they can still upload until it's revoked, with the effect in question 4.
 
 ## Rules that must always hold
-1. Inserting or deleting lines elsewhere in a file never changes a mutant's identity.
+1. Inserting or deleting lines elsewhere in a file never changes a mutant's identity, except as in
+   question 1.
 2. No two mutants of one run share an identity.
 3. My verdict follows its mutant into later runs, and lands on at most one mutant in each.
 4. A mutant whose identity matches nothing in the earlier run starts untriaged.
@@ -30,6 +44,7 @@
 ## Other rules
 **Identities**
 - Normalizing trims a line, and turns each run of whitespace into one space. So `a<b` isn't `a < b`.
+- A line ends with LF or CR LF, and not with a CR alone.
 - A path is compared exactly as it's sent, so the mutants of a renamed file start untriaged.
 - Identical mutants on one line are in the order that they were sent, so send them left to right.
 - Near the top or bottom of a file, the end of the file is part of the surroundings. A line that's
@@ -39,7 +54,8 @@
 - Each upload is a new run, even for a commit that has one. It's stored whole or not at all.
 - Each team numbers its own runs and mutants, and never uses a number again. So an id means nothing
   without its team, and no gap counts another team's uploads.
-- A repeat of an upload, by its `idempotency-key`, gets the first reply even once the run is gone.
+- A repeat of an upload, by its `idempotency-key`, gets the first reply for a day, even once the run
+  is gone.
 - An upload is refused if it repeats a path, has a line past the end of its source, or has a NUL in
   a text that's stored. Sources aren't stored.
 - Deleting a run leaves the verdicts that later runs got from it. Deleting the latest makes the one
@@ -60,8 +76,11 @@
 - `contains`, `starts_with` and `like` ignore the case of ASCII letters. Other comparisons, and
   sorting, go by bytes. Ties are in the order of path and then line.
 - `reviewer` and `marked_at` are null until a mutant is marked. A null sorts as the largest value.
+  `note` is never null, so `note != ""` finds those that have one.
 - Results are 404 until the team has a run. Later pages are of the same run as the first, and are 404
   if it's been deleted.
+- If a page ends on a mutant whose sort keys are over 1,000 bytes, and a verdict then moves it or
+  takes it out of the results, the next page is 400, and the reviewer has to start from the first.
 - In a sheet, a cell that a spreadsheet would run or convert, such as `== 3`, has a `'` before it.
 
 **Teams**

@@ -12,6 +12,7 @@ when its code moves. NOTES.md has the open questions about SPEC.md, and the fine
 
 It listens on `HOST` and `PORT`, which are 127.0.0.1 and 8080 unless you set them. Set `HOSTS` to
 the names that it's called by. Anyone who can reach it can sign up, but sees only their own teams.
+One caller can use four of its 16 database connections, so keep `SQL_POOL` well above that.
 
 Once this build has migrated a database, one from before teams numbered their own runs can't store
 an upload there, and won't start again.
@@ -72,16 +73,18 @@ parentheses. A blank one finds every survivor. A sort lists fields, as in `file,
 
 ## What's proved, and what's tested
 A mutant's identity is a fingerprint of its file, its mutation and its surrounding lines, followed
-by a number.
+by a number that tells identical mutants apart.
 
 **Proved of an upload,** from its decoded body to the rows that are handed to the database:
 - It gets identities unless it has over 100,000 mutants, repeats a path or has a line past the end
   of its source. Every mutant then becomes one row, with its file, line, code and outcome as sent.
 - Each has the fingerprint of its own file and line. Inserting, deleting or changing lines outside
-  its surroundings leaves that as it was. Its number is how many mutants before it have the same
-  fingerprint, so no others affect it.
+  its surroundings leaves the fingerprint as it was.
+- Its number is how many mutants before it have the same fingerprint. So a change elsewhere that adds
+  or removes one of those does change its identity, and can give it the other's verdict (NOTES.md,
+  question 1).
 - No two rows have the same identity, as it's written in the database.
-- A mutant that's among those loaded from the earlier run gets the verdict that it had there,
+- A mutant whose identity is among those loaded from the earlier run gets that one's verdict,
   whatever its outcome, and any other starts untriaged. If no verdict was on two of those, none
   lands on two of the new rows.
 
@@ -110,5 +113,8 @@ statement does, so none says that a reply keeps teams or private queries apart.
 - That no count, order, id or refusal gives away a private query, or a team's work. A few scenes are
   played with the secret and without it, and an outsider's replies have to match to the byte. How
   long a reply takes isn't compared.
+- That one caller's slow requests leave room for others, that a search of one mutant is quick or is
+  refused, and that a request reads few rows even if Postgres's statistics are old. Scripts in test/
+  try these on the built program, and two of them need `psql`.
 - The sheets, the other limits, and the largest uploads, which test/largest_run.py sends to the
   program.
