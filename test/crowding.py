@@ -15,11 +15,11 @@ with running(), ThreadPoolExecutor(MAX_OPEN + 1) as threads, database() as sql:
     call("POST", busy + "/runs", bo, RUN, 201)
     query = f"{busy}/queries/{call('POST', busy + '/queries', bo, {'name': 'q', 'filter': ''}, 201)['id']}"
 
-    def crowd(method, path, token, body=None):
+    def crowd(method, path, token, body=None, seconds=1):
         """Returns the statuses of many requests that are held up. Meanwhile another team has to be served."""
         sql("begin; lock table mutant")
         replies = [threads.submit(send, method, path, token, body) for _ in range(CROWD)]
-        time.sleep(1)
+        time.sleep(seconds)
         threads.submit(call, "POST", quiet + "/queries", ann, {"name": "q", "filter": ""}, 201).result(timeout=10)
         assert int(sql(WAITING)) <= MAX_RUNNING
         sql("commit")
@@ -37,7 +37,8 @@ with running(), ThreadPoolExecutor(MAX_OPEN + 1) as threads, database() as sql:
     sql("commit")
     assert sorted(reply.result()[0] for reply in replies) == [200] * MAX_OPEN + [429]
 
-    # Builds that finish together share a key, and each of them has to get its run stored.
+    # Builds that finish together share a key, and each of them has to get its run stored, even after
+    # waiting longer than the library's usual 30 seconds.
     key = call("POST", busy + "/keys", bo, {"label": "CI", "password": PASSWORD}, 201)["key"]
-    assert crowd("POST", busy + "/runs", key, RUN) == [201] * CROWD
+    assert crowd("POST", busy + "/runs", key, RUN, seconds=32) == [201] * CROWD
     assert sorted(crowd("DELETE", busy + "/runs/1", bo)) == [204] + [404] * (CROWD - 1)
