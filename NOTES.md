@@ -99,4 +99,4 @@
 - A team can keep 10,000 runs and 1,000 keys, and each member 1,000 queries in it. Someone who's in
   100 teams that they started can't start another. Teams that others put them in don't count.
 - An account or a key runs four requests at a time, and its others wait their turn. One gets 429 if
-  it has waited two minutes, or if its caller already has 100 open.
+  its caller already has 100 open, and is given up on after waiting two minutes.

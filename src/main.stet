@@ -71,7 +71,7 @@ pub fn main() {
   system.private_file_modes()
   host = settings.host("HOST") else "127.0.0.1"
   port = settings.port("PORT") else 8080
-  http_config = http.Config { max_body: 65_536 }
+  http_config = http.Config { max_body: 65_536, time_limit: turns.max_wait }
   http_config.validate(host)  // Check the settings first, since a migration can't be undone.
 
   account.reserve_hash_memory()

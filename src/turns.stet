@@ -5,7 +5,9 @@ import server/http
 import server/slots
 
 const max_running = 4
-const max_wait = 120s
+
+// The wait comes before a route's own options apply, so `Config.time_limit` has to allow for it.
+pub const max_wait = 120s
 
 // A request in the queue has one of the server's slots. `Config.calls_per_tenant` doesn't count it.
 const open_requests = slots.Limit { name: "open requests", max_per_key: 100 }
