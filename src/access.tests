@@ -32,7 +32,8 @@ fn set_up_team(name: Str) -> Customer {
   shared_query =
     desk.save_query(desk.owner, query_of("line > 0", is_shared: true, name: "{name}'s list"))
   _ = desk.save_query(desk.owner, query_of("line > 1", name: "{name}'s private list"))
-  _ = reviewer.get("{shared_query}/results?run={run}")
+  page = reviewer.get("{shared_query}/results?run={run}&limit=1")
+  _ = reviewer.get("{shared_query}/results?run={run}&after={page.text_at("next")}")
   _ = reviewer.get("{shared_query}/results.csv?run={run}")
 
   Customer {
