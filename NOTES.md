@@ -9,26 +9,6 @@
    lose its "needs a test" and get the upper one's "equivalent",** with no warning. A copy below
    changes nothing. The alternative is to start all of them untriaged whenever their number changes,
    which would lose some verdicts that were right.
-2. **Is "its operator" only the operator's name?** One operator often makes several mutants of one
-   line, such as `<` to `<=` and `<` to `>=`. If only their order told them apart, a run that lacked
-   one would hand its "equivalent" to the other. So the original and the replaced code, with
-   whitespace normalized, count as part of the operator. A mutant whose code differs starts untriaged.
-3. **Where do the surrounding lines come from, and how many are there?** The spec's upload doesn't
-   have them, so the build also sends the text of each mutated file. They are the mutant's own line
-   and the two lines on each side that aren't blank. "Elsewhere" is anywhere outside those.
-4. **Which run is "the earlier run"?** It's the one that the team uploaded last, since the desk isn't
-   told how commits are related. So a team is one line of history of one code base, and a mutant
-   that's missing from one run comes back untriaged. One empty or partial upload, or one from another
-   branch, does that to every mutant that it lacks. An owner can only undo it by deleting that run and
-   all later ones. The alternative is to look further back, or to have builds name a parent commit.
-5. **Should anyone be able to sign up?** They can today, and the limits are for each account, key or
-   team. So someone with several of those can still keep the database busy. Nothing limits a team's
-   bytes either, and a 9 MB upload can take 170 MiB. The alternatives are invitations, or quotas.
-6. **Should someone have to accept a place in a team?** They don't today. A stranger can fill their
-   list of teams, and leave them as the last owner of one that they can't leave or delete. An owner
-   can also add the wrong person by a name that only looks the same, such as one with a Cyrillic "а".
-7. **Should a key end when the owner who made it leaves?** It doesn't, so that builds go on working.
-   But if they kept a copy they can still upload until it's revoked, with the effect in question 4.
 
 ## Rules that must always hold
 1. Inserting or deleting lines elsewhere in a file never changes a mutant's identity, except as in
@@ -43,6 +23,10 @@
 
 ## Other rules
 **Identities**
+- The original and the replaced code, with whitespace normalized, count as part of the operator. So a
+  mutant whose code differs starts untriaged.
+- The build sends the text of each mutated file. A mutant's surroundings are its own line and the two
+  lines on each side that aren't blank, and "elsewhere" is anywhere outside those.
 - Normalizing trims a line, and turns each run of whitespace into one space. So `a<b` isn't `a < b`.
 - A line ends with LF or CR LF, and not with a CR alone.
 - A path is compared exactly as it's sent, so the mutants of a renamed file start untriaged.
@@ -51,6 +35,9 @@
   added there changes the identity of a mutant that had fewer than two lines of code on that side.
 
 **Runs**
+- "The earlier run" is the team's last upload. So a team is one line of history of one code base, and
+  a mutant that's missing from one run comes back untriaged. One empty or partial upload, or one from
+  another branch, does that to every mutant that it lacks.
 - Each upload is a new run, even for a commit that has one. It's stored whole or not at all.
 - Each team numbers its own runs and mutants, and never uses a number again. So an id means nothing
   without its team, and no gap counts another team's uploads.
@@ -84,13 +71,15 @@
 - In a sheet, a cell that a spreadsheet would run or convert, such as `== 3`, has a `'` before it.
 
 **Teams**
+- Anyone may sign up.
 - An owner adds someone by their account's exact name, without asking them. They can leave. So
   anyone can find out whether a name has an account.
 - A team always keeps an owner.
 - When someone leaves, their private queries are deleted. Their shared queries, their verdicts and
-  the keys that they made stay.
+  the keys that they made stay. Those keys go on working until an owner revokes them.
 
 **Limits**
+- There are no quotas. Nothing limits a team's bytes, or how many accounts someone has.
 - An upload can have 32 MiB, 100,000 mutants, and 4 MiB for one source. Any other body can have 64 KiB.
 - In bytes, a path can have 1,000, a commit or an operator 200, a note 2,000, a filter 4,000 and a
   sort 200. A team's or a query's name, or a key's label, can have 100 characters.

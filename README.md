@@ -6,13 +6,16 @@ ignored or needing a test, and export sheets. A verdict follows its mutant into 
 when its code moves. NOTES.md has the open questions about SPEC.md, and the finer rules.
 
 ## Running it
+**The desk is for a network whose users are known, and not for the open internet.** Anyone who can
+reach it can sign up, there are no quotas, and an owner adds people to a team without asking them.
+
 `stet build` writes tmp/main. It needs Postgres 14 or later, and creates its own tables.
 
     DATABASE_URL=postgres://desk:secret@localhost/desk tmp/main
 
 It listens on `HOST` and `PORT`, which are 127.0.0.1 and 8080 unless you set them. Set `HOSTS` to
-the names that it's called by. Anyone who can reach it can sign up, but sees only their own teams.
-One caller can use four of its 16 database connections, so keep `SQL_POOL` well above that.
+the names that it's called by. One caller can use four of its 16 database connections, so keep
+`SQL_POOL` well above that.
 
 Once this build has migrated a database, one from before teams numbered their own runs can't store
 an upload there, and won't start again.
@@ -39,6 +42,17 @@ curl -s --oauth2-bearer $ann $query/results.csv
 mutant=$(curl -s --oauth2-bearer $ann $query/results | jq '.items[0].id')
 curl -s --oauth2-bearer $ann -X PUT $team/mutants/$mutant/verdict --json '{"verdict": "needs_test", "note": "Try 10."}'
 ```
+
+## When someone leaves
+The keys that they made go on working, so that builds don't stop, and they may have kept a copy. Each
+key in `GET T/keys` has its maker's id as `creator`. As an owner, look for those whose `creator` isn't
+an `id` in `GET T/members`. Give each build that uses one a new key, and then revoke the old one.
+```sh
+members=$(curl -s --oauth2-bearer $ann $team/members | jq '[.items[].id]')
+curl -s --oauth2-bearer $ann $team/keys | jq --argjson members "$members" '.items[] | select(.creator | IN($members[]) | not)'
+curl -s --oauth2-bearer $ann -X DELETE $team/keys/ID
+```
+Each list has 100 to a page, so follow its `next` if it has one.
 
 ## Routes
 Bodies are JSON, and a session's token or a key is sent as a bearer token. A list has `items`, takes

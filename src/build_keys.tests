@@ -1,6 +1,6 @@
 import keys { FakeKeys }
 import server/scenarios { anonymous }
-import ./helpers { file_of, key_request, new_desk, upload_of, with_server }
+import ./helpers { Desk, file_of, key_request, new_desk, upload_of, with_server }
 
 with scenarios
 with Keys, KeyChecks = FakeKeys.with_keys([("DATABASE_URL", "".bytes)])
@@ -47,5 +47,29 @@ test "a key outlasts the owner who made it" {
     (machine, _) = desk.add_key()
     expect desk.join("bo", "owner").delete(desk.member_path("ann")).status() == 204
     expect machine.post("{desk.path}/runs", a_run()).status() == 201
+  })
+}
+
+// These are the steps that README.md gives.
+test "an owner can find and revoke the keys of someone who has left" {
+  with_server(() => {
+    desk = new_desk()
+    (anns_machine, anns_key) = desk.add_key()
+    bos = Desk { ..copy desk, owner: desk.join("bo", "owner") }
+    (bos_machine, _) = bos.add_key()
+    expect bos.owner.delete(desk.member_path("ann")).status() == 204
+
+    (people, listed) = (bos.owner.get("{desk.path}/members"), bos.owner.get("{desk.path}/keys"))
+    ids = List.filled_by(people.int_at("items.size"), at => people.text_at("items.{at}.id"))
+    var left_behind = List<Text>()
+    for at in 0..listed.int_at("items.size") {
+      if ids.has(listed.text_at("items.{at}.creator")) { continue }
+      left_behind.push("{desk.path}/keys/{listed.text_at("items.{at}.id")}")
+    }
+
+    expect left_behind == [anns_key]
+    expect bos.owner.delete(left_behind[0]).status() == 204
+    expect anns_machine.post("{desk.path}/runs", a_run()).status() == 401
+    expect bos_machine.post("{desk.path}/runs", a_run()).status() == 201
   })
 }
