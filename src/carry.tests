@@ -1,0 +1,107 @@
+// What happens to twins' verdicts when their number changes, and when it doesn't.
+import keys { FakeKeys }
+import server/scenarios
+import ./helpers { Desk, file_of, new_desk, with_server }
+import ./mutants { Verdict }
+import ./upload
+
+with scenarios
+with Keys, KeyChecks = FakeKeys.with_keys([("DATABASE_URL", "".bytes)])
+
+const block: List<Text> = ["p", "q", "a < b", "r", "s"]
+
+fn blocks(count: Size) -> upload.File {
+  file_of(List.filled(count, block).flat_map(lines => lines))
+}
+
+// Returns a new team, and its first run. That has two blocks, and each has a verdict.
+fn marked_twins(first_file: upload.File = blocks(2)) -> (Desk, Int) {
+  desk = new_desk()
+  run = desk.upload([first_file])
+  mark_line(desk, run, 3, :equivalent, "upper")
+  mark_line(desk, run, 8, :needs_test, "lower")
+  (desk, run)
+}
+
+fn mark_line(desk: Desk, run: Int, line: Int, verdict: Verdict, note: Str = "", to: Str = "<=") {
+  found = desk.mutants(run).filter(mutant => mutant.line == line and mutant.replacement == to)
+  expect found.size == 1 and desk.mark(desk.owner, found[0], verdict, note).status() == 200
+}
+
+// Returns each mutant's line, verdict and note. An untriaged one has no reviewer or time either.
+fn shown(desk: Desk, run: Int) -> List<Text> {
+  desk.mutants(run).map(mutant => {
+    expect (mutant.reviewer is none) == (mutant.verdict == :untriaged)
+    expect (mutant.marked_at is none) == (mutant.verdict == :untriaged)
+    "{mutant.line} {mutant.verdict.name} {mutant.note}".trim()
+  })
+}
+
+test "when one of two copies is deleted, the other starts untriaged" {
+  with_server(() => {
+    (desk, first) = marked_twins()
+    expect shown(desk, desk.upload([blocks(1)])) == ["3 untriaged"]
+    expect shown(desk, first) == ["3 equivalent upper", "8 needs_test lower"]
+  })
+}
+
+test "when a comment sets one of two copies apart, both start untriaged" {
+  with_server(() => {
+    (desk, _) = marked_twins()
+    commented: List<Text> = ["p", "q", "// why", "a < b", "r", "s"]
+    expect shown(desk, desk.upload([file_of(commented + block)])) == ["4 untriaged", "9 untriaged"]
+  })
+}
+
+test "when a copy is added, all start untriaged, and their new verdicts are carried" {
+  with_server(() => {
+    (desk, _) = marked_twins()
+    second = desk.upload([blocks(3)])
+    expect shown(desk, second) == ["3 untriaged", "8 untriaged", "13 untriaged"]
+
+    mark_line(desk, second, 8, :ignored)
+    expect shown(desk, desk.upload([blocks(3)])) == ["3 untriaged", "8 ignored", "13 untriaged"]
+  })
+}
+
+test "twins that move keep their verdicts, and one that's killed still counts" {
+  with_server(() => {
+    (desk, _) = marked_twins()
+    on_top: List<Text> = ["x", "y"]
+    var moved = file_of(on_top + block + block)
+    moved.mutants[0].outcome = :killed
+    expect shown(desk, desk.upload([moved])) == ["5 equivalent upper", "10 needs_test lower"]
+  })
+}
+
+test "no verdict, old or late, gets past a run with another number of twins" {
+  with_server(() => {
+    (desk, first) = marked_twins()
+    (second, third) = (desk.upload([blocks(1)]), desk.upload([blocks(2)]))
+    mark_line(desk, first, 3, :ignored)
+    expect shown(desk, second) == ["3 untriaged"]
+    expect shown(desk, third) == ["3 untriaged", "8 untriaged"]
+  })
+}
+
+test "deleting the run that changed the number of twins lets the next one have their verdicts" {
+  with_server(() => {
+    (desk, _) = marked_twins()
+    expect desk.owner.delete("{desk.path}/runs/{desk.upload([blocks(1)])}").status() == 204
+    expect shown(desk, desk.upload([blocks(2)])) == ["3 equivalent upper", "8 needs_test lower"]
+  })
+}
+
+test "a twin that's left out doesn't disturb the other mutants of its line" {
+  with_server(() => {
+    var file = blocks(2)
+    file.mutants.append(file.mutants.map(each => upload.Reported { ..each, replacement: ">=" }))
+    (desk, first) = marked_twins(file)
+    for line in [3, 8] { mark_line(desk, first, line, :ignored, to: ">=") }
+
+    _ = file.mutants.remove(0)
+    second = desk.upload([file])
+    expect desk.mutants(second).map(mutant => copy mutant.replacement) == [">=", "<=", ">="]
+    expect shown(desk, second) == ["3 ignored", "8 untriaged", "8 ignored"]
+  })
+}
