@@ -1,5 +1,6 @@
 // What a new run's mutants inherit from the run before.
 import sql { Row }
+import ./identity { group_of }
 
 // A mutant's history. Mutants with one identity and one `first_run_id` are the same mutant, in an
 // unbroken series of runs. `mark_id` is the verdict that it has, if anyone has given it one.
@@ -10,14 +11,16 @@ pub fn forward(earlier: Map<Text, Trail>, identities: [Text], run_id: Int) -> Li
   proved require is_each_different(identities)
   claim result.size == identities.size
 
-  // **A verdict follows its mutant.**
+  // **A verdict follows its mutant,** if that has as many twins as it had.
   claim every at, identity in identities {
-    if earlier.has(identity) { result[at] == earlier[identity] }
+    if earlier.has(identity) and not has_resized_group(identity, earlier.keys(), identities) {
+      result[at] == earlier[identity]
+    }
   }
 
-  // **A mutant that matches nothing starts untriaged.**
+  // **A mutant that matches nothing starts afresh, and so do twins whose number has changed.**
   claim every at, identity in identities {
-    if not earlier.has(identity) {
+    if not earlier.has(identity) or has_resized_group(identity, earlier.keys(), identities) {
       result[at].mark_id is none and result[at].first_run_id == run_id
     }
   }
@@ -31,6 +34,12 @@ pub fn forward(earlier: Map<Text, Trail>, identities: [Text], run_id: Int) -> Li
 
   identities.map(identity => earlier.get(identity)
     else Trail { first_run_id: run_id, mark_id: none })
+}
+
+// Says whether two runs have different numbers of this mutant and its twins.
+pub spec fn has_resized_group(identity: Str, was: [Text], now: [Text]) -> Bool {
+  was.count(other => group_of(other) == group_of(identity))
+    != now.count(other => group_of(other) == group_of(identity))
 }
 
 pub spec fn share_a_mark(a: Trail, b: Trail) -> Bool {

@@ -105,3 +105,52 @@ test "a twin that's left out doesn't disturb the other mutants of its line" {
     expect shown(desk, second) == ["3 ignored", "8 untriaged", "8 ignored"]
   })
 }
+
+// The ways that a commit or a build can add or remove one twin.
+type Edit = delete | put_comment_in | leave_out | copy_above | copy_below
+
+// Returns the edited file, and which of the old blocks each of its mutants is in, if it isn't new.
+fn Edit.applied(self, count: Size, at: Size) -> (upload.File, List<Int?>) {
+  var lines = blocks(count).source.lines().map(line => copy line)
+  var origins = List.filled_by(count, number => some(number))
+  match self {
+    :delete => lines.remove_range(5 * at, 5 * at + 5)
+    :put_comment_in => lines.insert(5 * at + 2, "// why")
+    :leave_out => {}
+    :copy_above | :copy_below => {
+      lines.extend(block)
+      origins.insert(if self == :copy_above { at } else { at + 1 }, none)
+    }
+  }
+
+  var file = file_of(lines)
+  if self == :leave_out { _ = file.mutants.remove(at) }
+  if self is :delete | :leave_out { _ = origins.remove(at) }
+
+  (file, origins)
+}
+
+// This knows which copy is which, as the desk can't, and doesn't count twins.
+test "whichever twin comes or goes, no mutant shows a verdict that was given to another" {
+  (change, is_late) = (each(Edit.all), each(false, true))
+  with_server(() => {
+    desk = new_desk()
+    for count in 1..=3 {
+      for at in 0..count {
+        _ = desk.upload([])
+        first = desk.mutants(desk.upload([blocks(count)]))
+        (file, origins) = change.applied(count, at)
+        second = if is_late { some(desk.upload([file])) } else { none }
+        for number, mutant in first {
+          expect desk.mark(desk.owner, mutant, :equivalent, "{number}").status() == 200
+        }
+
+        now = desk.mutants(second else desk.upload([file]))
+        expect now.size == origins.size
+        for place, mutant in now {
+          expect mutant.verdict == :untriaged or origins[place].map(n => "{n}") == mutant.note
+        }
+      }
+    }
+  })
+}

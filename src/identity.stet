@@ -70,6 +70,14 @@ pub proof fn texts_differ(a: Identity, b: Identity) {
   claim a.text() != b.text()
 }
 
+// Returns the part of an identity's text that its twins have too.
+pub fn group_of(identity: Str) -> Str { identity.cut('-').0 }
+
+// **Two mutants are in one group just if they're twins.**
+pub proof fn only_twins_share_a_group(a: Identity, b: Identity) {
+  claim (group_of(a.text()) == group_of(b.text())) == (a.fingerprint == b.fingerprint)
+}
+
 // Takes the fingerprints of all of a run's mutants, with each file's in the order of their lines.
 pub fn number_twins(fingerprints: [Fingerprint]) -> List<Identity> {
   claim result.size == fingerprints.size

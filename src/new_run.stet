@@ -44,9 +44,11 @@ pub fn NewRun.rows(self, ids: Ids, earlier: Map<Text, Trail>) -> List<NewMutant>
     every first in 0..later { result[first].identity != result[later].identity }
   }
 
-  // **A verdict follows its mutant,** whatever its outcome, **and any other starts untriaged.**
+  // **A verdict follows its mutant,** whatever its outcome, if that has as many twins as it had.
+  // **Any other starts afresh.**
   claim every row in result {
-    if earlier.has(row.identity) {
+    if earlier.has(row.identity)
+      and not carry.has_resized_group(row.identity, earlier.keys(), result.map(each => each.identity)) {
       row.trail == earlier[row.identity]
     } else {
       row.trail.mark_id is none and row.trail.first_run_id == ids.run

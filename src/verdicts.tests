@@ -221,11 +221,16 @@ data ModelRun {
   is_deleted: Bool = false,
 }
 
+fn ModelRun.copies_of(self, mutant: ModelMutant) -> Int {
+  @mutants.count(other => other.path == mutant.path and other.block_number == mutant.block_number)
+}
+
 fn modeled_verdict(runs: [ModelRun], at: Int, mutant: ModelMutant) -> (Verdict, Text) {
   run = runs[at]
   if not run.mutants.has(mutant) { return (:untriaged, "") }
   if run.given.get(mutant) is some(given) { return given }
   earlier = run.earlier else return (:untriaged, "")
+  if runs[earlier].copies_of(mutant) != run.copies_of(mutant) { return (:untriaged, "") }
   modeled_verdict(runs, earlier, mutant)
 }
 
