@@ -1,25 +1,21 @@
 # Notes
 
 ## Open questions about the spec
-1. **Should a verdict be carried when the number of identical mutants changes?** The spec says that
-   lines elsewhere never change an identity, and also that an identity has the mutant's order among
-   identical neighbours. Both can't hold when an identical mutant *above* it comes or goes. That
-   happens when a block is copied or deleted, when a line as small as a comment is added next to the
-   upper one, or when a build leaves it out. The desk goes by the order, so **the lower mutant can
-   lose its "needs a test" and get the upper one's "equivalent",** with no warning. A copy below
-   changes nothing. The alternative is to start all of them untriaged whenever their number changes,
-   which would lose some verdicts that were right.
+None.
 
 ## Rules that must always hold
-1. Inserting or deleting lines elsewhere in a file never changes a mutant's identity, except as in
-   question 1.
+1. Inserting or deleting lines elsewhere in a file never changes a mutant's identity, unless that adds
+   or removes a twin above it. Twins are mutants whose identities differ only in their order.
 2. No two mutants of one run share an identity.
-3. My verdict follows its mutant into later runs, and lands on at most one mutant in each.
+3. My verdict follows its mutant into later runs, except as in rule 8, and lands on at most one mutant
+   in each.
 4. A mutant whose identity matches nothing in the earlier run starts untriaged.
 5. A saved query returns the same mutants whether it runs in the database or on rows in memory.
 6. Nobody outside my team sees or changes our runs, verdicts or queries, and nobody else sees a
    query of mine until I share it. No count, order, id or refusal gives any of them away.
 7. A build machine's key can only upload runs, only to its own team, and only until it's revoked.
+8. When the number of identical mutants changes between runs, none of them shows a verdict from before
+   the change.
 
 ## Other rules
 **Identities**
@@ -52,6 +48,10 @@
 **Verdicts**
 - A verdict goes forward from the run it was given in, including into runs that are already there,
   and never back. It stops at a run where the mutant was given a verdict of its own.
+- Twins are counted whatever their outcomes, and a mutant with no twin is a group of one. If a group
+  has another size than in the earlier run, all of it starts untriaged, with no note, reviewer or time.
+  A verdict that's given later in an earlier run doesn't reach them, and the old ones don't come back
+  with the old size. If the size is the same, verdicts go by order.
 - A verdict is carried whatever the outcome, so it outlasts a run in which its mutant was killed.
 - A new verdict replaces the old one and its note. If two reviewers mark one mutant, the last wins.
   The reply shows the mutant as it is by then.

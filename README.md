@@ -43,6 +43,14 @@ mutant=$(curl -s --oauth2-bearer $ann $query/results | jq '.items[0].id')
 curl -s --oauth2-bearer $ann -X PUT $team/mutants/$mutant/verdict --json '{"verdict": "needs_test", "note": "Try 10."}'
 ```
 
+## Identical mutants
+Twins are mutants with the same file, mutation and surrounding lines, so only their order tells them
+apart. If an upload has more or fewer of them than the run before, whatever their outcomes, they all
+start untriaged. If it has as many, their verdicts go by order.
+
+**When one twin goes and another comes in the same upload, the desk can't tell.** Their number is the
+same, so one of them can get another's verdict.
+
 ## When someone leaves
 The keys that they made go on working, so that builds don't stop, and they may have kept a copy. Each
 key in `GET T/keys` has its maker's id as `creator`. As an owner, look for those whose `creator` isn't
@@ -95,12 +103,11 @@ by a number that tells identical mutants apart.
 - Each has the fingerprint of its own file and line. Inserting, deleting or changing lines outside
   its surroundings leaves the fingerprint as it was.
 - Its number is how many mutants before it have the same fingerprint. So a change elsewhere that adds
-  or removes one of those does change its identity, and can give it the other's verdict (NOTES.md,
-  question 1).
+  or removes one of those does change its identity.
 - No two rows have the same identity, as it's written in the database.
 - A mutant whose identity is among those loaded from the earlier run gets that one's verdict,
-  whatever its outcome, and any other starts untriaged. If no verdict was on two of those, none
-  lands on two of the new rows.
+  whatever its outcome, if it has as many twins as there were among those. Any other starts
+  untriaged. If no verdict was on two of those, none lands on two of the new rows.
 
 **Proved of the routes:**
 - All but signing up, logging in and `/healthz` need a session or a key.
@@ -121,6 +128,7 @@ statement does, so none says that a reply keeps teams or private queries apart.
   loading the earlier run, and the insert itself.
 - That a verdict reaches runs that were uploaded before it was given, or at the same time. Random
   histories with two files, twins, every outcome and deleted runs are compared with a model.
+- That a late verdict stops where the number of twins changed.
 - That a query gives the same mutants, in the same order, in the database and in memory. Hundreds of
   random and odd queries are compared.
 - That teams are kept apart on every route, and what each role and key may do.

@@ -3,7 +3,8 @@ import sql { Row }
 import ./identity { group_of }
 
 // A mutant's history. Mutants with one identity and one `first_run_id` are the same mutant, in an
-// unbroken series of runs. `mark_id` is the verdict that it has, if anyone has given it one.
+// unbroken series of runs with the same number of its twins. `mark_id` is the verdict that it has,
+// if anyone has given it one.
 pub data Trail is Row { first_run_id: Int, mark_id: Int? }
 
 // Returns a trail for each of the identities in the new run `run_id`.
@@ -32,8 +33,27 @@ pub fn forward(earlier: Map<Text, Trail>, identities: [Text], run_id: Int) -> Li
     }
   }
 
-  identities.map(identity => earlier.get(identity)
-    else Trail { first_run_id: run_id, mark_id: none })
+  // Twins are only told apart by their order, which means nothing once one has come or gone.
+  (sizes_before, sizes_now) = (group_sizes(earlier.keys()), group_sizes(identities))
+  identities.map(identity => {
+    group = group_of(identity)
+    if earlier.get(identity) is some(trail) and sizes_before.get(group) == sizes_now.get(group) {
+      trail
+    } else {
+      Trail { first_run_id: run_id, mark_id: none }
+    }
+  })
+}
+
+fn group_sizes(identities: [Text]) -> Map<Text, Int> {
+  claim every group: Text {
+    (result.get(group) else 0) == identities.count(identity => group_of(identity) == group)
+  }
+
+  var sizes = Map<Text, Int>()
+  for identity in identities { sizes.increment(group_of(identity)) }
+
+  sizes
 }
 
 // Says whether two runs have different numbers of this mutant and its twins.

@@ -90,6 +90,7 @@ pub fn NewRun.rows(self, ids: Ids, earlier: Map<Text, Trail>) -> List<NewMutant>
     })
   }
 
+  prove rows.map(each => each.identity) == identities
   rows
 }
 

@@ -57,13 +57,13 @@ test "a verdict outlasts a run in which its mutant didn't survive, even if it's 
 test "a verdict lands on one of several identical mutants" {
   with_server(() => {
     desk = new_desk()
-    mark_first(desk, upload_lines(desk, block), :ignored)
+    mark_first(desk, upload_lines(desk, block + block), :ignored)
     expect desk.verdicts(upload_lines(desk, block + block)) == [:ignored, :untriaged]
   })
 }
 
-// This is the first open question in NOTES.md.
-test "when the first of two identical mutants stops being identical, the second takes its verdict" {
+// README.md gives this limit.
+test "when one twin goes and another comes in the same upload, verdicts go by their order" {
   with_server(() => {
     desk = new_desk()
     twins = desk.mutants(upload_lines(desk, block + block))
@@ -71,7 +71,8 @@ test "when the first of two identical mutants stops being identical, the second 
     _ = desk.mark(desk.owner, twins[1], :needs_test)
 
     commented: List<Text> = ["p", "q", "// A comment", "if (a < b)", "r", "s"]
-    expect desk.verdicts(upload_lines(desk, commented + block)) == [:untriaged, :equivalent]
+    expect desk.verdicts(upload_lines(desk, commented + block + block))
+      == [:untriaged, :equivalent, :needs_test]
   })
 }
 
@@ -120,16 +121,16 @@ test "deleting a bad run lets the next one inherit from the run before" {
 test "deleting a run doesn't change how far a late verdict goes" {
   with_server(() => {
     desk = new_desk()
-    (both, one) = (block + block, copy block)
+    (both, one) = (block + block.map(line => "{line};"), copy block)
     runs = [both, one, both, both, both].map(lines => upload_lines(desk, lines))
     mark_first(desk, runs[3], :needs_test)
     for at in [1, 3] {
       expect desk.owner.delete("{desk.path}/runs/{runs[at]}").status() == 204
     }
 
-    // The second twin missed one deleted run, and the first was marked in the other.
-    for twin in desk.mutants(runs[0]) {
-      expect desk.mark(desk.owner, twin, :ignored).status() == 200
+    // The second mutant missed one deleted run, and the first was marked in the other.
+    for mutant in desk.mutants(runs[0]) {
+      expect desk.mark(desk.owner, mutant, :ignored).status() == 200
     }
 
     expect desk.verdicts(runs[2]) == [:ignored, :untriaged]
@@ -148,8 +149,9 @@ test "another team's verdicts aren't inherited" {
     expect desk.mark(other.owner, desk.mutants(ours)[0], :equivalent).status() == 404
     expect other.verdicts(theirs) == [:untriaged]
     expect other.verdicts(upload_lines(other, block)) == [:untriaged]
+    expect other.verdicts(upload_lines(other, block + block)) == [:untriaged, :untriaged]
     expect other.mark(other.owner, desk.mutants(ours)[0], :equivalent).status() == 200
-    expect desk.verdicts(upload_lines(desk, block)) == [:ignored]
+    expect desk.verdicts(upload_lines(desk, block + block)) == [:ignored, :untriaged]
   })
 }
 
