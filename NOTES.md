@@ -52,6 +52,9 @@ None.
   has another size than in the earlier run, all of it starts untriaged, with no note, reviewer or time.
   A verdict that's given later in an earlier run doesn't reach them, and the old ones don't come back
   with the old size. If the size is the same, verdicts go by order.
+- Runs that were stored before that rule keep the verdicts that they had, right or wrong, and pass them
+  on. A late verdict stops at a change of size among them too, unless the group only grew in runs that
+  had been deleted by then.
 - A verdict is carried whatever the outcome, so it outlasts a run in which its mutant was killed.
 - A new verdict replaces the old one and its note. If two reviewers mark one mutant, the last wins.
   The reply shows the mutant as it is by then.

@@ -18,7 +18,9 @@ the names that it's called by. One caller can use four of its 16 database connec
 `SQL_POOL` well above that.
 
 Once this build has migrated a database, one from before teams numbered their own runs can't store
-an upload there, and won't start again.
+an upload there, and won't start again. Stop any build that doesn't count twins before you start this
+one, or the uploads that it takes can still put a verdict on the wrong copy. The first start reads
+every stored mutant, which takes about 15 s for a million.
 
 ## A first session
 ```sh
@@ -128,7 +130,7 @@ statement does, so none says that a reply keeps teams or private queries apart.
   loading the earlier run, and the insert itself.
 - That a verdict reaches runs that were uploaded before it was given, or at the same time. Random
   histories with two files, twins, every outcome and deleted runs are compared with a model.
-- That a late verdict stops where the number of twins changed.
+- That a late verdict stops where the number of twins changed, even in runs that an older build stored.
 - That a query gives the same mutants, in the same order, in the database and in memory. Hundreds of
   random and odd queries are compared.
 - That teams are kept apart on every route, and what each role and key may do.

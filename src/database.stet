@@ -129,5 +129,29 @@ pub Migrations is db.Schema {
 
     // It's null for the teams that are already here, which count toward nobody's limit.
     db.step("add_team_founder", "alter table team add column founder_id text").ignorable(),
+
+    // Older builds let a trail go on when the number of its twins changed. This starts a new one
+    // there, so that a late verdict stops, and leaves every verdict as it is. If a group has its
+    // old size but a newer trail, it shrank in a run that's been deleted.
+    db.step(
+      "split_trails_where_twins_changed",
+      """
+        with twins as (
+          select team_id, id, run_id, fingerprint,
+            array[count(*) over in_run, max(first_run_id) over in_run] as shape
+          from mutant, split_part(identity, '-', 1) as fingerprint
+          window in_run as (partition by team_id, fingerprint, run_id)
+        ), compared as (
+          select *, shape <> lag(shape) over history as is_changed
+          from twins window history as (partition by team_id, fingerprint order by run_id)
+        ), latest_change as (
+          select team_id, id, max(run_id) filter (where is_changed) over history as run_id
+          from compared window history as (partition by team_id, fingerprint order by run_id)
+        )
+        update mutant set first_run_id = latest_change.run_id from latest_change
+        where mutant.team_id = latest_change.team_id and mutant.id = latest_change.id
+          and first_run_id < latest_change.run_id
+        """,
+    ).ignorable(),
   ]
 }
