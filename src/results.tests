@@ -1,7 +1,8 @@
 import csv
 import keys { FakeKeys }
 import server/scenarios { Reply }
-import ./helpers { file_of, mutants_in, new_desk, query_of, with_server }
+import ./helpers { Desk, file_of, mutants_in, new_desk, query_of, with_server }
+import ./mutants { Verdict }
 
 with scenarios
 with Keys, KeyChecks = FakeKeys.with_keys([("DATABASE_URL", "".bytes)])
@@ -148,5 +149,42 @@ test "a page's next only works for its own run, while that's there" {
 
     expect desk.owner.delete("{desk.path}/runs/{first}").status() == 204
     expect desk.owner.get("{path}&after={next}").status() == 404
+  })
+}
+
+// Reads a query one mutant to a page, and marks each before it asks for the next. Returns their
+// lines.
+fn mark_while_paging(
+  desk: Desk,
+  query: Str,
+  verdict: Verdict,
+  note_for: fn(Mutant) -> Text,
+) -> List<Int> {
+  path = "{desk.save_query(desk.owner, query)}/results?limit=1"
+  var lines = List<Int>(), after = ""
+  loop {
+    page = desk.owner.get("{path}&after={after}")
+    expect page.status() == 200
+    mutant = mutants_in(page)[0]
+    lines.push(mutant.line)
+    expect desk.mark(desk.owner, mutant, verdict, note_for(mutant)).status() == 200
+    if not page.contains(`"next"`) { return lines }
+    after = page.text_at("next")
+  }
+}
+
+test "marking a mutant with long code, or replacing a long note, doesn't get the next page refused" {
+  with_server(() => {
+    desk = new_desk()
+    var file = file_of(["a < 1", "b < 2", "c < 3"])
+    for at, letter in ["a", "b", "c"] { file.mutants[at].original = letter.repeat(1_500) }
+    _ = desk.upload([file])
+
+    by_code = query_of(`verdict = "untriaged"`, "original")
+    expect mark_while_paging(desk, by_code, :needs_test, m => m.original[..1].repeat(2_000))
+      == [1, 2, 3]
+
+    by_note = query_of(`verdict = "needs_test"`, "note")
+    expect mark_while_paging(desk, by_note, :equivalent, _ => "done") == [1, 2, 3]
   })
 }
