@@ -2,8 +2,8 @@
 import csv
 import keys { FakeKeys }
 import random { Rng }
-import server/scenarios { wait }
-import ./helpers { Desk, new_desk, query_of, with_server }
+import server/scenarios { TestClient, wait }
+import ./helpers { Desk, mutants_in, new_desk, query_of, with_server }
 
 with scenarios
 with Keys, KeyChecks = FakeKeys.with_keys([("DATABASE_URL", "".bytes)])
@@ -88,8 +88,14 @@ fn random_sort(edit rng: Rng) -> Text {
   List.filled_by(rng.below(4), _ => pick(edit rng, ["", "-"]) + pick(edit rng, fields)).join(",")
 }
 
-// Returns a desk whose one run has a file for each of the texts, with some verdicts.
-fn varied_desk(edit rng: Rng) -> Desk {
+fn mark_at_random(edit rng: Rng, desk: Desk, by: TestClient, mutant: Mutant, padding: Str) {
+  verdict = Verdict.all[rng.below(Verdict.all.size)]
+  expect desk.mark(by, mutant, verdict, padding + pick(edit rng, texts)).status() == 200
+}
+
+// Returns a desk whose one run has a file for each of the texts, with some verdicts. Its code and
+// its notes begin with `padding`.
+fn varied_desk(edit rng: Rng, padding: Str = "") -> Desk {
   desk = new_desk()
   reviewers = [copy desk.owner, desk.join("bo"), desk.join("Zed")]
   files = texts.map(path => upload.File {
@@ -98,17 +104,15 @@ fn varied_desk(edit rng: Rng) -> Desk {
     mutants: List.filled_by(3, _ => upload.Reported {
       line: rng.below(3) + 1,
       operator: pick(edit rng, texts),
-      original: pick(edit rng, texts + patterns),
-      replacement: pick(edit rng, texts + patterns),
+      original: padding + pick(edit rng, texts + patterns),
+      replacement: padding + pick(edit rng, texts + patterns),
       outcome: [Outcome.survived, :survived, :no_coverage, :killed][rng.below(4)],
     }),
   })
 
   for mutant in desk.mutants(desk.upload(files)) {
     if rng.below(2) == 0 { continue }
-    verdict = Verdict.all[rng.below(Verdict.all.size)]
-    expect desk.mark(reviewers[rng.below(3)], mutant, verdict, pick(edit rng, texts)).status()
-      == 200
+    mark_at_random(edit rng, desk, reviewers[rng.below(3)], mutant, padding)
     wait(1m)
   }
 
@@ -127,7 +131,7 @@ fn expect_agreement(desk: Desk, filter: Str, sort: Str = "") -> Int {
   expect (filter, sort, in_memory.body) == (filter, sort, in_database.body)
 
   ids = csv.rows(in_memory.body.trim_prefix("\u{feff}"), ',')[1..].map(row => copy row[0])
-  expect helpers.mutants_in(desk.owner.get("{path}?limit=1000")).map(mutant => "{mutant.id}") == ids
+  expect mutants_in(desk.owner.get("{path}?limit=1000")).map(mutant => "{mutant.id}") == ids
   ids.size
 }
 
@@ -217,6 +221,53 @@ test "a query at the edge of what can run is either refused, or runs in both" {
     for filter in edges {
       if desk.owner.post("{desk.path}/queries", query_of(filter)).status() == 400 { continue }
       _ = expect_agreement(desk, filter)
+    }
+  })
+}
+
+// Reads a query in pages of any size, and gives verdicts between them to mutants that it has shown.
+// Returns the ids in the order that they were first shown.
+fn page_and_mark(edit rng: Rng, desk: Desk, results: Str, padding: Str) -> List<Int> {
+  var shown = List<Mutant>(), marked_since = Set<Int>(), after = ""
+  for _ in 0..200 {
+    page = desk.owner.get("{results}?limit={rng.below(12) + 1}&after={after}")
+    expect page.status() == 200
+    items = mutants_in(page)
+    for mutant in items {
+      // Only a verdict that moves a mutant further on can bring it up again.
+      is_repeat = shown.any(other => other.id == mutant.id)
+      expect not is_repeat or marked_since.has(mutant.id)
+      marked_since.retain(id => id != mutant.id)
+      if not is_repeat { shown.push(mutant) }
+    }
+
+    if not page.contains(`"next"`) { return shown.map(mutant => mutant.id) }
+    after = page.text_at("next")
+    for mutant in [items[items.size - 1], shown[rng.below(shown.size)]] {
+      // Some are never marked, so that there are always nulls to page through.
+      if mutant.id % 3 == 0 { continue }
+      mark_at_random(edit rng, desk, desk.owner, mutant, padding)
+      marked_since.add(mutant.id)
+    }
+  }
+
+  panic("the pages never end")
+}
+
+test "whatever is marked between pages, they show all that any query found, in its order" {
+  set_time_limit(120s)
+  padding = each("", "x".repeat(1_996))
+  var rng = random.new(padding.size)
+  with_server(() => {
+    desk = varied_desk(edit rng, padding)
+    fields = text_fields + number_fields + ["marked_at", "verdict", "outcome"]
+    for first_key in fields.flat_map(field => [copy field, "-{field}"]) {
+      filter = pick(edit rng, ["", "verdict != 'ignored'", random_condition(edit rng)])
+      sort = "{first_key},{random_sort(edit rng)}".trim_suffix(",")
+      results = "{desk.save_query(desk.owner, query_of(filter, sort))}/results"
+      whole = mutants_in(desk.owner.get("{results}?limit=1000")).map(mutant => mutant.id)
+      expect (filter, sort, page_and_mark(edit rng, desk, results, padding))
+        == (filter, sort, whole)
     }
   })
 }

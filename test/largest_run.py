@@ -56,6 +56,20 @@ def check():
     upload([{"path": "p" * 1000, "source": "x " * (MAX_SOURCE // 2), "mutants": [mutant(1)] * MAX_MUTANTS}])
     assert len({row["identity"] for row in sheet_rows(everything)}) == MAX_MUTANTS
 
+    # A page ends on code that fills the body, and the mutant is given the longest note before the next.
+    for field in ["original", "replacement"]:
+        code = ["a" * (MAX_BYTES - 1000), "b", "c"]
+        upload([{"path": "a", "source": "x\ny\nz", "mutants": [mutant(n + 1, **{field: code[n]}) for n in range(3)]}])
+        for verdict, sort in [("untriaged", field), ("ignored", ",".join(["note"] + [field] * 16))]:
+            results, after = save_query(f"verdict = '{verdict}'", sort), ""
+            for line in [1, 2, 3]:
+                page = call("GET", f"{results}?limit=1&after={after}", ann)
+                assert [item["line"] for item in page["items"]] == [line]
+                new = {"verdict": "ignored" if verdict == "untriaged" else "equivalent", "note": "\x01" * 2000}
+                call("PUT", f"{team}/mutants/{page['items'][0]['id']}/verdict", ann, new)
+                after = page.get("next")
+            assert after is None
+
     # The body is nothing but the shortest lines.
     lines = MAX_BYTES // 3 // 6 - 100
     upload([{"path": str(n), "source": "x\n" * lines, "mutants": [mutant(lines)]} for n in range(6)])
