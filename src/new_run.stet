@@ -48,7 +48,11 @@ pub fn NewRun.rows(self, ids: Ids, earlier: Map<Text, Trail>) -> List<NewMutant>
   // **Any other starts afresh.**
   claim every row in result {
     if earlier.has(row.identity)
-      and not carry.has_resized_group(row.identity, earlier.keys(), result.map(each => each.identity)) {
+        and not carry.has_resized_group(
+          row.identity,
+          earlier.keys(),
+          result.map(each => each.identity),
+        ) {
       row.trail == earlier[row.identity]
     } else {
       row.trail.mark_id is none and row.trail.first_run_id == ids.run
