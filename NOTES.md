@@ -16,6 +16,8 @@ None.
 7. A build machine's key can only upload runs, only to its own team, and only until it's revoked.
 8. When the number of identical mutants changes between runs, none of them shows a verdict from before
    the change.
+9. Giving a verdict to a mutant that I've already been shown never gets my next page refused, and never
+   makes me miss another mutant.
 
 ## Other rules
 **Identities**
@@ -69,8 +71,9 @@ None.
   `note` is never null, so `note != ""` finds those that have one.
 - Results are 404 until the team has a run. Later pages are of the same run as the first, and are 404
   if it's been deleted.
-- If a page ends on a mutant whose sort keys are over 1,000 bytes, and a verdict then moves it or
-  takes it out of the results, the next page is 400, and the reviewer has to start from the first.
+- A page starts after the place that the last mutant of the page before had when it was shown. So a
+  verdict that moves a mutant further down the sort can bring it up again. A `next` gets 400 if the
+  query's sort has changed, and has that mutant's note in it if the sort is by `note`.
 - In a sheet, a cell that a spreadsheet would run or convert, such as `== 3`, has a `'` before it.
 
 **Teams**

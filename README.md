@@ -133,6 +133,8 @@ statement does, so none says that a reply keeps teams or private queries apart.
 - That a late verdict stops where the number of twins changed, even in runs that an older build stored.
 - That a query gives the same mutants, in the same order, in the database and in memory. Hundreds of
   random and odd queries are compared.
+- That verdicts between pages never get one refused, or hide another mutant. Every field is sorted both
+  ways, with short texts and long ones, and a script pages past code that fills the largest upload.
 - That teams are kept apart on every route, and what each role and key may do.
 - That no count, order, id or refusal gives away a private query, or a team's work. A few scenes are
   played with the secret and without it, and an outsider's replies have to match to the byte. How

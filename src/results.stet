@@ -1,6 +1,7 @@
 // The survivors that a saved query finds in a run.
 import error
 import json { Json }
+import sql
 import server/db { Tx }
 import server/http
 import server/owned
@@ -8,6 +9,7 @@ import server/row
 import server/sheets
 import server/verbs { Verbs }
 import ./access { Member }
+import ./bookmark { Bookmark }
 import ./mutants { Mutant }
 import ./queries
 import ./runs { Run }
@@ -17,8 +19,12 @@ import ./sheet
 // A sheet is built in memory, and may have all of the largest run.
 const whole_run = http.Options { memory: 2 << 30, cpu: 5s, time_limit: 120s, priority: :low }
 
+// A page may start after code that fills the largest upload, and its query has several copies of
+// that.
+const one_page = http.Options { memory: 1 << 30, cpu: 5s }
+
 pub fn add_routes(edit router: http.Router<Text>) {
-  router.query("GET /teams/:team/queries/:id/results", list_results)
+  router.with(one_page, group => group.query("GET /teams/:team/queries/:id/results", list_results))
   router.with(
     whole_run,
     group => group.read("GET /teams/:team/queries/:id/results.csv", export_results),
@@ -49,17 +55,26 @@ fn search_and_run(member: Member, edit tx: Tx, id: Int, choice: RunChoice) -> (S
   (wanted, run)
 }
 
-// A page's `next` begins with its run's id and a dot, so an upload can't change the run between
+// A page's `next` is its run's id, a dot and a bookmark, so an upload can't change the run between
 // pages.
-fn resume(choice: RunChoice, asked: db.PageRequest) -> (RunChoice, db.PageRequest) {
-  next = asked.after else return (choice, asked)
-  (head, after) = next.cut('.')
+fn resume(choice: RunChoice, next: Str?) -> (RunChoice, Str?) {
+  (head, bookmark) = (next else return (choice, none)).cut('.')
   run = head.to_int()
-  if run is none or after is none or (choice.run is not none and choice.run != run) {
-    fail error.bad_request("after has to be the value of next from an earlier page of this run")
+  if run is none or bookmark is none or (choice.run is not none and choice.run != run) {
+    fail bad_next()
   }
 
-  (RunChoice { run }, db.PageRequest { after, limit: asked.limit })
+  (RunChoice { run }, bookmark)
+}
+
+// Returns the mutant that the page before ended on, as it was then.
+fn last_shown(edit tx: Tx, in_run: sql.Rows<Mutant>, wanted: Search, text: Str) -> Mutant {
+  bookmark = Bookmark.parse(text, wanted) else fail bad_next()
+  bookmark.as_shown(tx.find<Mutant>(in_run, bookmark.mutant_id) else fail bad_next())
+}
+
+fn bad_next() -> error.Error {
+  error.bad_request("after has to be the value of next from an earlier page of this run")
 }
 
 data Results is Json { run: Run, total: Int, items: List<Mutant>, next: Text? }
@@ -71,16 +86,20 @@ fn list_results(
   choice: RunChoice,
   paging: owned.Wanted<1000>,
 ) -> Results {
-  (same_run, asked) = resume(choice, paging.page())
+  asked = paging.page()
+  (same_run, bookmark) = resume(choice, asked.after)
   (wanted, run) = search_and_run(member, edit tx, id, same_run)
-  query = wanted.over(mutants.of_run(member, run.id))
-  page = query.page_in<Mutant>(edit tx, asked)
-  Results {
-    run,
-    total: row.required(tx.one<Int>(query.select_count())),
-    items: page.items,
-    next: page.next.map(after => "{run.id}.{after}"),
+  in_run = mutants.of_run(member, run.id)
+  after = bookmark.map(text => last_shown(edit tx, in_run, wanted, text))
+  page = wanted.over(in_run, after).page_in<Mutant>(edit tx, db.PageRequest { limit: asked.limit })
+  next = if page.next is not none and page.items.last() is some(last) {
+    some("{run.id}.{Bookmark(wanted, last).text()}")
+  } else {
+    none
   }
+
+  total = row.required(tx.one<Int>(wanted.over(in_run).select_count()))
+  Results { run, total, items: page.items, next }
 }
 
 // Where a query runs. Both give the same sheet, so one can be used to check the other.

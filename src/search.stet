@@ -16,6 +16,12 @@ pub fn Search.parse(filter_text: Str, sort_text: Str) -> Search {
   Search { filter, sort: filters.parse_sort(sort_text) + [Sort { path: ["id"] }] }
 }
 
+pub fn Search.sort_text(self) -> Text {
+  @sort.map(key => "{if key.descending { "-" } else { "" }}{key.path.join(".")}").join(",")
+}
+
+pub fn Search.sorts_by(self, field: Str) -> Bool { @sort.any(key => key.path[0] == field) }
+
 // A misspelled verdict would match nothing, and so look like a desk with no work left.
 pub fn Search.check_words(self) { check_words_in(@filter) }
 
@@ -46,9 +52,10 @@ fn rules_out(condition: Filter, field: Str, words: [Str]) -> Bool {
     and words.all(word => condition.evaluate(_ => Value.text(word), (_, _) => none) == false)
 }
 
-// Returns the SQL query for the survivors among `rows` that pass. Ties are in the order of their
-// ids. Fails with 400 if the search names an unknown field or compares values of different kinds.
-pub fn Search.over(self, rows: sql.Rows<Mutant>) -> db_query.Query {
+// Returns the SQL query for the survivors among `rows` that pass, or just for those that sort after
+// a given mutant. Ties are in the order of their ids. Fails with 400 if the search names an unknown
+// field or compares values of different kinds.
+pub fn Search.over(self, rows: sql.Rows<Mutant>, after: read Mutant? = none) -> db_query.Query {
   db_query.build(
     "survivors",
     @filter,
@@ -70,9 +77,45 @@ pub fn Search.over(self, rows: sql.Rows<Mutant>) -> db_query.Query {
         column("reviewer", :text),
         column("marked_at", :time),
       ],
-      rule: is_survivor(),
+      // As a rule, the place doesn't count toward the limits on a filter's size.
+      rule: if after is some(last) {
+        :all_of([is_survivor(), sorts_after(last, @sort)])
+      } else {
+        is_survivor()
+      },
     ),
   )
+}
+
+// A mutant is after `last` if it's past it by one key, and level with it by all that come before.
+fn sorts_after(last: Mutant, sort: [Sort]) -> Filter {
+  var after = filters.no_rows()
+  for at, key in reverse sort {
+    // A repeated key decides nothing, and its value may be large.
+    if sort[..at].any(earlier => earlier.path == key.path) { continue }
+    field = key.path[0]
+    value = field_of(last, field) else panic("the order was checked when it was saved")
+    (past, level) = past_and_level(field, value, key.descending)
+    after = :any_of([past, :all_of([level, after])])
+  }
+
+  after
+}
+
+// A null is the largest, as in SQL.
+fn past_and_level(field: Str, take value: Value, is_descending: Bool) -> (Filter, Filter) {
+  is_null = Filter.is_null(:field(filters.Name { text: field }))
+  if value is :null {
+    return (if is_descending { :none_of([copy is_null]) } else { filters.no_rows() }, is_null)
+  }
+
+  past: Filter = if is_descending {
+    filters.compare(field, :less, value)
+  } else {
+    :any_of([filters.compare(field, :greater, value), is_null])
+  }
+
+  (past, filters.compare(field, :equal, value))
 }
 
 // The sizes of a run's longest code, in bytes. No other text of a mutant's is over

@@ -42,6 +42,7 @@ const text_fields: List<Text> = [
 ]
 
 const number_fields: List<Text> = ["id", "line", "run_id"]
+const sort_fields: List<Text> = text_fields + number_fields + ["marked_at", "verdict", "outcome"]
 
 const numbers: List<Text> = [
   "0", "1", "2", "3", "-1", "2.0", "2.5", "30", "4294967298", "99999999999999999999",
@@ -84,8 +85,9 @@ fn random_filter(edit rng: Rng, depth: Int) -> Text {
 }
 
 fn random_sort(edit rng: Rng) -> Text {
-  fields = text_fields + number_fields + ["marked_at", "verdict", "outcome"]
-  List.filled_by(rng.below(4), _ => pick(edit rng, ["", "-"]) + pick(edit rng, fields)).join(",")
+  List
+    .filled_by(rng.below(4), _ => pick(edit rng, ["", "-"]) + pick(edit rng, sort_fields))
+    .join(",")
 }
 
 fn mark_at_random(edit rng: Rng, desk: Desk, by: TestClient, mutant: Mutant, padding: Str) {
@@ -225,6 +227,27 @@ test "a query at the edge of what can run is either refused, or runs in both" {
   })
 }
 
+test "the largest filter that can be saved still has a second page, when it's sorted by every field" {
+  var rng = random.new(6)
+  with_server(() => {
+    desk = varied_desk(edit rng)
+    sort = sort_fields.join(",")
+    for (opening, closing) in [("id>0 or ", ""), ("id<0 or (id>0 and (", "))")] {
+      for size in reverse 1..500 {
+        query = query_of("{opening.repeat(size)}id>0{closing.repeat(size)}", sort)
+        if query.size > 4_500 { continue }
+        saved = desk.owner.post("{desk.path}/queries", query)
+        if saved.status() == 400 { continue }
+        results = "{desk.path}/queries/{saved.int_at("id")}/results"
+        next = desk.owner.get("{results}?limit=1").text_at("next")
+        expect mutants_in(desk.owner.get("{results}?after={next}"))
+          == mutants_in(desk.owner.get(results))[1..]
+        break
+      }
+    }
+  })
+}
+
 // Reads a query in pages of any size, and gives verdicts between them to mutants that it has shown.
 // Returns the ids in the order that they were first shown.
 fn page_and_mark(edit rng: Rng, desk: Desk, results: Str, padding: Str) -> List<Int> {
@@ -260,8 +283,7 @@ test "whatever is marked between pages, they show all that any query found, in i
   var rng = random.new(padding.size)
   with_server(() => {
     desk = varied_desk(edit rng, padding)
-    fields = text_fields + number_fields + ["marked_at", "verdict", "outcome"]
-    for first_key in fields.flat_map(field => [copy field, "-{field}"]) {
+    for first_key in sort_fields.flat_map(field => [copy field, "-{field}"]) {
       filter = pick(edit rng, ["", "verdict != 'ignored'", random_condition(edit rng)])
       sort = "{first_key},{random_sort(edit rng)}".trim_suffix(",")
       results = "{desk.save_query(desk.owner, query_of(filter, sort))}/results"

@@ -40,9 +40,10 @@ def rows_read():
 def check_reads(method, path, body=None, status=200):
     stored, before = int(sql("select (select count(*) from mutant) + (select count(*) from mark)")), rows_read()
     with running():
-        call(method, path, ann, body, status)
+        reply = call(method, path, ann, body, status)
     read = rows_read() - before
     assert 0 < read <= 10 * stored, f"{method} {path[-30:]} read {read} rows, and {stored} are stored"
+    return reply
 
 
 def check_new_team(analyzed_after):
@@ -61,8 +62,9 @@ def check_new_team(analyzed_after):
     reach("the verdicts")
 
     check_reads("POST", team + "/runs", run_of(3000), 201)
-    for ending in ["", "?run=1", ".csv", ".csv?engine=memory"]:
-        check_reads("GET", f"{team}/queries/{query['id']}/results{ending}")
+    results = f"{team}/queries/{query['id']}/results"
+    for ending in ["?after=" + check_reads("GET", results)["next"], "?run=1", ".csv", ".csv?engine=memory"]:
+        check_reads("GET", results + ending)
     check_reads("GET", team + "/runs/2/mutants")
     check_reads("PUT", team + "/mutants/1/verdict", {"verdict": "equivalent"})
 
