@@ -74,6 +74,7 @@ pub fn NewRun.rows(self, ids: Ids, earlier: Map<Text, Trail>) -> List<NewMutant>
   prove every later in 0..identities.size {
     every first in 0..later { identities[first] != identities[later] }
   } by {
+    // That claim is about identities, and this takes it to their texts.
     identity.texts_differ(@mutants[first].identity, @mutants[later].identity)
   }
 
