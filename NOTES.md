@@ -7,17 +7,22 @@ None.
 1. Inserting or deleting lines elsewhere in a file never changes a mutant's identity, unless that adds
    or removes a twin above it. Twins are mutants whose identities differ only in their order.
 2. No two mutants of one run share an identity.
-3. My verdict follows its mutant into later runs, except as in rule 8, and lands on at most one mutant
-   in each.
-4. A mutant whose identity matches nothing in the earlier run starts untriaged.
+3. My verdict follows its mutant into the runs that come from its run, except as in rule 8 or where
+   another verdict wins, and lands on at most one mutant in each.
+4. A mutant whose identity matches nothing in either of its run's parents starts untriaged.
 5. A saved query returns the same mutants whether it runs in the database or on rows in memory.
 6. Nobody outside my team sees or changes our runs, verdicts or queries, and nobody else sees a
    query of mine until I share it. No count, order, id or refusal gives any of them away.
 7. A build machine's key can only upload runs, only to its own team, and only until it's revoked.
-8. When the number of identical mutants changes between runs, none of them shows a verdict from before
-   the change.
+8. When a run has another number of identical mutants than one of its parents, none of them gets a
+   verdict from that parent. The other parent may still give them one, even an old one.
 9. Giving a verdict to a mutant that I've already been shown never gets my next page refused, and never
    makes me miss another mutant.
+10. Nothing that's uploaded or marked on one branch shows on another, unless that one took from it,
+    directly or through others.
+11. A partial upload gives the same mutants and verdicts as if it had sent the other files unchanged.
+12. A team that never sends `branch`, `from_branch` or `is_partial` has one line of history, in which
+    each run takes its verdicts from the team's last upload.
 
 ## Other rules
 **Identities**
@@ -33,9 +38,15 @@ None.
   added there changes the identity of a mutant that had fewer than two lines of code on that side.
 
 **Runs**
-- "The earlier run" is the team's last upload. So a team is one line of history of one code base, and
-  a mutant that's missing from one run comes back untriaged. One empty or partial upload, or one from
-  another branch, does that to every mutant that it lacks.
+- A run has up to two parents, which are fixed when it's uploaded: the latest run of its own branch,
+  and the latest of `from_branch`. If its branch has no runs and `from_branch` isn't sent, its parent
+  is the latest on `main`, and it still shows a null `from_branch`. A branch without runs supplies no
+  parent, and no error.
+- A branch is only a name, which is compared exactly. One that's used again goes on from its old runs,
+  and one whose runs have all been deleted is new again.
+- An upload gets 400 if its `from_branch` is its own branch. Runs from before branches are on `main`.
+- A mutant that's missing from both parents comes back untriaged. So an upload that leaves files out,
+  and doesn't say `is_partial`, does that to their mutants in its branch's next run.
 - Each upload is a new run, even for a commit that has one. It's stored whole or not at all.
 - Each team numbers its own runs and mutants, and never uses a number again. So an id means nothing
   without its team, and no gap counts another team's uploads.
@@ -43,17 +54,28 @@ None.
   is gone.
 - An upload is refused if it repeats a path, has a line past the end of its source, or has a NUL in
   a text that's stored. Sources aren't stored.
-- Deleting a run leaves the verdicts that later runs got from it. Deleting the latest makes the one
-  before it "the earlier run" again, which is how to undo a partial upload. Deleting any other
-  doesn't join the runs on each side of it, so a mutant that it lacked still starts afresh after it.
+- Deleting a run changes no other run's verdicts or copies. Deleting a branch's latest makes the one
+  before it the latest again, which is how to undo a bad upload. Deleting any other doesn't join the
+  runs on each side of it, so a mutant that it lacked still starts afresh after it.
+
+**Partial runs**
+- A partial upload has all the mutants of each file that it lists, so a file with none is dropped. The
+  other files' are copied from the parent on its own branch, or else from its only parent, if any.
+- A copy keeps its identity, file, line, code and outcome. It gets an id and a verdict, and is counted,
+  as if it had been sent. `is_copy` is true only in the run that filled it in.
 
 **Verdicts**
-- A verdict goes forward from the run it was given in, including into runs that are already there,
-  and never back. It stops at a run where the mutant was given a verdict of its own.
+- A mutant is matched in each parent separately. If both matches have a verdict, the one that was given
+  last wins, with its note, reviewer and time. Marking a mutant `untriaged` counts as giving one.
+- A verdict goes forward through those matches, onto any branch and into runs that are already there,
+  where it replaces what they inherited. It never goes back. It stops at a run where the mutant was
+  given a verdict of its own, though it may get past that by way of another branch.
+- A verdict passes a deleted run within a branch, unless the mutant was given its own there. It doesn't
+  cross from a parent on one branch to a child on another once either of them has been deleted.
 - Twins are counted whatever their outcomes, and a mutant with no twin is a group of one. If a group
-  has another size than in the earlier run, all of it starts untriaged, with no note, reviewer or time.
-  A verdict that's given later in an earlier run doesn't reach them, and the old ones don't come back
-  with the old size. If the size is the same, verdicts go by order.
+  has another size than in a parent, none of it has a match there. So it gets no verdict, note, reviewer
+  or time from that parent, now or later, and the old ones don't come back that way with the old size.
+  If the size is the same, verdicts go by order.
 - Runs that were stored before that rule keep the verdicts that they had, right or wrong, and pass them
   on. A late verdict stops at a change of size among them too, unless the group only grew in runs that
   had been deleted by then.
@@ -69,8 +91,11 @@ None.
   sorting, go by bytes. Ties are in the order of path and then line.
 - `reviewer` and `marked_at` are null until a mutant is marked. A null sorts as the largest value.
   `note` is never null, so `note != ""` finds those that have one.
-- Results are 404 until the team has a run. Later pages are of the same run as the first, and are 404
-  if it's been deleted.
+- `is_copy` sorts false before true.
+- Results are of `main` unless `branch` or `run` is given, and are 404 until that branch has a run. Both
+  together get 400. An empty `?branch=` counts as none, as an empty `?run=` does.
+- Later pages are of the same run as the first, and are 404 if it's been deleted. They get 400 if they
+  ask for another run or branch.
 - A page starts after the place that the last mutant of the page before had when it was shown. So a
   verdict that moves a mutant further down the sort can bring it up again. A `next` gets 400 if the
   query's sort has changed, and has that mutant's note in it if the sort is by `note`.
@@ -87,8 +112,9 @@ None.
 **Limits**
 - There are no quotas. Nothing limits a team's bytes, or how many accounts someone has.
 - An upload can have 32 MiB, 100,000 mutants, and 4 MiB for one source. Any other body can have 64 KiB.
-- In bytes, a path can have 1,000, a commit or an operator 200, a note 2,000, a filter 4,000 and a
-  sort 200. A team's or a query's name, or a key's label, can have 100 characters.
+- A partial upload gets 413, and isn't stored, if its copies would take it over 100,000 mutants.
+- In bytes, a path can have 1,000, a commit, a branch or an operator 200, a note 2,000, a filter 4,000
+  and a sort 200. A team's or a query's name, or a key's label, can have 100 characters.
 - A query gets 422 on a run whose longest `original` or `replacement` could take it over a billion
   steps for one mutant. A `contains` or a `like` costs the two texts' sizes multiplied together.
 - A team can keep 10,000 runs and 1,000 keys, and each member 1,000 queries in it. Someone who's in
