@@ -82,6 +82,9 @@ pub fn main() {
   var opened = db.open_from_settings(db.all_read_committed())
   opened.migrate<database.Migrations>()
 
+  // An upload or a page may compute for 5 s between statements, and a busy machine stretches that.
+  opened.idle_transaction_timeout = 30s
+
   cores.each(config.core_count(port), _ => {
     with Db = opened, session.Sessions = session_sql.in_db() {
       http.serve(
