@@ -185,7 +185,7 @@ pub type Mutants {}
 
 Mutants is tables.OfTenant {
   name = "mutant"
-  fixed = ["run_id", "identity", "first_run_id"]
+  fixed = ["run_id", "identity"]
   tenant_column = "team_id"
 }
 

@@ -3,8 +3,8 @@ import sql { Row }
 import ./identity { group_of }
 
 // A mutant's history. Mutants with one identity and one `first_run_id` are the same mutant, in an
-// unbroken series of runs with the same number of its twins. `mark_id` is the verdict that it has,
-// if anyone has given it one.
+// unbroken series of runs with the same number of its twins, and only the first of them can have
+// been given a verdict of its own. `mark_id` is the verdict that it has, if any.
 pub data Trail is Row { first_run_id: Int, mark_id: Int? }
 
 // Returns a trail for each of the identities in the new run `run_id`.

@@ -153,5 +153,20 @@ pub Migrations is db.Schema {
           and first_run_id < latest_change.run_id
         """,
     ).ignorable(),
+
+    // Older builds let a trail go on past a verdict, and stopped a late one where the mark changed.
+    // This starts a new trail at each such change, and leaves every verdict as it is.
+    db.step(
+      "split_trails_at_verdicts",
+      """
+        with marked as (
+          select team_id, id,
+            min(run_id) over (partition by team_id, mark_id, identity, first_run_id) as since
+          from mutant where mark_id is not null
+        )
+        update mutant set first_run_id = since from marked
+        where mutant.team_id = marked.team_id and mutant.id = marked.id and first_run_id < since
+        """,
+    ).block_rollback(),
   ]
 }

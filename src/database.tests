@@ -115,3 +115,36 @@ test "stored runs keep their verdicts, and a late one stops where the number of 
     }
   })
 }
+
+// One mutant in seven runs, as a build from before branches stored it. It was marked in runs 3
+// and 6.
+const old_marks: Sql = """
+  insert into team (id, name, last_run_id, last_mutant_id) values ('tenant:old', 'Old', 7, 7);
+  insert into run (id, team_id, commit, mutants, survivors)
+    select generate_series(1, 7), 'tenant:old', 'old', 1, 1;
+  insert into mark (team_id, verdict, note, reviewer)
+    values ('tenant:old', 'ignored', '6', 'ann'), ('tenant:old', 'ignored', '3', 'ann');
+  insert into mutant (
+      id, team_id, run_id, first_run_id, mark_id, identity,
+      file, line, operator, original, replacement, outcome)
+    select id, team_id, id, 1, case when id >= 6 then 1 when id >= 3 then 2 end,
+      '9222a30aabecca5dac676f4641630a44-0', 'a.c', 1, 'boundary', '<', '<=', 'survived'
+    from run;
+  delete from run where id = 3
+  """
+
+test "in stored runs, a late verdict stops where another was given, even in a deleted run" {
+  (marked, notes) = each(
+    (1, "new new 3 3 6 6 6"),
+    (2, " new 3 3 6 6 6"),
+    (4, "  new new 6 6 6"),
+    (5, "  3 new 6 6 6"),
+    (6, "  3 3 new new new"),
+  )
+  test_db.run(main.main, Migrations.steps[..18], inserts: [old_marks], scene: () => {
+    desk = old_desk()
+    expect desk.upload([file_of(["a < b"], "a.c")]) == 8
+    expect desk.mark(desk.owner, desk.mutants(marked)[0], :equivalent, "new").status() == 200
+    expect [1, 2, 4, 5, 6, 7, 8].map(run => copy desk.mutants(run)[0].note).join(" ") == notes
+  })
+}

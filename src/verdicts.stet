@@ -30,12 +30,13 @@ fn set_verdict(member: Member, edit tx: Tx, id: Int, new: NewMark) -> http.Noted
     returning id
     """))
 
-  // Builds don't wait for reviewers, so later runs may be here already. The verdict goes on through
-  // those that have the same mark as this one, and so stops at one that was given its own.
+  // Builds don't wait for reviewers, so later runs may be here already. The verdict goes to the
+  // rest of the trail. That becomes a new one, so a verdict that's given further back will stop
+  // here.
   tx.must_change("""
-    update {access.editable_mutants(member)} set mark_id = {mark_id}
+    update {access.editable_mutants(member)} set mark_id = {mark_id}, first_run_id = {place.run_id}
     where identity = {place.identity} and first_run_id = {place.trail.first_run_id}
-      and run_id >= {place.run_id} and mark_id is not distinct from {place.trail.mark_id}
+      and run_id >= {place.run_id}
     """)
 
   if place.trail.mark_id is some(replaced) {
