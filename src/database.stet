@@ -168,5 +168,9 @@ pub Migrations is db.Schema {
         where mutant.team_id = marked.team_id and mutant.id = marked.id and first_run_id < since
         """,
     ).block_rollback(),
+
+    // An older build would take all branches for one.
+    db.step("add_run_branch", "alter table run add column branch text not null default 'main'")
+      .block_rollback(),
   ]
 }

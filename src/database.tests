@@ -57,6 +57,7 @@ const old_rows: Sql = """
 test "a team from before ids were its own keeps them, and its verdicts go on being carried" {
   test_db.run(main.main, Migrations.steps[..11], inserts: [old_rows], scene: () => {
     desk = old_desk()
+    expect desk.owner.get("{desk.path}/runs?branch=main").int_at("items.size") == 2
     expect desk.upload([file_of(["a < b"], "a.c")]) == 4
     expect [1, 2, 4].flat_map(run => desk.mutants(run)).map(m => (m.id, m.verdict))
       == [(1, :ignored), (2, :ignored), (4, :ignored)]

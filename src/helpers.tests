@@ -1,5 +1,5 @@
 // Helpers for the tests that run the real server, beside an empty database.
-import json
+import json { Json }
 import sql
 import server/db { Schema }
 import server/scenarios { Reply, TestClient, anonymous, as_user }
@@ -7,7 +7,7 @@ import server/test_db
 import ./database
 import ./main
 import ./mutants { Mutant, Verdict }
-import ./upload { FilePath }
+import ./upload { Branch, FilePath }
 
 pub fn with_server(scene: fn()) { test_db.run(main.main, database.Migrations.steps, scene) }
 
@@ -70,13 +70,21 @@ pub fn file_of(lines: [Text], path: FilePath = "src/parser/lex.c") -> upload.Fil
   upload.File { path, source: lines.join("\n"), mutants }
 }
 
+// What a build that knows nothing of branches sends.
+data PlainUpload is Json { commit: Text, files: List<upload.File> }
+
 pub fn upload_of(files: [upload.File], commit: upload.Commit = "c0ffee") -> Text {
-  json.encode(upload.Upload { commit, files })
+  json.encode(PlainUpload { commit, files })
 }
 
 // Returns the new run's id.
 pub fn Desk.upload(self, files: [upload.File]) -> Int {
   @owner.post("{@path}/runs", upload_of(files)).int_at("id")
+}
+
+pub fn Desk.upload_to(self, branch: Branch, files: [upload.File]) -> Int {
+  sent = upload.Upload { commit: "c0ffee", branch, files }
+  @owner.post("{@path}/runs", json.encode(sent)).int_at("id")
 }
 
 pub fn Desk.mutants(self, run: Int) -> List<Mutant> {
@@ -105,6 +113,32 @@ pub fn Desk.mark(self, by: TestClient, mutant: Mutant, verdict: Verdict, note: S
 }
 
 pub fn Desk.verdicts(self, run: Int) -> List<Verdict> { @mutants(run).map(each => each.verdict) }
+
+// Returns a file for each of the letters, such as a.c for A. Each has one surviving mutant.
+pub fn lettered(letters: Str) -> List<upload.File> {
+  letters.lower_ascii().char_list().map(letter => file_of(["a < b"], "{letter}.c"))
+}
+
+// Returns a new team, whose run 1 is A and B on main. Its A is marked equivalent.
+pub fn desk_with_a_and_b() -> Desk {
+  desk = new_desk()
+  desk.mark_file(desk.upload(lettered("AB")), "A", :equivalent)
+  desk
+}
+
+fn letter_of(mutant: Mutant) -> Text { mutant.file.trim_suffix(".c").upper_ascii() }
+
+pub fn Desk.mark_file(self, run: Int, letter: Str, verdict: Verdict, note: Str = "") {
+  found = @mutants(run).filter(mutant => letter_of(mutant) == letter)
+  expect found.size == 1 and @mark(@owner, found[0], verdict, note).status() == 200
+}
+
+// Returns, say, "A equivalent, B untriaged".
+pub fn summary_of(found: [Mutant]) -> Text {
+  found.map(mutant => "{letter_of(mutant)} {mutant.verdict.name}").join(", ")
+}
+
+pub fn Desk.summary(self, run: Int) -> Text { summary_of(@mutants(run)) }
 
 pub fn query_of(filter: Str, sort: Str = "", is_shared: Bool = false, name: Str = "To do") -> Text {
   json.object()

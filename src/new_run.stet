@@ -4,16 +4,24 @@ import ./carry { Trail }
 import ./identity
 import ./upload { Identified, Outcome, Upload }
 
-pub type NewRun { pub readonly commit: Text, pub readonly mutants: List<Identified> }
+pub type NewRun {
+  pub readonly commit: Text,
+  pub readonly branch: Text,
+  pub readonly mutants: List<Identified>,
+}
   claim upload.has_no_repeated_identity(@mutants)
 
 pub fn NewRun.new(sent: Upload) -> NewRun {
   claim succeeds == upload.is_acceptable(sent.files)
   claim if succeeds {
-    result.commit == sent.commit and result.mutants == sent.identify()
+    result.is_labeled_as(sent) and result.mutants == sent.identify()
   }
 
-  NewRun { commit: sent.commit, mutants: sent.identify() }
+  NewRun { commit: sent.commit, branch: sent.branch, mutants: sent.identify() }
+}
+
+pub spec fn NewRun.is_labeled_as(self, sent: Upload) -> Bool {
+  @commit == sent.commit and @branch == sent.branch
 }
 
 // The ids that an upload has been given. Its other mutants' follow the first.

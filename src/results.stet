@@ -15,6 +15,7 @@ import ./queries
 import ./runs { Run }
 import ./search { Longest, Search }
 import ./sheet
+import ./upload
 
 // A sheet is built in memory, and may have all of the largest run.
 const whole_run = http.Options { memory: 2 << 30, cpu: 5s, time_limit: 120s, priority: :low }
@@ -31,13 +32,14 @@ pub fn add_routes(edit router: http.Router<Text>) {
   )
 }
 
-data RunChoice is http.Query { run: Int? = none }
+data RunChoice is http.Query { run: Int? = none, branch: Text? = none }
+  where run is none or branch is none, "can't have both a run and a branch"
 
-// Returns the run that was asked for, or else the latest.
+// Returns the run that was asked for, or else the branch's latest.
 fn chosen_run(member: Member, edit tx: Tx, choice: RunChoice) -> Run {
   if choice.run is some(id) { return error.found(tx.find<Run>(access.runs(member), id)) }
-  tx.one<Run>("select * from {access.runs(member)} order by id desc limit 1")
-    else fail error.not_found("the team has no runs")
+  runs.latest_run(edit tx, access.runs(member), choice.branch else upload.default_branch)
+    else fail error.not_found("that branch has no runs")
 }
 
 // Returns a saved query's search, and a run that it's safe to try it on.
@@ -89,6 +91,8 @@ fn list_results(
   asked = paging.page()
   (same_run, bookmark) = resume(choice, asked.after)
   (wanted, run) = search_and_run(member, edit tx, id, same_run)
+  if choice.branch is some(branch) and branch != run.branch { fail bad_next() }
+
   in_run = mutants.of_run(member, run.id)
   after = bookmark.map(text => last_shown(edit tx, in_run, wanted, text))
   page = wanted.over(in_run, after).page_in<Mutant>(edit tx, db.PageRequest { limit: asked.limit })

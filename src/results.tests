@@ -1,7 +1,9 @@
 import csv
 import keys { FakeKeys }
 import server/scenarios { Reply }
-import ./helpers { Desk, file_of, mutants_in, new_desk, query_of, with_server }
+import ./helpers {
+  Desk, desk_with_a_and_b, file_of, lettered, mutants_in, new_desk, query_of, with_server,
+}
 import ./mutants { Verdict }
 
 with scenarios
@@ -186,5 +188,52 @@ test "marking a mutant with long code, or replacing a long note, doesn't get the
 
     by_note = query_of(`verdict = "needs_test"`, "note")
     expect mark_while_paging(desk, by_note, :equivalent, _ => "done") == [1, 2, 3]
+  })
+}
+
+test "results and sheets are of main, or of the latest run of the branch that's asked for" {
+  with_server(() => {
+    desk = desk_with_a_and_b()
+    _ = desk.upload_to("pr", lettered("C"))
+    path = "{desk.save_query(desk.owner, query_of(""))}/results"
+    on_main = desk.owner.get(path)
+    expect places(on_main) == ["a.c:1", "b.c:1"]
+    expect on_main.int_at("run.id") == 1 and on_main.text_at("run.branch") == "main"
+
+    for choice in ["?branch=pr", "?run=2"] {
+      found = desk.owner.get("{path}{choice}")
+      expect places(found) == ["c.c:1"] and found.int_at("run.id") == 2
+      expect desk.owner.get("{path}.csv{choice}").body.contains("c.c")
+    }
+
+    for ending in ["", ".csv"] {
+      expect desk.owner.get("{path}{ending}?branch=").body.contains("a.c")
+      expect desk.owner.get("{path}{ending}?branch=PR").status() == 404
+      expect desk.owner.get("{path}{ending}?branch=pr&run=2").status() == 400
+    }
+
+    expect desk.summary(desk.upload_to("main", lettered("AB"))) == "A equivalent, B untriaged"
+    for run in [1, 3] {
+      expect desk.owner.delete("{desk.path}/runs/{run}").status() == 204
+    }
+
+    expect desk.owner.get(path).status() == 404
+  })
+}
+
+test "later pages of a branch stay on their first page's run" {
+  with_server(() => {
+    desk = desk_with_a_and_b()
+    _ = desk.upload_to("pr", lettered("CD"))
+    path = "{desk.save_query(desk.owner, query_of(""))}/results?limit=1"
+    later = "{path}&after={desk.owner.get("{path}&branch=pr").text_at("next")}"
+    _ = desk.upload_to("pr", lettered("EF"))
+    for choice in ["", "&branch=pr", "&run=2"] {
+      expect places(desk.owner.get("{later}{choice}")) == ["d.c:1"]
+    }
+
+    for choice in ["&branch=main", "&branch=pr&run=2"] {
+      expect desk.owner.get("{later}{choice}").status() == 400
+    }
   })
 }

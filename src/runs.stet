@@ -8,7 +8,7 @@ import server/owned
 import server/row
 import server/row_ids
 import server/verbs { Verbs }
-import ./access { Member, Mutants, Owner, Uploader }
+import ./access { Member, Mutants, Owner, Runs, Uploader }
 import ./carry { Trail }
 import ./mutants { Mutant }
 import ./new_run { Ids, NewMutant, NewRun }
@@ -39,14 +39,19 @@ pub fn add_routes(edit router: http.Router<Text>) {
 pub data Run is Json, Row {
   id: Int,
   commit: Text,
+  branch: Text,
   uploaded_at: Moment,
   mutants: Int,
   survivors: Int,
 }
 
-// A repeated upload gets its first reply even if the run has gone, since it sent that commit
+// A repeated upload gets its first reply even if the run has gone, since it sent those texts
 // itself.
-pub Run is row_ids.Searchable { skip commit }
+pub Run is row_ids.Searchable { skip commit, branch }
+
+pub fn latest_run(edit tx: Tx, among: sql.Rows<Runs>, branch: Str) -> Run? {
+  tx.one<Run>("select * from {among} where branch = {branch} order by id desc limit 1")
+}
 
 // Hashing comes before the transaction, so that the team isn't locked for it.
 fn prepare_run(
@@ -56,7 +61,7 @@ fn prepare_run(
   sent: Upload,
 ) -> NewRun {
   claim if succeeds {
-    result.commit == sent.commit and result.mutants == sent.identify()
+    result.is_labeled_as(sent) and result.mutants == sent.identify()
   }
 
   request.compute(() => NewRun(sent))
@@ -65,7 +70,7 @@ fn prepare_run(
 fn add_run(uploader: Uploader, edit tx: Tx, new: NewRun) -> Created<Run> {
   // **What's stored is those rows,** with the verdicts that were read in this transaction.
   claim before Tx.insert_all<Mutants, sql.OneOwner, NewMutant>(_, _, items, _) {
-    any latest_trails(_, _) returned earlier {
+    any latest_trails(_, _, _) returned earlier {
       any take_ids(_, _, _) returned ids { items == new.rows(ids, earlier) }
     }
   }
@@ -80,12 +85,12 @@ fn add_run(uploader: Uploader, edit tx: Tx, new: NewRun) -> Created<Run> {
     )
   }
 
-  earlier = latest_trails(edit tx, uploader)
+  earlier = latest_trails(edit tx, uploader, new.branch)
   ids = take_ids(edit tx, uploader, new.mutants.size)
   survivors = new.mutants.count(mutant => upload.surviving.has(mutant.reported.outcome))
   run = row.required(tx.execute_one<Run>("""
-    insert into {runs} (id, commit, mutants, survivors)
-    values ({ids.run}, {new.commit}, {new.mutants.size}, {survivors})
+    insert into {runs} (id, commit, branch, mutants, survivors)
+    values ({ids.run}, {new.commit}, {new.branch}, {new.mutants.size}, {survivors})
     returning *
     """))
 
@@ -104,17 +109,22 @@ fn take_ids(edit tx: Tx, uploader: Uploader, mutant_count: Size) -> Ids {
 
 data Earlier is Row { identity: Text, trail: Trail }
 
-// Returns the trails of the latest run's mutants, by their identities.
-fn latest_trails(edit tx: Tx, uploader: Uploader) -> Map<Text, Trail> {
+// Returns the trails of the mutants in a branch's latest run, by their identities.
+fn latest_trails(edit tx: Tx, uploader: Uploader, branch: Str) -> Map<Text, Trail> {
+  run = latest_run(edit tx, access.runs_for_upload(uploader).read_only(), branch) else return Map()
   latest = tx.all<Earlier>("""
     select identity, first_run_id, mark_id from {access.mutants_for_upload(uploader)}
-    where run_id = (select max(run.id) from {access.runs_for_upload(uploader)})
+    where run_id = {run.id}
     """)
   Map.of(latest, mutant => (copy mutant.identity, mutant.trail))
 }
 
-fn list_runs(member: Member, edit tx: Tx, paging: owned.Wanted<100>) -> Page<Run> {
-  tx.page<Run>(access.runs(member), "id desc", paging.page())
+data OnBranch is http.Query { branch: Text? = none }
+
+fn list_runs(member: Member, edit tx: Tx, only: OnBranch, paging: owned.Wanted<100>) -> Page<Run> {
+  var runs = access.runs(member)
+  if only.branch is some(branch) { runs = runs.where("branch = {branch}") }
+  tx.page<Run>(runs, "id desc", paging.page())
 }
 
 fn list_mutants(member: Member, edit tx: Tx, id: Int, paging: owned.Wanted<1000>) -> Page<Mutant> {

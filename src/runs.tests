@@ -30,6 +30,25 @@ test "a run is stored with its commit and its mutants" {
   })
 }
 
+test "the list has all runs, or just those of a branch, whose name is compared exactly" {
+  with_server(() => {
+    (desk, longest) = (new_desk(), "b".repeat(200))
+    _ = desk.upload([])
+    for branch in ["pr", "PR", "pr ", longest[..], "pr"] { _ = desk.upload_to(branch, []) }
+
+    listed = ["", "main", "pr", "pr%20", longest[..], "p"].map(branch => {
+      page = desk.owner.get("{desk.path}/runs?branch={branch}")
+      List.filled_by(page.int_at("items.size"), at => page.int_at("items.{at}.id"))
+    })
+
+    expect "{listed}" == "[[6, 5, 4, 3, 2, 1], [1], [6, 2], [4], [5], []]"
+
+    path = "{desk.path}/runs?branch=pr&limit=1"
+    last = desk.owner.get("{path}&after={desk.owner.get(path).text_at("next")}")
+    expect last.int_at("items.0.id") == 2 and last.text_at("items.0.branch") == "pr"
+  })
+}
+
 test "a bad upload stores nothing" {
   with_server(() => {
     desk = new_desk()
@@ -40,6 +59,9 @@ test "a bad upload stores nothing" {
       (`"survived"`, `"alive"`),
       (`"c0ffee"`, `""`),
       (`"<="`, `"\u0000"`),
+      (`"files"`, `"branch":"","files"`),
+      (`"files"`, `"branch":"\u0000","files"`),
+      (`"files"`, "\"branch\":\"{"é".repeat(100)}a\",\"files\""),
     ] {
       expect desk.owner.post("{desk.path}/runs", good.replace(from, to)).status() == 400
     }

@@ -16,12 +16,15 @@ pub Outcome is Row
 pub const surviving: List<Outcome> = [:survived, :no_coverage]
 
 pub type Commit = Text where 1 <= it.size <= 200
+pub type Branch = Text where 1 <= it.size <= 200
 pub type FilePath = Text where 1 <= it.size <= 1_000
 pub type SourceText = Text where it.size <= 4 << 20, "can't be over 4 MiB"
 pub type Operator = Text where 1 <= it.size <= 200
 pub type LineNumber = Int where it >= 1
 
-pub data Upload is Json { commit: Commit, files: List<File> }
+pub const default_branch: Branch = "main"
+
+pub data Upload is Json { commit: Commit, branch: Branch = default_branch, files: List<File> }
 pub data File { path: FilePath, source: SourceText, mutants: List<Reported> }
 
 pub data Reported {
