@@ -1,54 +1,61 @@
-// What a new run's mutants inherit from the run before.
+// What a new run's mutants inherit from its parents.
 import sql { Row }
 import ./identity { group_of }
 
 // A mutant's history. Mutants with one identity and one `first_run_id` are the same mutant, in an
-// unbroken series of runs with the same number of its twins, and only the first of them can have
-// been given a verdict of its own. `mark_id` is the verdict that it has, if any.
+// unbroken series of one branch's runs with the same number of its twins, and only the first of
+// them can have been given a verdict of its own. `mark_id` is the verdict that it has, if any.
 pub data Trail is Row { first_run_id: Int, mark_id: Int? }
 
+// A run's trails, by their identities. If there's no such run, it has none.
+pub data Parent { run_id: Int? = none, trails: Map<Text, Trail> = Map() }
+
+// One is on the new run's own branch, and the other is on the branch that it takes from.
+pub data Parents { own: Parent, other: Parent }
+
 // Returns a trail for each of the identities in the new run `run_id`.
-pub fn forward(earlier: Map<Text, Trail>, identities: [Text], run_id: Int) -> List<Trail> {
-  proved require is_each_different(identities)
+pub fn forward(parents: Parents, identities: [Text], run_id: Int) -> List<Trail> {
   claim result.size == identities.size
-
-  // **A verdict follows its mutant,** if that has as many twins as it had.
   claim every at, identity in identities {
-    if earlier.has(identity) and not has_resized_group(identity, earlier.keys(), identities) {
-      result[at] == earlier[identity]
+    is_inherited(result[at], identity, parents, identities, run_id)
+  }
+
+  // **A verdict lands on at most one identity,** if it was on at most one in the parents.
+  claim if is_each_mark_on_one_identity(parents) {
+    every one in 0..result.size {
+      every other in 0..result.size {
+        identities[one] == identities[other] or not share_a_mark(result[one], result[other])
+      }
     }
   }
 
-  // **A mutant that matches nothing starts afresh, and so do twins whose number has changed.**
-  claim every at, identity in identities {
-    if not earlier.has(identity) or has_resized_group(identity, earlier.keys(), identities) {
-      result[at].mark_id is none and result[at].first_run_id == run_id
-    }
-  }
-
-  // **A verdict lands on at most one mutant,** if it was on at most one in the earlier run.
-  claim if is_each_mark_used_once(earlier) {
-    every later in 0..result.size {
-      every first in 0..later { not share_a_mark(result[first], result[later]) }
-    }
-  }
-
-  // Twins are only told apart by their order, which means nothing once one has come or gone.
-  (sizes_before, sizes_now) = (group_sizes(earlier.keys()), group_sizes(identities))
-  identities.map(identity => {
-    group = group_of(identity)
-    if earlier.get(identity) is some(trail) and sizes_before.get(group) == sizes_now.get(group) {
-      trail
-    } else {
-      Trail { first_run_id: run_id, mark_id: none }
-    }
+  sizes = group_sizes(identities)
+  own = matches_in(parents.own, identities, sizes)
+  other = matches_in(parents.other, identities, sizes)
+  List.filled_by(identities.size, at => Trail {
+    first_run_id: own[at]?.first_run_id else run_id,
+    mark_id: later_mark(own[at]?.mark_id, other[at]?.mark_id),
   })
 }
 
+// Twins are only told apart by their order, which means nothing once one has come or gone.
+fn matches_in(parent: Parent, identities: [Text], sizes: Map<Text, Int>) -> List<Trail?> {
+  proved require has_group_sizes(sizes, identities)
+  claim result.size == identities.size
+  claim every at, identity in identities { result[at] == match_in(parent, identity, identities) }
+
+  sizes_before = group_sizes(parent.trails.keys())
+  identities.map(identity => {
+    (trail, group) = (try parent.trails.get(identity), group_of(identity))
+    if sizes_before.get(group) == sizes.get(group) { some(trail) } else { none }
+  })
+}
+
+// A team's verdicts take turns, so their marks' ids are in the order that they were given.
+fn later_mark(a: Int?, b: Int?) -> Int? { max(a else return b, b else return a) }
+
 fn group_sizes(identities: [Text]) -> Map<Text, Int> {
-  claim every group: Text {
-    (result.get(group) else 0) == identities.count(identity => group_of(identity) == group)
-  }
+  claim has_group_sizes(result, identities)
 
   var sizes = Map<Text, Int>()
   for identity in identities { sizes.increment(group_of(identity)) }
@@ -56,8 +63,47 @@ fn group_sizes(identities: [Text]) -> Map<Text, Int> {
   sizes
 }
 
+// ## What the claims say
+// **A mutant has the later of its matches' verdicts, and with no match it starts untriaged.** Its
+// trail only goes on from its own branch.
+pub spec fn is_inherited(
+  trail: Trail,
+  identity: Text,
+  parents: Parents,
+  identities: [Text],
+  run_id: Int,
+) -> Bool {
+  own = match_in(parents.own, identity, identities)
+  other = match_in(parents.other, identity, identities)
+  (trail.mark_id == own?.mark_id or trail.mark_id == other?.mark_id)
+    and is_as_late(trail.mark_id, own?.mark_id)
+    and is_as_late(trail.mark_id, other?.mark_id)
+    and trail.first_run_id == (own?.first_run_id else run_id)
+}
+
+spec fn is_as_late(mark_id: Int?, rival_id: Int?) -> Bool {
+  rival = rival_id else return true
+  mark_id is some(id) and id >= rival
+}
+
+// **A mutant matches one of a parent's that has its identity, and as many twins.**
+spec fn match_in(parent: Parent, identity: Text, identities: [Text]) -> Trail? {
+  if parent.trails.has(identity)
+      and not has_resized_group(identity, parent.trails.keys(), identities) {
+    parent.trails[identity]
+  } else {
+    none
+  }
+}
+
+spec fn has_group_sizes(sizes: Map<Text, Int>, identities: [Text]) -> Bool {
+  every group: Text {
+    (sizes.get(group) else 0) == identities.count(identity => group_of(identity) == group)
+  }
+}
+
 // Says whether two runs have different numbers of this mutant and its twins.
-pub spec fn has_resized_group(identity: Str, was: [Text], now: [Text]) -> Bool {
+spec fn has_resized_group(identity: Str, was: [Text], now: [Text]) -> Bool {
   was.count(other => group_of(other) == group_of(identity))
     != now.count(other => group_of(other) == group_of(identity))
 }
@@ -66,14 +112,16 @@ pub spec fn share_a_mark(a: Trail, b: Trail) -> Bool {
   a.mark_id is not none and a.mark_id == b.mark_id
 }
 
-pub spec fn is_each_different(identities: [Text]) -> Bool {
-  every later in 0..identities.size {
-    every first in 0..later { identities[first] != identities[later] }
-  }
+pub spec fn is_each_mark_on_one_identity(parents: Parents) -> Bool {
+  keep_marks_apart(parents.own, parents.own)
+    and keep_marks_apart(parents.own, parents.other)
+    and keep_marks_apart(parents.other, parents.other)
 }
 
-pub spec fn is_each_mark_used_once(trails: Map<Text, Trail>) -> Bool {
-  every one, its_trail in trails {
-    every other, other_trail in trails { one == other or not share_a_mark(its_trail, other_trail) }
+spec fn keep_marks_apart(a: Parent, b: Parent) -> Bool {
+  every one, its_trail in a.trails {
+    every other, other_trail in b.trails {
+      one == other or not share_a_mark(its_trail, other_trail)
+    }
   }
 }

@@ -172,5 +172,6 @@ pub Migrations is db.Schema {
     // An older build would take all branches for one.
     db.step("add_run_branch", "alter table run add column branch text not null default 'main'")
       .block_rollback(),
+    db.step("add_run_from_branch", "alter table run add column from_branch text"),
   ]
 }

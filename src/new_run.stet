@@ -1,12 +1,13 @@
 // An upload on its way into the database, and the rows that it becomes.
 import sql { Row }
-import ./carry { Trail }
+import ./carry { Parents, Trail }
 import ./identity
 import ./upload { Identified, Outcome, Upload }
 
 pub type NewRun {
   pub readonly commit: Text,
   pub readonly branch: Text,
+  pub readonly from_branch: Text?,
   pub readonly mutants: List<Identified>,
 }
   claim upload.has_no_repeated_identity(@mutants)
@@ -17,11 +18,16 @@ pub fn NewRun.new(sent: Upload) -> NewRun {
     result.is_labeled_as(sent) and result.mutants == sent.identify()
   }
 
-  NewRun { commit: sent.commit, branch: sent.branch, mutants: sent.identify() }
+  NewRun {
+    commit: sent.commit,
+    branch: sent.branch,
+    from_branch: sent.from_branch,
+    mutants: sent.identify(),
+  }
 }
 
 pub spec fn NewRun.is_labeled_as(self, sent: Upload) -> Bool {
-  @commit == sent.commit and @branch == sent.branch
+  @commit == sent.commit and @branch == sent.branch and @from_branch == sent.from_branch
 }
 
 // The ids that an upload has been given. Its other mutants' follow the first.
@@ -40,8 +46,7 @@ pub data NewMutant is Row {
   trail: Trail,
 }
 
-// `earlier` has the trails of the run before, by their identities.
-pub fn NewRun.rows(self, ids: Ids, earlier: Map<Text, Trail>) -> List<NewMutant> {
+pub fn NewRun.rows(self, ids: Ids, parents: Parents) -> List<NewMutant> {
   claim result.size == @mutants.size
   claim every at, row in result {
     row.id == ids.first_mutant + at and row.run_id == ids.run and describes(row, @mutants[at])
@@ -52,23 +57,13 @@ pub fn NewRun.rows(self, ids: Ids, earlier: Map<Text, Trail>) -> List<NewMutant>
     every first in 0..later { result[first].identity != result[later].identity }
   }
 
-  // **A verdict follows its mutant,** whatever its outcome, if that has as many twins as it had.
-  // **Any other starts afresh.**
+  // **Each row has the later of its matches' verdicts,** whatever its outcome, or starts afresh.
   claim every row in result {
-    if earlier.has(row.identity)
-        and not carry.has_resized_group(
-          row.identity,
-          earlier.keys(),
-          result.map(each => each.identity),
-        ) {
-      row.trail == earlier[row.identity]
-    } else {
-      row.trail.mark_id is none and row.trail.first_run_id == ids.run
-    }
+    carry.is_inherited(row.trail, row.identity, parents, result.map(each => each.identity), ids.run)
   }
 
-  // **A verdict lands on at most one row.** The index mark_once_in_a_run meets the condition.
-  claim if carry.is_each_mark_used_once(earlier) {
+  // **A verdict lands on at most one row,** unless it was already on two different mutants.
+  claim if carry.is_each_mark_on_one_identity(parents) {
     every later in 0..result.size {
       every first in 0..later {
         not carry.share_a_mark(result[first].trail, result[later].trail)
@@ -78,7 +73,7 @@ pub fn NewRun.rows(self, ids: Ids, earlier: Map<Text, Trail>) -> List<NewMutant>
 
   identities = @mutants.map(mutant => mutant.identity.text())
 
-  // `forward` requires this, and it follows from the type's claim.
+  // This follows from the type's claim.
   prove every later in 0..identities.size {
     every first in 0..later { identities[first] != identities[later] }
   } by {
@@ -86,7 +81,7 @@ pub fn NewRun.rows(self, ids: Ids, earlier: Map<Text, Trail>) -> List<NewMutant>
     identity.texts_differ(@mutants[first].identity, @mutants[later].identity)
   }
 
-  trails = carry.forward(earlier, identities, ids.run)
+  trails = carry.forward(parents, identities, ids.run)
   var rows = List<NewMutant>()
   for at, mutant in @mutants {
     rows.push(NewMutant {

@@ -9,7 +9,7 @@ import server/row
 import server/row_ids
 import server/verbs { Verbs }
 import ./access { Member, Mutants, Owner, Runs, Uploader }
-import ./carry { Trail }
+import ./carry { Parent, Parents, Trail }
 import ./mutants { Mutant }
 import ./new_run { Ids, NewMutant, NewRun }
 import ./upload { Upload }
@@ -36,18 +36,22 @@ pub fn add_routes(edit router: http.Router<Text>) {
   router.change("DELETE /teams/:team/runs/:id", delete_run)
 }
 
-pub data Run is Json, Row {
+pub data Run {
   id: Int,
   commit: Text,
   branch: Text,
+  from_branch: Text?,
   uploaded_at: Moment,
   mutants: Int,
   survivors: Int,
 }
 
+pub Run is Json { writes_null = true }
+pub Run is Row
+
 // A repeated upload gets its first reply even if the run has gone, since it sent those texts
 // itself.
-pub Run is row_ids.Searchable { skip commit, branch }
+pub Run is row_ids.Searchable { skip commit, branch, from_branch }
 
 pub fn latest_run(edit tx: Tx, among: sql.Rows<Runs>, branch: Str) -> Run? {
   tx.one<Run>("select * from {among} where branch = {branch} order by id desc limit 1")
@@ -70,8 +74,8 @@ fn prepare_run(
 fn add_run(uploader: Uploader, edit tx: Tx, new: NewRun) -> Created<Run> {
   // **What's stored is those rows,** with the verdicts that were read in this transaction.
   claim before Tx.insert_all<Mutants, sql.OneOwner, NewMutant>(_, _, items, _) {
-    any latest_trails(_, _, _) returned earlier {
-      any take_ids(_, _, _) returned ids { items == new.rows(ids, earlier) }
+    any find_parents(_, _, _) returned parents {
+      any take_ids(_, _, _) returned ids { items == new.rows(ids, parents) }
     }
   }
 
@@ -85,16 +89,16 @@ fn add_run(uploader: Uploader, edit tx: Tx, new: NewRun) -> Created<Run> {
     )
   }
 
-  earlier = latest_trails(edit tx, uploader, new.branch)
+  parents = find_parents(edit tx, uploader, new)
   ids = take_ids(edit tx, uploader, new.mutants.size)
   survivors = new.mutants.count(mutant => upload.surviving.has(mutant.reported.outcome))
   run = row.required(tx.execute_one<Run>("""
-    insert into {runs} (id, commit, branch, mutants, survivors)
-    values ({ids.run}, {new.commit}, {new.branch}, {new.mutants.size}, {survivors})
+    insert into {runs} (id, commit, branch, from_branch, mutants, survivors)
+    values ({ids.run}, {new.commit}, {new.branch}, {new.from_branch}, {new.mutants.size}, {survivors})
     returning *
     """))
 
-  _ = tx.insert_all(access.mutants_for_upload(uploader), new.rows(ids, earlier))
+  _ = tx.insert_all(access.mutants_for_upload(uploader), new.rows(ids, parents))
   Created(run)
 }
 
@@ -107,16 +111,27 @@ fn take_ids(edit tx: Tx, uploader: Uploader, mutant_count: Size) -> Ids {
     """))
 }
 
+fn find_parents(edit tx: Tx, uploader: Uploader, new: NewRun) -> Parents {
+  own = latest_as_parent(edit tx, uploader, new.branch)
+  if new.from_branch is some(branch) {
+    Parents { own, other: latest_as_parent(edit tx, uploader, branch) }
+  } else if own.run_id is none {
+    Parents { own, other: latest_as_parent(edit tx, uploader, upload.default_branch) }
+  } else {
+    Parents { own, other: Parent {} }
+  }
+}
+
 data Earlier is Row { identity: Text, trail: Trail }
 
-// Returns the trails of the mutants in a branch's latest run, by their identities.
-fn latest_trails(edit tx: Tx, uploader: Uploader, branch: Str) -> Map<Text, Trail> {
-  run = latest_run(edit tx, access.runs_for_upload(uploader).read_only(), branch) else return Map()
-  latest = tx.all<Earlier>("""
+fn latest_as_parent(edit tx: Tx, uploader: Uploader, branch: Str) -> Parent {
+  run = latest_run(edit tx, access.runs_for_upload(uploader).read_only(), branch)
+    else return Parent {}
+  found = tx.all<Earlier>("""
     select identity, first_run_id, mark_id from {access.mutants_for_upload(uploader)}
     where run_id = {run.id}
     """)
-  Map.of(latest, mutant => (copy mutant.identity, mutant.trail))
+  Parent { run_id: run.id, trails: Map.of(found, mutant => (copy mutant.identity, mutant.trail)) }
 }
 
 data OnBranch is http.Query { branch: Text? = none }

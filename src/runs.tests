@@ -60,6 +60,10 @@ test "a bad upload stores nothing" {
       (`"c0ffee"`, `""`),
       (`"<="`, `"\u0000"`),
       (`"files"`, `"branch":"","files"`),
+      (`"files"`, `"from_branch":"","files"`),
+      (`"files"`, `"from_branch":"\u0000","files"`),
+      (`"files"`, `"from_branch":"main","files"`),
+      (`"files"`, `"branch":"pr","from_branch":"pr","files"`),
       (`"files"`, `"branch":"\u0000","files"`),
       (`"files"`, "\"branch\":\"{"é".repeat(100)}a\",\"files\""),
     ] {

@@ -24,7 +24,13 @@ pub type LineNumber = Int where it >= 1
 
 pub const default_branch: Branch = "main"
 
-pub data Upload is Json { commit: Commit, branch: Branch = default_branch, files: List<File> }
+pub data Upload is Json {
+  commit: Commit,
+  branch: Branch = default_branch,
+  from_branch: Branch? = none,
+  files: List<File>,
+} where from_branch != branch, "from_branch has to be another branch than the run's own"
+
 pub data File { path: FilePath, source: SourceText, mutants: List<Reported> }
 
 pub data Reported {
