@@ -1,9 +1,11 @@
 // How verdicts go from one branch to another.
 import keys { FakeKeys }
+import tasks
 import server/scenarios { wait }
-import ./helpers { desk_with_a_and_b, file_of, lettered, with_server }
+import server/test_db
+import ./helpers { Desk, desk_with_a_and_b, file_of, lettered, with_server }
 import ./upload
-import ./mutants
+import ./mutants { Verdict }
 
 with scenarios
 with Keys, KeyChecks = FakeKeys.with_keys([("DATABASE_URL", "".bytes)])
@@ -43,7 +45,7 @@ test "a branch without runs supplies no parent, and main doesn't stand in for it
 }
 
 test "of two parents' verdicts, the one that was given last wins, with its note, reviewer and time" {
-  (is_main_last, verdict) = (each(false, true), each(mutants.Verdict.needs_test, :untriaged))
+  (is_main_last, verdict) = (each(false, true), each(Verdict.needs_test, :untriaged))
   with_server(() => {
     (desk, files) = (desk_with_a_and_b(), lettered("A"))
     (bo, pr) = (desk.join("bo"), desk.upload_to("pr", files))
@@ -90,5 +92,97 @@ test "a parent that missed a change in the number of twins still gives them its 
     _ = desk.upload(blocks(1))
     expect desk.verdicts(desk.upload(blocks(2))) == [:untriaged, :untriaged]
     expect desk.verdicts(desk.upload_to("main", blocks(2), from: "pr")) == [:equivalent, :untriaged]
+  })
+}
+
+// Returns the verdict of the mutant at one position in each of the runs.
+fn across(desk: Desk, runs: [Int], at: Int) -> List<Verdict> {
+  runs.map(run => desk.verdicts(run)[at])
+}
+
+test "a late verdict replaces what a merge inherited, from either parent" {
+  with_server(() => {
+    (desk, files) = (desk_with_a_and_b(), lettered("AB"))
+    desk.mark_file(desk.upload_to("pr", files), "A", :ignored)
+    desk.mark_file(1, "A", :needs_test)
+    _ = desk.upload_to("main", files, from: "pr")
+    expect across(desk, [1, 2, 3], 0) == [:needs_test, :ignored, :needs_test]
+
+    desk.mark_file(2, "A", :untriaged, "look again")
+    expect across(desk, [1, 2, 3], 0) == [:needs_test, :untriaged, :untriaged]
+    expect desk.mutants(3)[0].note == "look again"
+
+    // That one was only inherited, so it doesn't stop the next.
+    desk.mark_file(1, "A", :equivalent)
+    expect across(desk, [1, 2, 3], 0) == [:equivalent, :untriaged, :equivalent]
+    expect test_db.rows("select id from mark").size == 2
+  })
+}
+
+test "a late verdict goes through a merge and onto other branches, until it meets one's own" {
+  with_server(() => {
+    (desk, files) = (desk_with_a_and_b(), lettered("ABC"))
+    _ = desk.upload_to("pr", files)
+    _ = desk.upload_to("main", files, from: "pr")
+    for branch in ["main", "next"] { _ = desk.upload_to(branch, files) }
+
+    desk.mark_file(4, "C", :ignored)
+    for letter in ["B", "C"] { desk.mark_file(2, letter, :needs_test) }
+    expect across(desk, [1, 2, 3, 4, 5], 1)
+      == [:untriaged, :needs_test, :needs_test, :needs_test, :needs_test]
+    expect across(desk, [2, 3, 4, 5], 2) == [:needs_test, :needs_test, :ignored, :ignored]
+  })
+}
+
+test "a late verdict gets round one that was given on main, by way of a branch" {
+  with_server(() => {
+    (desk, files) = (desk_with_a_and_b(), lettered("AB"))
+    _ = desk.upload_to("pr", files)
+    desk.mark_file(desk.upload(files), "B", :ignored)
+    _ = (desk.upload(files), desk.upload_to("main", files, from: "pr"), desk.upload(files))
+    desk.mark_file(1, "B", :needs_test)
+    expect across(desk, [2, 3, 4, 5, 6], 1)
+      == [:needs_test, :ignored, :ignored, :needs_test, :needs_test]
+  })
+}
+
+test "a late verdict passes a deleted run within its branch, but doesn't leave the branch from it" {
+  with_server(() => {
+    (desk, files) = (desk_with_a_and_b(), lettered("AB"))
+    for _ in 2..=4 { _ = desk.upload_to("pr", files) }
+    _ = (desk.upload_to("main", files, from: "pr"), desk.upload_to("pr", files))
+    expect desk.owner.delete("{desk.path}/runs/4").status() == 204
+
+    desk.mark_file(2, "B", :ignored)
+    expect across(desk, [2, 3, 6, 1, 5], 1)
+      == [:ignored, :ignored, :ignored, :untriaged, :untriaged]
+  })
+}
+
+test "a late verdict doesn't enter a branch through a deleted run" {
+  with_server(() => {
+    (desk, files) = (desk_with_a_and_b(), lettered("AB"))
+    for _ in 2..=3 { _ = desk.upload_to("pr", files) }
+    expect desk.owner.delete("{desk.path}/runs/2").status() == 204
+    desk.mark_file(1, "A", :ignored)
+    expect desk.summary(3) == "A equivalent, B untriaged"
+  })
+}
+
+test "verdicts that are given on both branches during a merge reach it" {
+  set_time_limit(120s)
+  with_server(() => {
+    (desk, files) = (desk_with_a_and_b(), lettered("AB"))
+    (bo, pr) = (desk.join("bo"), desk.upload_to("pr", files))
+    (on_main, on_pr) = (desk.mutants(1), desk.mutants(pr))
+    _ = simulate(only: [], () => tasks.map_index(4, i => match i {
+      0 => desk.mark(desk.owner, on_main[0], :ignored).status()
+      1 => desk.mark(bo, on_pr[1], :needs_test).status()
+      2 => desk.upload_to("main", files, from: "pr")
+      else => desk.upload_to("next", files, from: "pr")
+    }))
+
+    for run in 2..=4 { expect desk.summary(run) == "A ignored, B needs_test" }
+    expect desk.summary(1) == "A ignored, B untriaged"
   })
 }

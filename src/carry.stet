@@ -1,11 +1,13 @@
-// What a new run's mutants inherit from its parents.
+// What a new run's mutants inherit from its parents, and how far a late verdict goes.
 import sql { Row }
 import ./identity { group_of }
 
 // A mutant's history. Mutants with one identity and one `first_run_id` are the same mutant, in an
 // unbroken series of one branch's runs with the same number of its twins, and only the first of
 // them can have been given a verdict of its own. `mark_id` is the verdict that it has, if any.
-pub data Trail is Row { first_run_id: Int, mark_id: Int? }
+// `from_run_id` is its run's parent on another branch, if it has a match there and hasn't been
+// given a verdict of its own.
+pub data Trail is Row { first_run_id: Int, mark_id: Int?, from_run_id: Int? = none }
 
 // A run's trails, by their identities. If there's no such run, it has none.
 pub data Parent { run_id: Int? = none, trails: Map<Text, Trail> = Map() }
@@ -35,6 +37,7 @@ pub fn forward(parents: Parents, identities: [Text], run_id: Int) -> List<Trail>
   List.filled_by(identities.size, at => Trail {
     first_run_id: own[at]?.first_run_id else run_id,
     mark_id: later_mark(own[at]?.mark_id, other[at]?.mark_id),
+    from_run_id: if other[at] is none { none } else { parents.other.run_id },
   })
 }
 
@@ -63,6 +66,37 @@ fn group_sizes(identities: [Text]) -> Map<Text, Int> {
   sizes
 }
 
+// One run's mutant, among those that have the same identity.
+pub data Place is Row { run_id: Int, trail: Trail }
+
+// Takes a mutant, and then those with its identity in all later runs, in order. Says which of them
+// get a verdict that's given to the first.
+pub fn reach(places: [Place]) -> List<Bool> {
+  claim result.size == places.size
+
+  // **A late verdict goes wherever a mutant that has it leads,** and nowhere else.
+  claim every at, is_reached in result {
+    is_reached
+      == (at == 0
+        or any earlier in 0..at { result[earlier] and leads_to(places[earlier], places[at]) })
+  }
+
+  var reached = List<Bool>(), trails = Set<Int>(), runs = Set<Int>()
+  for at, place in places {
+    is_reached = at == 0
+      or trails.has(place.trail.first_run_id)
+      or (place.trail.from_run_id is some(parent) and runs.has(parent))
+    if is_reached {
+      trails.add(place.trail.first_run_id)
+      runs.add(place.run_id)
+    }
+
+    reached.push(is_reached)
+  }
+
+  reached
+}
+
 // ## What the claims say
 // **A mutant has the later of its matches' verdicts, and with no match it starts untriaged.** Its
 // trail only goes on from its own branch.
@@ -79,6 +113,13 @@ pub spec fn is_inherited(
     and is_as_late(trail.mark_id, own?.mark_id)
     and is_as_late(trail.mark_id, other?.mark_id)
     and trail.first_run_id == (own?.first_run_id else run_id)
+    and trail.from_run_id == if other is none { none } else { parents.other.run_id }
+}
+
+// A trail goes on through a deleted run. A step to another branch needs both of its runs.
+spec fn leads_to(earlier: Place, later: Place) -> Bool {
+  later.trail.first_run_id == earlier.trail.first_run_id
+    or later.trail.from_run_id == earlier.run_id
 }
 
 spec fn is_as_late(mark_id: Int?, rival_id: Int?) -> Bool {

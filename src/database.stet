@@ -173,5 +173,8 @@ pub Migrations is db.Schema {
     db.step("add_run_branch", "alter table run add column branch text not null default 'main'")
       .block_rollback(),
     db.step("add_run_from_branch", "alter table run add column from_branch text"),
+
+    // This may name a run that's been deleted, whose id is never used again.
+    db.step("add_mutant_from_run", "alter table mutant add column from_run_id bigint"),
   ]
 }

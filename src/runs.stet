@@ -128,7 +128,7 @@ fn latest_as_parent(edit tx: Tx, uploader: Uploader, branch: Str) -> Parent {
   run = latest_run(edit tx, access.runs_for_upload(uploader).read_only(), branch)
     else return Parent {}
   found = tx.all<Earlier>("""
-    select identity, first_run_id, mark_id from {access.mutants_for_upload(uploader)}
+    select identity, first_run_id, mark_id, from_run_id from {access.mutants_for_upload(uploader)}
     where run_id = {run.id}
     """)
   Parent { run_id: run.id, trails: Map.of(found, mutant => (copy mutant.identity, mutant.trail)) }

@@ -8,7 +8,7 @@ import server/http
 import server/row
 import server/verbs { Verbs }
 import ./access { Marks, Member }
-import ./carry { Trail }
+import ./carry { Place }
 import ./mutants { Mutant, Verdict }
 
 pub fn add_routes(edit router: http.Router<Text>) {
@@ -18,11 +18,11 @@ pub fn add_routes(edit router: http.Router<Text>) {
 type Note = Text where it.size <= 2_000
 data NewMark is Json { verdict: Verdict, note: Note = "" }
 
-data Place is sql.Row { id: Int, run_id: Int, identity: Text, trail: Trail }
+data Marked is sql.Row { id: Int, run_id: Int, identity: Text, first_run_id: Int }
 
 // Returns the mutant's id.
 fn set_verdict(member: Member, edit tx: Tx, id: Int, new: NewMark) -> http.Noted<db.NoNote, Int> {
-  place = error.found(tx.find<Place>(access.mutants(member), id))
+  marked = error.found(tx.find<Marked>(access.mutants(member), id))
   reviewer = row.required(tx.one<Text>("select name from {access.myself(member)}"))
   mark_id = row.required(tx.execute_one<Int>("""
     insert into {access.editable_marks(member)} (verdict, note, reviewer)
@@ -30,20 +30,40 @@ fn set_verdict(member: Member, edit tx: Tx, id: Int, new: NewMark) -> http.Noted
     returning id
     """))
 
-  // Builds don't wait for reviewers, so later runs may be here already. The verdict goes to the
-  // rest of the trail. That becomes a new one, so a verdict that's given further back will stop
-  // here.
+  // From here on it has a new trail, so a verdict that's given further back will stop here.
+  reached = reached_from(edit tx, member, marked)
   tx.must_change("""
-    update {access.editable_mutants(member)} set mark_id = {mark_id}, first_run_id = {place.run_id}
-    where identity = {place.identity} and first_run_id = {place.trail.first_run_id}
-      and run_id >= {place.run_id}
+    update {access.editable_mutants(member)}
+    set mark_id = {mark_id},
+      first_run_id = case when first_run_id = {marked.first_run_id}
+        then {marked.run_id} else first_run_id end,
+      from_run_id = case when id = {id} then null else from_run_id end
+    where identity = {marked.identity} and run_id = any({reached.map(place => place.run_id)})
     """)
 
-  if place.trail.mark_id is some(replaced) {
-    delete_unused_marks(edit tx, member, access.editable_marks(member).where("id = {replaced}"))
+  replaced = Set.of(reached.filter_map(place => place.trail.mark_id)).keys()
+  if not replaced.is_empty() {
+    among = access.editable_marks(member).where("id = any({replaced})")
+    delete_unused_marks(edit tx, member, among)
   }
 
   http.Noted { note: (), reply: id }
+}
+
+// Builds don't wait for reviewers, so later runs may be here already. This returns each place that
+// a verdict goes to, beginning with the mutant that it's given to.
+fn reached_from(edit tx: Tx, member: Member, marked: Marked) -> List<Place> {
+  places = tx.all<Place>("""
+    select run_id, first_run_id, mark_id, from_run_id from {access.mutants(member)}
+    where identity = {marked.identity} and run_id >= {marked.run_id} order by run_id
+    """)
+
+  var reached = List<Place>()
+  for at, is_reached in carry.reach(places) {
+    if is_reached { reached.push(places[at]) }
+  }
+
+  reached
 }
 
 fn find_mutant(member: Member, edit tx: Tx, id: Int) -> Mutant? {
