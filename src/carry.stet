@@ -23,13 +23,7 @@ pub fn forward(parents: Parents, identities: [Text], run_id: Int) -> List<Trail>
   }
 
   // **A verdict lands on at most one identity,** if it was on at most one in the parents.
-  claim if is_each_mark_on_one_identity(parents) {
-    every one in 0..result.size {
-      every other in 0..result.size {
-        identities[one] == identities[other] or not share_a_mark(result[one], result[other])
-      }
-    }
-  }
+  claim if is_each_mark_on_one_identity(parents) { keeps_marks_apart(result, identities) }
 
   sizes = group_sizes(identities)
   own = matches_in(parents.own, identities, sizes)
@@ -149,17 +143,25 @@ spec fn has_resized_group(identity: Str, was: [Text], now: [Text]) -> Bool {
     != now.count(other => group_of(other) == group_of(identity))
 }
 
-pub spec fn share_a_mark(a: Trail, b: Trail) -> Bool {
+spec fn share_a_mark(a: Trail, b: Trail) -> Bool {
   a.mark_id is not none and a.mark_id == b.mark_id
 }
 
-pub spec fn is_each_mark_on_one_identity(parents: Parents) -> Bool {
-  keep_marks_apart(parents.own, parents.own)
-    and keep_marks_apart(parents.own, parents.other)
-    and keep_marks_apart(parents.other, parents.other)
+pub spec fn keeps_marks_apart(trails: [Trail], identities: [Text]) -> Bool {
+  trails.size == identities.size and every one in 0..trails.size {
+    every other in 0..trails.size {
+      identities[one] == identities[other] or not share_a_mark(trails[one], trails[other])
+    }
+  }
 }
 
-spec fn keep_marks_apart(a: Parent, b: Parent) -> Bool {
+pub spec fn is_each_mark_on_one_identity(parents: Parents) -> Bool {
+  agree_on_marks(parents.own, parents.own)
+    and agree_on_marks(parents.own, parents.other)
+    and agree_on_marks(parents.other, parents.other)
+}
+
+spec fn agree_on_marks(a: Parent, b: Parent) -> Bool {
   every one, its_trail in a.trails {
     every other, other_trail in b.trails {
       one == other or not share_a_mark(its_trail, other_trail)

@@ -176,5 +176,13 @@ pub Migrations is db.Schema {
 
     // This may name a run that's been deleted, whose id is never used again.
     db.step("add_mutant_from_run", "alter table mutant add column from_run_id bigint"),
+    db.step(
+      "add_run_is_partial",
+      "alter table run add column is_partial boolean not null default false",
+    ),
+    db.step(
+      "add_mutant_is_copy",
+      "alter table mutant add column is_copy boolean not null default false",
+    ),
   ]
 }

@@ -82,8 +82,14 @@ pub fn Desk.upload(self, files: [upload.File]) -> Int {
   @owner.post("{@path}/runs", upload_of(files)).int_at("id")
 }
 
-pub fn Desk.upload_to(self, branch: Branch, files: [upload.File], from: Branch? = none) -> Int {
-  sent = upload.Upload { commit: "c0ffee", branch, from_branch: from, files }
+pub fn Desk.upload_to(
+  self,
+  branch: Branch,
+  files: [upload.File],
+  from: Branch? = none,
+  is_partial: Bool = false,
+) -> Int {
+  sent = upload.Upload { commit: "c0ffee", branch, from_branch: from, is_partial, files }
   @owner.post("{@path}/runs", json.encode(sent)).int_at("id")
 }
 

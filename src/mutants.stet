@@ -22,6 +22,7 @@ pub data Mutant {
   note: Text,
   reviewer: Text?,
   marked_at: Moment?,
+  is_copy: Bool,
 }
 
 pub Mutant is Json { writes_null = true }
@@ -32,7 +33,7 @@ pub Mutant is Row
 // if its statistics are older than the team or the run.
 pub fn of_team(member: Member) -> sql.Rows<Mutant> {
   """
-    select mutant.id, run_id, identity, line, outcome, marked_at,
+    select mutant.id, run_id, identity, line, outcome, marked_at, is_copy,
       file collate "C" as file,
       operator collate "C" as operator,
       original collate "C" as original,

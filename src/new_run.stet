@@ -8,6 +8,8 @@ pub type NewRun {
   pub readonly commit: Text,
   pub readonly branch: Text,
   pub readonly from_branch: Text?,
+  pub readonly is_partial: Bool,
+  pub readonly paths: Set<Text>,
   pub readonly mutants: List<Identified>,
 }
   claim upload.has_no_repeated_identity(@mutants)
@@ -22,12 +24,38 @@ pub fn NewRun.new(sent: Upload) -> NewRun {
     commit: sent.commit,
     branch: sent.branch,
     from_branch: sent.from_branch,
+    is_partial: sent.is_partial,
+    paths: Set.of(sent.files.map(file => copy file.path)),
     mutants: sent.identify(),
   }
 }
 
 pub spec fn NewRun.is_labeled_as(self, sent: Upload) -> Bool {
-  @commit == sent.commit and @branch == sent.branch and @from_branch == sent.from_branch
+  @commit == sent.commit
+    and @branch == sent.branch
+    and @from_branch == sent.from_branch
+    and @is_partial == sent.is_partial
+    and every path: Text {
+      @paths.has(path) == sent.files.any(file => file.path == path)
+    }
+}
+
+// A parent's mutant, which a partial run may copy.
+pub data Original is Row { id: Int, identity: Text, file: Text, outcome: Outcome }
+
+// Returns the mutants that a partial run has to copy, or fails if they'd make it too large.
+pub fn NewRun.left_out(self, take in_parent: List<Original>) -> List<Original> {
+  // **They're those of each file that it doesn't list,** even with no mutants.
+  claim if succeeds {
+    result == (old in_parent).filter(mutant => not @paths.has(mutant.file))
+  }
+
+  claim succeeds
+    == (@mutants.size + (old in_parent).count(mutant => not @paths.has(mutant.file)) <= 100_000)
+
+  in_parent.retain(mutant => not @paths.has(mutant.file))
+  upload.check_run_size(@mutants.size + in_parent.size)
+  in_parent
 }
 
 // The ids that an upload has been given. Its other mutants' follow the first.
@@ -46,29 +74,46 @@ pub data NewMutant is Row {
   trail: Trail,
 }
 
-pub fn NewRun.rows(self, ids: Ids, parents: Parents) -> List<NewMutant> {
-  claim result.size == @mutants.size
-  claim every at, row in result {
-    row.id == ids.first_mutant + at and row.run_id == ids.run and describes(row, @mutants[at])
+// The database copies the rest from the original. Partial uploads add up, so a run's code may be
+// more than fits in memory.
+pub data NewCopy { id: Int, original_id: Int, trail: Trail }
+
+pub data NewRows { sent: List<NewMutant>, copies: List<NewCopy> }
+
+// The originals are in the order of their paths, as the ids will be.
+pub fn NewRun.rows(self, ids: Ids, parents: Parents, originals: [Original]) -> NewRows {
+  claim result.sent.size == @mutants.size and result.copies.size == originals.size
+  claim every at, row in result.sent {
+    0 <= row.id - (ids.first_mutant + at) <= originals.size
+      and row.run_id == ids.run
+      and describes(row, @mutants[at])
   }
 
-  // **No two of a run's rows share an identity.**
-  claim every later in 0..result.size {
-    every first in 0..later { result[first].identity != result[later].identity }
+  // **No two of the rows that were sent share an identity.**
+  claim every later in 0..result.sent.size {
+    every first in 0..later { result.sent[first].identity != result.sent[later].identity }
   }
 
   // **Each row has the later of its matches' verdicts,** whatever its outcome, or starts afresh.
-  claim every row in result {
-    carry.is_inherited(row.trail, row.identity, parents, result.map(each => each.identity), ids.run)
+  claim every row in result.sent {
+    carry.is_inherited(row.trail, row.identity, parents, result.identities(originals), ids.run)
   }
 
-  // **A verdict lands on at most one row,** unless it was already on two different mutants.
+  // **So does each copy, as if it had been sent.**
+  claim every at, row in result.copies {
+    row.original_id == originals[at].id
+      and carry.is_inherited(
+        row.trail,
+        originals[at].identity,
+        parents,
+        result.identities(originals),
+        ids.run,
+      )
+  }
+
+  // **A verdict lands on at most one identity,** unless it was already on two.
   claim if carry.is_each_mark_on_one_identity(parents) {
-    every later in 0..result.size {
-      every first in 0..later {
-        not carry.share_a_mark(result[first].trail, result[later].trail)
-      }
-    }
+    carry.keeps_marks_apart(result.trails(), result.identities(originals))
   }
 
   identities = @mutants.map(mutant => mutant.identity.text())
@@ -81,11 +126,12 @@ pub fn NewRun.rows(self, ids: Ids, parents: Parents) -> List<NewMutant> {
     identity.texts_differ(@mutants[first].identity, @mutants[later].identity)
   }
 
-  trails = carry.forward(parents, identities, ids.run)
-  var rows = List<NewMutant>()
+  in_run = identities + originals.map(original => copy original.identity)
+  trails = carry.forward(parents, in_run, ids.run)
+  var sent = List<NewMutant>()
   for at, mutant in @mutants {
-    rows.push(NewMutant {
-      id: ids.first_mutant + at,
+    sent.push(NewMutant {
+      id: ids.first_mutant + at + originals.partition_point(other => other.file < mutant.file),
       run_id: ids.run,
       identity: identities[at],
       file: mutant.file,
@@ -98,8 +144,22 @@ pub fn NewRun.rows(self, ids: Ids, parents: Parents) -> List<NewMutant> {
     })
   }
 
-  prove rows.map(each => each.identity) == identities
-  rows
+  copies = List.filled_by(originals.size, at => NewCopy {
+    id: ids.first_mutant + at + @mutants.partition_point(other => other.file < originals[at].file),
+    original_id: originals[at].id,
+    trail: trails[@mutants.size + at],
+  })
+
+  prove sent.map(each => each.identity) == identities
+  NewRows { sent, copies }
+}
+
+spec fn NewRows.identities(self, originals: [Original]) -> [Text] {
+  @sent.map(row => row.identity) + originals.map(original => original.identity)
+}
+
+spec fn NewRows.trails(self) -> [Trail] {
+  @sent.map(row => row.trail) + @copies.map(row => row.trail)
 }
 
 spec fn describes(row: NewMutant, mutant: Identified) -> Bool {

@@ -198,7 +198,11 @@ test "results and sheets are of main, or of the latest run of the branch that's 
     path = "{desk.save_query(desk.owner, query_of(""))}/results"
     on_main = desk.owner.get(path)
     expect places(on_main) == ["a.c:1", "b.c:1"]
-    expect on_main.int_at("run.id") == 1 and on_main.text_at("run.branch") == "main"
+    expect ["id", "branch", "from_branch", "is_partial"].map(
+      field => on_main.json_at("run.{field}")
+    ) == ["1", `"main"`, "null", "false"]
+    listed = desk.owner.get("{desk.path}/runs?branch=pr")
+    expect listed.int_at("items.size") == 1 and listed.int_at("items.0.id") == 2
 
     for choice in ["?branch=pr", "?run=2"] {
       found = desk.owner.get("{path}{choice}")

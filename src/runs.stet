@@ -11,7 +11,7 @@ import server/verbs { Verbs }
 import ./access { Member, Mutants, Owner, Runs, Uploader }
 import ./carry { Parent, Parents, Trail }
 import ./mutants { Mutant }
-import ./new_run { Ids, NewMutant, NewRun }
+import ./new_run { Ids, NewCopy, NewMutant, NewRun, Original }
 import ./upload { Upload }
 import ./verdicts
 
@@ -41,6 +41,7 @@ pub data Run {
   commit: Text,
   branch: Text,
   from_branch: Text?,
+  is_partial: Bool,
   uploaded_at: Moment,
   mutants: Int,
   survivors: Int,
@@ -75,7 +76,17 @@ fn add_run(uploader: Uploader, edit tx: Tx, new: NewRun) -> Created<Run> {
   // **What's stored is those rows,** with the verdicts that were read in this transaction.
   claim before Tx.insert_all<Mutants, sql.OneOwner, NewMutant>(_, _, items, _) {
     any find_parents(_, _, _) returned parents {
-      any take_ids(_, _, _) returned ids { items == new.rows(ids, parents) }
+      any NewRun.left_out(_, _) returned originals {
+        any take_ids(_, _, _) returned ids { items == new.rows(ids, parents, originals).sent }
+      }
+    }
+  }
+
+  claim before insert_copies(_, _, _, _, copies) {
+    any find_parents(_, _, _) returned parents {
+      any NewRun.left_out(_, _) returned originals {
+        any take_ids(_, _, _) returned ids { copies == new.rows(ids, parents, originals).copies }
+      }
     }
   }
 
@@ -90,16 +101,55 @@ fn add_run(uploader: Uploader, edit tx: Tx, new: NewRun) -> Created<Run> {
   }
 
   parents = find_parents(edit tx, uploader, new)
-  ids = take_ids(edit tx, uploader, new.mutants.size)
+  base_id = if new.is_partial { parents.own.run_id else parents.other.run_id } else { none }
+  originals = new.left_out(originals_in(edit tx, uploader, base_id))
+  mutant_count = new.mutants.size + originals.size
   survivors = new.mutants.count(mutant => upload.surviving.has(mutant.reported.outcome))
+    + originals.count(mutant => upload.surviving.has(mutant.outcome))
+
+  ids = take_ids(edit tx, uploader, mutant_count)
   run = row.required(tx.execute_one<Run>("""
-    insert into {runs} (id, commit, branch, from_branch, mutants, survivors)
-    values ({ids.run}, {new.commit}, {new.branch}, {new.from_branch}, {new.mutants.size}, {survivors})
+    insert into {runs} (id, commit, branch, from_branch, is_partial, mutants, survivors)
+    values (
+      {ids.run}, {new.commit}, {new.branch}, {new.from_branch}, {new.is_partial},
+      {mutant_count}, {survivors})
     returning *
     """))
 
-  _ = tx.insert_all(access.mutants_for_upload(uploader), new.rows(ids, parents))
+  rows = new.rows(ids, parents, originals)
+  _ = tx.insert_all(access.mutants_for_upload(uploader), rows.sent)
+  if base_id is some(from) { insert_copies(edit tx, uploader, from, ids.run, rows.copies) }
   Created(run)
+}
+
+// A run's mutants are numbered in the order of their paths.
+fn originals_in(edit tx: Tx, uploader: Uploader, run_id: Int?) -> List<Original> {
+  id = run_id else return []
+  tx.all<Original>("""
+    select id, identity, file, outcome from {access.mutants_for_upload(uploader)}
+    where run_id = {id} order by id
+    """)
+}
+
+// If Postgres expects the parent to have one row, it would go through all the copies for each.
+fn insert_copies(edit tx: Tx, uploader: Uploader, from: Int, run_id: Int, copies: [NewCopy]) {
+  stored = access.mutants_for_upload(uploader)
+  tx.execute("set local enable_nestloop = off")
+  tx.execute("""
+    insert into {stored} (
+      id, run_id, first_run_id, mark_id, from_run_id, is_copy,
+      identity, file, line, operator, original, replacement, outcome)
+    select added.id, {run_id}, added.first_run_id, added.mark_id, added.from_run_id, true,
+      identity, file, line, operator, original, replacement, outcome
+    from {stored} join unnest(
+      {copies.map(each => each.id)}::bigint[],
+      {copies.map(each => each.original_id)}::bigint[],
+      {copies.map(each => each.trail.first_run_id)}::bigint[],
+      {copies.map(each => each.trail.mark_id)}::bigint[],
+      {copies.map(each => each.trail.from_run_id)}::bigint[]
+    ) added (id, original_id, first_run_id, mark_id, from_run_id) on added.original_id = mutant.id
+    where mutant.run_id = {from}
+    """)
 }
 
 // Each team has its own series, since gaps in a shared one would count other teams' uploads.

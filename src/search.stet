@@ -76,6 +76,7 @@ pub fn Search.over(self, rows: sql.Rows<Mutant>, after: read Mutant? = none) -> 
         column("note", :text),
         column("reviewer", :text),
         column("marked_at", :time),
+        column("is_copy", :bool),
       ],
       // As a rule, the place doesn't count toward the limits on a filter's size.
       rule: if after is some(last) {
@@ -204,7 +205,8 @@ fn rank_of(value: Value) -> Rank {
     :int(number) => Rank { number }
     :time(moment) => Rank { number: moment.micros() }
     :text(text) => Rank { text }
-    :bool(_) | :float(_) | :decimal(_) | :date(_) => panic("no field is of this kind")
+    :bool(is_true) => Rank { number: if is_true { 1 } else { 0 } }
+    :float(_) | :decimal(_) | :date(_) => panic("no field is of this kind")
   }
 }
 
@@ -224,6 +226,7 @@ fn field_of(mutant: Mutant, name: Str) -> Value? {
     "note" => :text(mutant.note)
     "reviewer" => if mutant.reviewer is some(who) { Value.text(who) } else { Value.null }
     "marked_at" => if mutant.marked_at is some(at) { Value.time(at) } else { Value.null }
+    "is_copy" => :bool(mutant.is_copy)
     else => none
   }
 }

@@ -28,6 +28,7 @@ pub data Upload is Json {
   commit: Commit,
   branch: Branch = default_branch,
   from_branch: Branch? = none,
+  is_partial: Bool = false,
   files: List<File>,
 } where from_branch != branch, "from_branch has to be another branch than the run's own"
 
@@ -91,9 +92,7 @@ pub fn Upload.identify(self) -> List<Identified> {
 fn Upload.validate(self) {
   claim succeeds == is_acceptable(@files)
 
-  if @files.sum(file => file.mutants.size) > max_mutants {
-    fail error.new(413, "a run can have at most {max_mutants} mutants")
-  }
+  check_run_size(@files.sum(file => file.mutants.size))
 
   var paths = Set<Text>()
   for at, file in @files {
@@ -113,6 +112,14 @@ fn Upload.validate(self) {
         code: "line_out_of_range",
       )
     }
+  }
+}
+
+pub fn check_run_size(mutant_count: Int) {
+  claim succeeds == (mutant_count <= 100_000)
+
+  if mutant_count > max_mutants {
+    fail error.new(413, "a run can have at most {max_mutants} mutants")
   }
 }
 
