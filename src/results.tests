@@ -82,12 +82,12 @@ test "a sheet has the query's mutants in its order, and no cell runs as a formul
     rows = csv.rows(reply.body.trim_prefix("\u{feff}"), ',')
     expect rows.size == 3
     expect rows[0].join(" ")
-      == "id commit file line operator original replacement outcome verdict note reviewer marked_at identity"
+      == "id commit file line operator original replacement outcome verdict note reviewer marked_at identity is_copy"
     expect rows[1][..11].join("|")
       == "{found[2].id}|c0ffee|a.c|3|boundary|<|'== 3|survived|needs_test|Ask \"Zoë\",\nthen add one|ann"
     expect rows[1][11].starts_with("2027-03-01T09:")
     expect rows[2].join("|")
-      == "{found[0].id}|c0ffee|a.c|1|boundary|<|<=|survived|untriaged||||{found[0].identity}"
+      == "{found[0].id}|c0ffee|a.c|1|boundary|<|<=|survived|untriaged||||{found[0].identity}|false"
     expect desk.join("bo").get(path).status() == 404
   })
 }
@@ -238,6 +238,28 @@ test "later pages of a branch stay on their first page's run" {
 
     for choice in ["&branch=main", "&branch=pr&run=2"] {
       expect desk.owner.get("{later}{choice}").status() == 400
+    }
+  })
+}
+
+test "a query can tell copies from the mutants that were sent, in both engines" {
+  with_server(() => {
+    desk = desk_with_a_and_b()
+    _ = desk.upload_to("pr", lettered("C"), is_partial: true)
+    for (filter, sort, expected) in [
+      ("is_copy = false", "", "c.c false"),
+      ("is_copy = true", "", "a.c true, b.c true"),
+      ("", "is_copy", "c.c false, a.c true, b.c true"),
+      ("", "-is_copy,-file", "b.c true, a.c true, c.c false"),
+    ] {
+      path = "{desk.save_query(desk.owner, query_of(filter, sort))}/results"
+      found = mutants_in(desk.owner.get("{path}?branch=pr"))
+      expect found.map(mutant => "{mutant.file} {mutant.is_copy}").join(", ") == expected
+      for engine in ["database", "memory"] {
+        reply = desk.owner.get("{path}.csv?branch=pr&engine={engine}")
+        rows = csv.rows(reply.body.trim_prefix("\u{feff}"), ',')[1..]
+        expect rows.map(row => "{row[2]} {row[row.size - 1]}").join(", ") == expected
+      }
     }
   })
 }

@@ -42,10 +42,12 @@ const text_fields: List<Text> = [
 ]
 
 const number_fields: List<Text> = ["id", "line", "run_id"]
-const sort_fields: List<Text> = text_fields + number_fields + ["marked_at", "verdict", "outcome"]
+
+const sort_fields: List<Text> =
+  text_fields + number_fields + ["marked_at", "verdict", "outcome", "is_copy"]
 
 const numbers: List<Text> = [
-  "0", "1", "2", "3", "-1", "2.0", "2.5", "30", "4294967298", "99999999999999999999",
+  "0", "1", "2", "3", "-1", "2.0", "2.5", "30", "70", "4294967298", "99999999999999999999",
 ]
 
 const times: List<Text> = [
@@ -62,7 +64,7 @@ fn quoted(text: Str) -> Text { "\"{text.replace("\\", "\\\\")}\"" }
 fn random_condition(edit rng: Rng) -> Text {
   (text_field, order) = (pick(edit rng, text_fields), pick(edit rng, orders))
   (text, search) = (quoted(pick(edit rng, texts)), pick(edit rng, searches))
-  match rng.below(12) {
+  match rng.below(13) {
     0 => "{text_field} {order} {text}"
     1 => "{text_field} {order} {pick(edit rng, text_fields)}"
     2 => "{text_field} {search} {text}"
@@ -74,6 +76,7 @@ fn random_condition(edit rng: Rng) -> Text {
     8 => "marked_at {order} {pick(edit rng, times)}"
     9 => "{pick(edit rng, ["reviewer", "marked_at", "note"])} {pick(edit rng, ["=", "!="])} null"
     10 => "verdict {order} '{pick(edit rng, Verdict.all.map(verdict => copy verdict.name))}'"
+    11 => "is_copy {order} {pick(edit rng, ["true", "false", "is_copy"])}"
     else => "outcome {order} '{pick(edit rng, ["survived", "no_coverage"])}'"
   }
 }
@@ -95,8 +98,8 @@ fn mark_at_random(edit rng: Rng, desk: Desk, by: TestClient, mutant: Mutant, pad
   expect desk.mark(by, mutant, verdict, padding + pick(edit rng, texts)).status() == 200
 }
 
-// Returns a desk whose one run has a file for each of the texts, with some verdicts. Its code and
-// its notes begin with `padding`.
+// Returns a desk whose latest run has a file for each of the texts, with some verdicts and some
+// copies. Its code and its notes begin with `padding`.
 fn varied_desk(edit rng: Rng, padding: Str = "") -> Desk {
   desk = new_desk()
   reviewers = [copy desk.owner, desk.join("bo"), desk.join("Zed")]
@@ -112,7 +115,8 @@ fn varied_desk(edit rng: Rng, padding: Str = "") -> Desk {
     }),
   })
 
-  for mutant in desk.mutants(desk.upload(files)) {
+  _ = desk.upload(files[..10])
+  for mutant in desk.mutants(desk.upload_to("main", files[10..], is_partial: true)) {
     if rng.below(2) == 0 { continue }
     mark_at_random(edit rng, desk, reviewers[rng.below(3)], mutant, padding)
     wait(1m)
@@ -167,6 +171,9 @@ test "they agree on odd queries too" {
       "'a' < 'B'",
       "reviewer = reviewer",
       "marked_at = marked_at",
+      "is_copy in (true, false)",
+      "is_copy != null",
+      "true > is_copy",
       "line in ()",
       "line in (1, 2.0, 2.5)",
       "line > -9223372036854775808",

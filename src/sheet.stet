@@ -16,6 +16,7 @@ table Column  | format: csv.ColumnFormat {
   reviewer    | :words
   marked_at   | :general
   identity    | :words
+  is_copy     | :general
 }
 
 fn Column.cell(self, commit: Str, mutant: Mutant) -> Text {
@@ -33,6 +34,7 @@ fn Column.cell(self, commit: Str, mutant: Mutant) -> Text {
     :reviewer => mutant.reviewer else ""
     :marked_at => if mutant.marked_at is some(moment) { "{moment}" } else { "" }
     :identity => mutant.identity
+    :is_copy => "{mutant.is_copy}"
   }
 }
 
