@@ -1,5 +1,6 @@
 // Helpers for the tests that run the real server, beside an empty database.
 import json { Json }
+import random { Rng }
 import sql
 import server/db { Schema }
 import server/scenarios { Reply, TestClient, anonymous, as_user }
@@ -7,7 +8,7 @@ import server/test_db
 import ./database
 import ./main
 import ./mutants { Mutant, Verdict }
-import ./upload { Branch, FilePath }
+import ./upload { Branch, FilePath, Outcome }
 
 pub fn with_server(scene: fn()) { test_db.run(main.main, database.Migrations.steps, scene) }
 
@@ -68,6 +69,31 @@ pub fn file_of(lines: [Text], path: FilePath = "src/parser/lex.c") -> upload.Fil
   }
 
   upload.File { path, source: lines.join("\n"), mutants }
+}
+
+// A model knows a mutant by the block that it was made from, and never sees an identity.
+pub data ModelMutant { path: Text, block_number: Int, twins_before: Int }
+
+// A file has up to three copies of each block, in any order, with any other lines between them.
+// Block 0 has two identical mutants on its line, and the others have one.
+pub fn random_file(edit rng: Rng, path: FilePath) -> (List<ModelMutant>, upload.File) {
+  var blocks: List<Int> = [0, 1, 1, 2, 2, 2], lines = List<Text>(), mutants = List<ModelMutant>()
+  blocks.retain(_ => rng.below(8) > 0)
+  rng.shuffle(edit blocks)
+  for block_number in blocks {
+    code = if block_number == 0 { "a < 0 < b" } else { "a < {block_number}" }
+    lines.grow_by(rng.below(3), "filler {rng.below(3)}")
+    lines.extend(["p", "q", " ".repeat(rng.below(3)) + code, "r", "s"])
+    for _ in 0..code.count("<") {
+      twins_before = mutants.count(other => other.block_number == block_number)
+      mutants.push(ModelMutant { path, block_number, twins_before })
+    }
+  }
+
+  var file = file_of(lines, path)
+  for edit mutant in file.mutants { mutant.outcome = Outcome.all[rng.below(Outcome.all.size)] }
+
+  (mutants, file)
 }
 
 // What a build that knows nothing of branches sends.

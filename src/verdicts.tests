@@ -3,8 +3,8 @@ import random { Rng }
 import tasks
 import server/scenarios { kill, start }
 import server/test_db
-import ./helpers { Desk, file_of, new_desk, upload_of, with_server }
-import ./upload { FilePath, Outcome }
+import ./helpers { Desk, ModelMutant, file_of, new_desk, random_file, upload_of, with_server }
+import ./upload { Outcome }
 
 with scenarios
 with Keys, KeyChecks = FakeKeys.with_keys([("DATABASE_URL", "".bytes)])
@@ -209,10 +209,9 @@ test "a late verdict reaches a run that's uploaded while the one between them is
   })
 }
 
-// ## A model of a team's history
+// ## A model of the history of a team that has no branches
 // It keeps only what was uploaded and what was given, and looks back through the runs for a
-// verdict. It knows a mutant by the block that it was made from, and never sees an identity.
-data ModelMutant { path: Text, block_number: Int, twins_before: Int }
+// verdict. src/history.tests has a model with branches.
 
 // A deleted run stays, since later ones may have come from it. `earlier` is a position in the list.
 data ModelRun {
@@ -234,28 +233,6 @@ fn modeled_verdict(runs: [ModelRun], at: Int, mutant: ModelMutant) -> (Verdict, 
   earlier = run.earlier else return (:untriaged, "")
   if runs[earlier].copies_of(mutant) != run.copies_of(mutant) { return (:untriaged, "") }
   modeled_verdict(runs, earlier, mutant)
-}
-
-// A file has up to three copies of each block, in any order, with any other lines between them.
-// Block 0 has two identical mutants on its line, and the others have one.
-fn random_file(edit rng: Rng, path: FilePath) -> (List<ModelMutant>, upload.File) {
-  var blocks: List<Int> = [0, 1, 1, 2, 2, 2], lines = List<Text>(), mutants = List<ModelMutant>()
-  blocks.retain(_ => rng.below(8) > 0)
-  rng.shuffle(edit blocks)
-  for block_number in blocks {
-    code = if block_number == 0 { "a < 0 < b" } else { "a < {block_number}" }
-    lines.grow_by(rng.below(3), "filler {rng.below(3)}")
-    lines.extend(["p", "q", " ".repeat(rng.below(3)) + code, "r", "s"])
-    for _ in 0..code.count("<") {
-      twins_before = mutants.count(other => other.block_number == block_number)
-      mutants.push(ModelMutant { path, block_number, twins_before })
-    }
-  }
-
-  var file = file_of(lines, path)
-  for edit mutant in file.mutants { mutant.outcome = Outcome.all[rng.below(Outcome.all.size)] }
-
-  (mutants, file)
 }
 
 // The files have the same blocks. Now and then one is left out, and they're sent in any order.
