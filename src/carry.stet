@@ -22,6 +22,13 @@ pub fn forward(parents: Parents, identities: [Text], run_id: Int) -> List<Trail>
     is_inherited(result[at], identity, parents, identities, run_id)
   }
 
+  // **No mutant gets a verdict that neither parent had on its identity.**
+  claim every at, identity in identities {
+    result[at].mark_id is none
+      or result[at].mark_id == parents.own.trails.get(identity)?.mark_id
+      or result[at].mark_id == parents.other.trails.get(identity)?.mark_id
+  }
+
   // **A verdict lands on at most one identity,** if it was on at most one in the parents.
   claim if is_each_mark_on_one_identity(parents) { keeps_marks_apart(result, identities) }
 
@@ -75,8 +82,34 @@ pub fn reach(places: [Place]) -> List<Bool> {
         or any earlier in 0..at { result[earlier] and leads_to(places[earlier], places[at]) })
   }
 
+  // **It never replaces a later mutant's own verdict,** which begins a trail that nothing leads to.
+  claim every at, place in places {
+    if at > 0
+        and place.trail.from_run_id is none
+        and places[..at].all(earlier => earlier.trail.first_run_id < place.trail.first_run_id) {
+      not result[at]
+    }
+  }
+
   var reached = List<Bool>(), trails = Set<Int>(), runs = Set<Int>()
   for at, place in places {
+    invariant reached.size == at
+    invariant every id: Int {
+      trails.has(id)
+        == any done in 0..at { reached[done] and places[done].trail.first_run_id == id }
+    }
+
+    invariant every id: Int {
+      runs.has(id) == any done in 0..at { reached[done] and places[done].run_id == id }
+    }
+
+    invariant every done in 0..at {
+      reached[done]
+        == (done == 0 or any earlier in 0..done {
+          reached[earlier] and leads_to(places[earlier], places[done])
+        })
+    }
+
     is_reached = at == 0
       or trails.has(place.trail.first_run_id)
       or (place.trail.from_run_id is some(parent) and runs.has(parent))
