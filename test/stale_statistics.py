@@ -68,6 +68,13 @@ def check_new_team(analyzed_after):
     check_reads("GET", team + "/runs/2/mutants")
     check_reads("PUT", team + "/mutants/1/verdict", {"verdict": "equivalent"})
 
+    # A pull request is copied from main, and merged into it.
+    for fields in [{"branch": "pr"}, {"from_branch": "pr"}]:
+        check_reads("POST", team + "/runs", {"commit": "c0ffee", "is_partial": True, "files": [], **fields}, 201)
+    check_reads("PUT", team + "/mutants/2/verdict", {"verdict": "equivalent"})
+    for run in [3, 4]:
+        check_reads("DELETE", f"{team}/runs/{run}", status=204)
+
     # Half of the second run's verdicts go with it, and half stay in the first.
     mark(team, range(4001, 5001))
     check_reads("DELETE", team + "/runs/2", status=204)
