@@ -1,7 +1,10 @@
 # Notes
 
 ## Open questions about the spec
-None.
+1. Should a run have a limit in bytes? Partial uploads add up, so a run can now have more code than the
+   32 MiB of one upload. The ticket only limits its mutants, so such a run is stored and copied. But a
+   page of its mutants with about 128 MiB of code gets 507, until a smaller `limit` is asked for. So does
+   a page of results with 512 MiB, and a sheet that's made in memory from a run with 768 MiB.
 
 ## Rules that must always hold
 1. Inserting or deleting lines elsewhere in a file never changes a mutant's identity, unless that adds

@@ -3,7 +3,7 @@
 An HTTP service on Postgres, where a team decides which surviving mutants matter. Builds upload
 their mutation runs. Reviewers save and share queries over the survivors, mark each as equivalent,
 ignored or needing a test, and export sheets. A verdict follows its mutant into later runs, even
-when its code moves. NOTES.md has the open questions about SPEC.md, and the finer rules.
+when its code moves, and from a pull request into its merge. NOTES.md has the open questions about SPEC.md, and the finer rules.
 
 ## Running it
 **The desk is for a network whose users are known, and not for the open internet.** Anyone who can
@@ -17,10 +17,10 @@ It listens on `HOST` and `PORT`, which are 127.0.0.1 and 8080 unless you set the
 the names that it's called by. One caller can use four of its 16 database connections, so keep
 `SQL_POOL` well above that.
 
-Once this build has migrated a database, one from before teams numbered their own runs can't store
-an upload there, and won't start again. Stop any build that doesn't count twins before you start this
-one, or the uploads that it takes can still put a verdict on the wrong copy. The first start reads
-every stored mutant, which takes about 15 s for a million.
+Stop any build from before branches before you start this one. It would take all branches for one,
+and a verdict that it saved could be replaced by one given in an earlier run. Once this build has
+migrated a database, such a build won't start there again. The first start reads every stored mutant,
+and rewrites many that have a verdict, which takes 45 s for a million if nearly all do.
 
 ## A first session
 ```sh
@@ -45,10 +45,46 @@ mutant=$(curl -s --oauth2-bearer $ann $query/results | jq '.items[0].id')
 curl -s --oauth2-bearer $ann -X PUT $team/mutants/$mutant/verdict --json '{"verdict": "needs_test", "note": "Try 10."}'
 ```
 
+## A pull request, from its first upload to its merge
+An upload may name its `branch`, which is `main` if it doesn't, and a `from_branch` to take verdicts
+from. Its parents are the latest runs of those two, and a new branch that names none starts from
+`main`. If both parents have a verdict for a mutant, the one that was given last wins. With
+`is_partial`, the files that it doesn't list are copied from the parent on its own branch, or else
+from its only parent. This goes on from the session above.
+```sh
+changed='[{"path": "src/parser/peek.c", "source": "return at < end;\n",
+  "mutants": [{"line": 1, "operator": "boundary", "original": "<", "replacement": "<=", "outcome": "survived"}]}]'
+
+# Each push uploads just the files that the pull request changed. The run has 2 mutants, since
+# lex.c's is copied from main, and that one still needs a test.
+curl -s --oauth2-bearer $key $team/runs --json '{"commit": "b71e0d3",
+  "branch": "pr-7", "from_branch": "main", "is_partial": true, "files": '"$changed"'}'
+
+# A reviewer triages it. Nothing changes on main.
+mutant=$(curl -s --oauth2-bearer $ann "$query/results?branch=pr-7" | jq '.items[0].id')
+curl -s --oauth2-bearer $ann -X PUT $team/mutants/$mutant/verdict --json '{"verdict": "equivalent"}'
+
+# The merge's build names the branch that it brought in, and peek.c's mutant is equivalent on main.
+merge=$(curl -s --oauth2-bearer $key $team/runs --json '{"commit": "c09a4e8",
+  "from_branch": "pr-7", "is_partial": true, "files": '"$changed"'}' | jq .id)
+curl -s --oauth2-bearer $ann $team/runs/$merge/mutants | jq -c '.items[] | [.file, .verdict, .is_copy]'
+```
+- **A partial merge has to list every file that the pull request changed.** Once `main` has a run, only
+  verdicts come from `from_branch`, and not files.
+- To drop a file that was deleted or renamed, list it with an empty `source` and no `mutants`. If a push
+  undoes its changes to a file, list that too, or the branch keeps the changed mutants.
+- To see just what a run sent, add `is_copy = false` to a query's filter.
+- A verdict that's given on the pull request after its merge still reaches `main`, unless the merge's
+  run or its parent on that branch has been deleted, or the mutant was given its own on the way.
+
 ## Identical mutants
 Twins are mutants with the same file, mutation and surrounding lines, so only their order tells them
-apart. If an upload has more or fewer of them than the run before, whatever their outcomes, they all
-start untriaged. If it has as many, their verdicts go by order.
+apart. If an upload has more or fewer of them than a parent, whatever their outcomes, none of them
+gets a verdict from that parent. If it has as many, their verdicts go by order.
+
+**The other parent may still give them a verdict, even an old one.** Say that `main` goes from two
+twins to one, and then to two again, while a pull request keeps the first two. Its merge brings their
+old verdicts back, by order, though one of `main`'s twins is new.
 
 **When one twin goes and another comes in the same upload, the desk can't tell.** Their number is the
 same, so one of them can get another's verdict.
@@ -78,12 +114,12 @@ Bodies are JSON, and a session's token or a key is sent as a bearer token. A lis
 | `DELETE T/members/:id` | owner, or that member | |
 | `POST T/keys`, `GET T/keys`, `DELETE T/keys/:id` | owner | `label`, and the owner's `password`. The `key` is shown once |
 | `POST T/runs` | key or member | As above. Send an `idempotency-key` header, so that a retry makes no second run |
-| `GET T/runs`, `GET T/runs/:id/mutants` | member | The runs, newest first, and all of one's mutants |
+| `GET T/runs`, `GET T/runs/:id/mutants` | member | The runs, newest first, or just those of `?branch=NAME`, and all of one's mutants |
 | `DELETE T/runs/:id` | owner | |
 | `PUT T/mutants/:id/verdict` | member | `verdict`: `equivalent`, `ignored`, `needs_test` or `untriaged`, and an optional `note` |
 | `POST T/queries`, `GET T/queries`, `GET T/queries/:id` | member | `name`, `filter`, and optionally `sort` and `is_shared` |
 | `PUT T/queries/:id`, `DELETE T/queries/:id` | its author | An owner can also delete a shared one |
-| `GET T/queries/:id/results` | member | The survivors that it finds in the latest run, or in `?run=ID`, and their `total` |
+| `GET T/queries/:id/results` | member | The survivors that it finds in the latest run of `main` or of `?branch=NAME`, or in `?run=ID`, and their `total` |
 | `GET T/queries/:id/results.csv` | member | All of them as a sheet. With `?engine=memory`, the query runs in memory and not in SQL |
 | `GET /healthz` | anyone | |
 
@@ -91,8 +127,8 @@ An outcome is `killed`, `survived`, `no_coverage`, `timeout` or `error`. The sur
 that `survived` or have `no_coverage`.
 
 A filter compares `file`, `line`, `operator`, `original`, `replacement`, `outcome`, `verdict`,
-`note`, `reviewer`, `marked_at`, `identity`, `id` and `run_id` by `=`, `!=`, `<`, `<=`, `>`, `>=`,
-`in (…)`, `contains`, `starts_with` and `like`, and joins those with `and`, `or`, `not` and
+`note`, `reviewer`, `marked_at`, `identity`, `is_copy`, `id` and `run_id` by `=`, `!=`, `<`, `<=`,
+`>`, `>=`, `in (…)`, `contains`, `starts_with` and `like`, and joins those with `and`, `or`, `not` and
 parentheses. A blank one finds every survivor. A sort lists fields, as in `file,-line`.
 
 ## What's proved, and what's tested
@@ -106,10 +142,17 @@ by a number that tells identical mutants apart.
   its surroundings leaves the fingerprint as it was.
 - Its number is how many mutants before it have the same fingerprint. So a change elsewhere that adds
   or removes one of those does change its identity.
-- No two rows have the same identity, as it's written in the database.
-- A mutant whose identity is among those loaded from the earlier run gets that one's verdict,
-  whatever its outcome, if it has as many twins as there were among those. Any other starts
-  untriaged. If no verdict was on two of those, none lands on two of the new rows.
+- No two of the mutants that were sent have the same identity, as it's written in the database.
+- Of the mutants that were loaded for it to copy, it keeps just those of the files that it doesn't
+  list. It's refused just if they would take it over 100,000.
+- A mutant, whether it's sent or copied, matches one that was loaded from a parent if that has its
+  identity and as many twins. Whatever its outcome, it gets the verdict of one of its matches, and of
+  two, the one with the higher number. If they have none, or it has no match, it starts untriaged.
+  If no verdict was on two identities in the parents, none lands on two in the new run.
+
+**Proved of a late verdict,** given the rows that were loaded for its mutant's identity: it's sent on
+along the links in those rows, as far as they lead and no further. Writing those links when a verdict
+is given, so that a later one stops there, is only tested.
 
 **Proved of the routes:**
 - All but signing up, logging in and `/healthz` need a session or a key.
@@ -127,10 +170,15 @@ statement does, so none says that a reply keeps teams or private queries apart.
 **Only tested:**
 - What the proofs of an upload stop at: reading its JSON, normalizing a line, that different code
   gets different fingerprints, the order of files and of mutants on one line, giving out ids,
-  loading the earlier run, and the insert itself.
+  choosing and loading the parents, that verdicts are numbered in the order they're given, and the
+  inserts themselves, which is where a copy gets its original's identity, file, line, code and outcome.
 - That a verdict reaches runs that were uploaded before it was given, or at the same time. Random
-  histories with two files, twins, every outcome and deleted runs are compared with a model.
-- That a late verdict stops where the number of twins changed, even in runs that an older build stored.
+  histories with twins, every outcome and deleted runs are compared with two models. One has branches,
+  merges and partial runs, and the other is of a team that uses none of those.
+- That nothing shows on a branch that didn't take it, and that a partial upload gives what a whole one
+  would. In those histories, a second team sends every file, and has to get the same mutants.
+- That a late verdict stops where the number of twins changed, or where another verdict was given, even
+  in runs that an older build stored.
 - That a query gives the same mutants, in the same order, in the database and in memory. Hundreds of
   random and odd queries are compared.
 - That verdicts between pages never get one refused, or hide another mutant. Every field is sorted both
@@ -141,6 +189,6 @@ statement does, so none says that a reply keeps teams or private queries apart.
   long a reply takes isn't compared.
 - That one caller's slow requests leave room for others, that a search of one mutant is quick or is
   refused, and that a request reads few rows even if Postgres's statistics are old. Scripts in test/
-  try these on the built program, and two of them need `psql`.
-- The sheets, the other limits, and the largest uploads, which test/largest_run.py sends to the
-  program.
+  try these on the built program, and some of them need `psql`.
+- The sheets, the other limits, and the largest uploads, which test/largest_run.py and
+  test/largest_partial_run.py send to the program.
