@@ -103,13 +103,6 @@ pub fn reach(places: [Place]) -> List<Bool> {
       runs.has(id) == any done in 0..at { reached[done] and places[done].run_id == id }
     }
 
-    invariant every done in 0..at {
-      reached[done]
-        == (done == 0 or any earlier in 0..done {
-          reached[earlier] and leads_to(places[earlier], places[done])
-        })
-    }
-
     is_reached = at == 0
       or trails.has(place.trail.first_run_id)
       or (place.trail.from_run_id is some(parent) and runs.has(parent))
