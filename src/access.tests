@@ -36,6 +36,12 @@ fn set_up_team(name: Str) -> Customer {
   _ = reviewer.get("{shared_query}/results?run={run}&after={page.text_at("next")}")
   _ = reviewer.get("{shared_query}/results.csv?run={run}")
 
+  _ = desk.upload_to("{name}-pr", [], is_partial: true)
+  _ = desk.upload_to("{name}-next", [], from: "{name}-pr", is_partial: true)
+  for path in ["{desk.path}/runs", "{shared_query}/results", "{shared_query}/results.csv"] {
+    _ = reviewer.get("{path}?branch={name}-pr")
+  }
+
   Customer {
     people: [desk.owner, reviewer, machine],
     never_sees: [
