@@ -144,15 +144,15 @@ by a number that tells identical mutants apart.
   or removes one of those does change its identity.
 - No two of the mutants that were sent have the same identity, as it's written in the database.
 - Of the mutants that were loaded for it to copy, it keeps just those of the files that it doesn't
-  list. It's refused just if they would take it over 100,000.
+  list. They get it refused just if they would take it over 100,000.
 - A mutant, whether it's sent or copied, matches one that was loaded from a parent if that has its
   identity and as many twins. Whatever its outcome, it gets the verdict of one of its matches, and of
   two, the one with the higher number. If they have none, or it has no match, it starts untriaged.
   If no verdict was on two identities in the parents, none lands on two in the new run.
 
-**Proved of a late verdict,** given the rows that were loaded for its mutant's identity: it's sent on
-along the links in those rows, as far as they lead and no further. Writing those links when a verdict
-is given, so that a later one stops there, is only tested.
+**Proved of a late verdict:** of the rows that were loaded with its mutant's identity, the desk picks
+just those that the links between them lead to. Loading and updating those rows is only tested. So is
+cutting a mutant's links when it's given a verdict, which is what stops a late one there.
 
 **Proved of the routes:**
 - All but signing up, logging in and `/healthz` need a session or a key.

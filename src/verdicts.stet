@@ -30,8 +30,9 @@ fn set_verdict(member: Member, edit tx: Tx, id: Int, new: NewMark) -> http.Noted
     returning id
     """))
 
-  // From here on it has a new trail, so a verdict that's given further back will stop here.
   reached = reached_from(edit tx, member, marked)
+
+  // The mutant is cut off from both parents, so a verdict that's given further back will stop here.
   tx.must_change("""
     update {access.editable_mutants(member)}
     set mark_id = {mark_id},
