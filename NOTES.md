@@ -1,18 +1,21 @@
 # Notes
 
 ## Open questions about the spec
-1. Should a run have a limit in bytes? Partial uploads add up, so a run can now have more code than the
-   32 MiB of one upload. The ticket only limits its mutants, so such a run is stored and copied. But a
-   page of its mutants with about 128 MiB of code gets 507, until a smaller `limit` is asked for. So does
-   a page of results with 512 MiB, and a sheet that's made in memory from a run with 768 MiB.
+1. Which mutant should get a verdict that could go to two? The ticket on moves would give it to both when
+   a file is copied or split, or when a merge has both the old file and the moved one. Rule 3 forbids
+   that, so one gets it, as "Moves" says below.
+2. Should `old_path` come first when a file moves onto a path that had the very same mutant, as when two
+   files swap names? The ticket looks at `path` first, so that mutant gets the verdict of the one that
+   was there, and not its own, despite rule 13. The desk can't tell that from a repeated `old_path`.
 
 ## Rules that must always hold
 1. Inserting or deleting lines elsewhere in a file never changes a mutant's identity, unless that adds
    or removes a twin above it. Twins are mutants whose identities differ only in their order.
 2. No two mutants of one run share an identity.
 3. My verdict follows its mutant into the runs that come from its run, except as in rule 8 or where
-   another verdict wins, and lands on at most one mutant in each.
-4. A mutant whose identity matches nothing in either of its run's parents starts untriaged.
+   another verdict wins, and lands on at most one mutant in each, whatever was moved or copied.
+4. A mutant that matches nothing in either of its run's parents, at its path or at its file's
+   `old_path`, starts untriaged.
 5. A saved query returns the same mutants whether it runs in the database or on rows in memory.
 6. Nobody outside my team sees or changes our runs, verdicts or queries, and nobody else sees a
    query of mine until I share it. No count, order, id or refusal gives any of them away.
@@ -23,9 +26,13 @@
    makes me miss another mutant.
 10. Nothing that's uploaded or marked on one branch shows on another, unless that one took from it,
     directly or through others.
-11. A partial upload gives the same mutants and verdicts as if it had sent the other files unchanged.
+11. A partial upload gives the same mutants and verdicts as if it had sent the other files unchanged,
+    apart from those that it gives as an `old_path`.
 12. A team that never sends `branch`, `from_branch` or `is_partial` has one line of history, in which
     each run takes its verdicts from the team's last upload.
+13. A file that has only moved, and says so by `old_path`, keeps its verdicts, with their notes,
+    reviewers and times.
+14. A team that never sends `old_path` only has its mutants matched by their identities.
 
 ## Other rules
 **Identities**
@@ -35,7 +42,8 @@
   lines on each side that aren't blank, and "elsewhere" is anywhere outside those.
 - Normalizing trims a line, and turns each run of whitespace into one space. So `a<b` isn't `a < b`.
 - A line ends with LF or CR LF, and not with a CR alone.
-- A path is compared exactly as it's sent, so the mutants of a renamed file start untriaged.
+- A path is compared exactly as it's sent, so the mutants of a renamed file start untriaged unless it
+  has an `old_path`.
 - Identical mutants on one line are in the order that they were sent, so send them left to right.
 - Near the top or bottom of a file, the end of the file is part of the surroundings. A line that's
   added there changes the identity of a mutant that had fewer than two lines of code on that side.
@@ -63,9 +71,25 @@
 
 **Partial runs**
 - A partial upload has all the mutants of each file that it lists, so a file with none is dropped. The
-  other files' are copied from the parent on its own branch, or else from its only parent, if any.
+  other files' are copied from the parent on its own branch, or else from its only parent, if any. A
+  file that it gives as an `old_path` isn't copied.
 - A copy keeps its identity, file, line, code and outcome. It gets an id and a verdict, and is counted,
   as if it had been sent. `is_copy` is true only in the run that filled it in.
+
+**Moves**
+- An `old_path` that's null, or is the file's `path`, changes nothing. It's no error if no parent has
+  that file. One with a NUL gets 400, as a path does.
+- A mutant that has no match in a parent, even if that's because of its twins, is looked for there as if
+  its file had the old path. Its twins in its own file are counted against those at the old path. What's
+  found is a match like any other, so a late verdict passes a move, even one in a deleted run.
+- A match at a mutant's own path comes first, even if it's untriaged. So an `old_path` that was
+  forgotten can't be sent in the next run. Delete that run, and upload it again.
+- A mutant's `file` and `identity` come from `path` alone.
+- A parent's mutant is the match of at most one in the new run. That's the one with its identity, if
+  they match, or else the one whose path is first by bytes. The others get nothing from it, now or later.
+- If the two parents offer one verdict to two mutants, the one that has it from its own branch keeps it,
+  unless it takes a later one. The other gets what its own branch gave it, if anything. A late verdict
+  chooses the same way, and only goes on from the mutant that got it.
 
 **Verdicts**
 - A mutant is matched in each parent separately. If both matches have a verdict, the one that was given
@@ -116,8 +140,12 @@
 - There are no quotas. Nothing limits a team's bytes, or how many accounts someone has.
 - An upload can have 32 MiB, 100,000 mutants, and 4 MiB for one source. Any other body can have 64 KiB.
 - A partial upload gets 413, and isn't stored, if its copies would take it over 100,000 mutants.
-- In bytes, a path can have 1,000, a commit, a branch or an operator 200, a note 2,000, a filter 4,000
-  and a sort 200. A team's or a query's name, or a key's label, can have 100 characters.
+- A run has no limit in bytes, and partial uploads add up. A page of its mutants with about 128 MiB of
+  code gets 507, until a smaller `limit` is asked for. So does a page of results with 512 MiB, and a
+  sheet that's made in memory from a run with 768 MiB.
+- In bytes, a `path` or an `old_path` can have 1,000, a commit, a branch or an operator 200, a note
+  2,000, a filter 4,000 and a sort 200. A team's or a query's name, or a key's label, can have 100
+  characters.
 - A query gets 422 on a run whose longest `original` or `replacement` could take it over a billion
   steps for one mutant. A `contains` or a `like` costs the two texts' sizes multiplied together.
 - A team can keep 10,000 runs and 1,000 keys, and each member 1,000 queries in it. Someone who's in
