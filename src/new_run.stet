@@ -9,6 +9,7 @@ pub type NewRun {
   pub readonly branch: Text,
   pub readonly from_branch: Text?,
   pub readonly is_partial: Bool,
+  // These are the files that it lists, and those that they were moved from.
   pub readonly paths: Set<Text>,
   pub readonly mutants: List<Identified>,
 }
@@ -20,12 +21,17 @@ pub fn NewRun.new(sent: Upload) -> NewRun {
     result.is_labeled_as(sent) and result.mutants == sent.identify()
   }
 
+  var paths: Set<Text> = Set.of(sent.files.map(file => copy file.path))
+  for file in sent.files {
+    if file.old_path is some(old_path) { paths.add(old_path) }
+  }
+
   NewRun {
     commit: sent.commit,
     branch: sent.branch,
     from_branch: sent.from_branch,
     is_partial: sent.is_partial,
-    paths: Set.of(sent.files.map(file => copy file.path)),
+    paths,
     mutants: sent.identify(),
   }
 }
@@ -36,7 +42,7 @@ pub spec fn NewRun.is_labeled_as(self, sent: Upload) -> Bool {
     and @from_branch == sent.from_branch
     and @is_partial == sent.is_partial
     and every path: Text {
-      @paths.has(path) == sent.files.any(file => file.path == path)
+      @paths.has(path) == sent.files.any(file => file.path == path or file.old_path == path)
     }
 }
 
@@ -45,7 +51,7 @@ pub data Original is Row { id: Int, identity: Text, file: Text, outcome: Outcome
 
 // Returns the mutants that a partial run has to copy, or fails if they'd make it too large.
 pub fn NewRun.left_out(self, take in_parent: List<Original>) -> List<Original> {
-  // **They're those of each file that it doesn't list,** even with no mutants.
+  // **They're those of each file that it doesn't list,** even with no mutants or as an old path.
   claim if succeeds {
     result == (old in_parent).filter(mutant => not @paths.has(mutant.file))
   }

@@ -32,7 +32,15 @@ pub data Upload is Json {
   files: List<File>,
 } where from_branch != branch, "from_branch has to be another branch than the run's own"
 
-pub data File { path: FilePath, source: SourceText, mutants: List<Reported> }
+// The database refuses a NUL in a path, but it never sees an old one.
+pub type OldPath = FilePath where not it.has(0), "can't have a NUL"
+
+pub data File {
+  path: FilePath,
+  old_path: OldPath? = none,
+  source: SourceText,
+  mutants: List<Reported>,
+}
 
 pub data Reported {
   line: LineNumber,
