@@ -1,6 +1,6 @@
 // What a new run's mutants inherit from its parents, and how far a late verdict goes.
 import sql { Row }
-import ./identity { group_of }
+import ./matching { Sought }
 
 // A mutant's history. Mutants with one identity and one `first_run_id` are the same mutant, in an
 // unbroken series of one branch's runs with the same number of its twins, and only the first of
@@ -15,57 +15,39 @@ pub data Parent { run_id: Int? = none, trails: Map<Text, Trail> = Map() }
 // One is on the new run's own branch, and the other is on the branch that it takes from.
 pub data Parents { own: Parent, other: Parent }
 
-// Returns a trail for each of the identities in the new run `run_id`.
-pub fn forward(parents: Parents, identities: [Text], run_id: Int) -> List<Trail> {
-  claim result.size == identities.size
-  claim every at, identity in identities {
-    is_inherited(result[at], identity, parents, identities, run_id)
-  }
+// Returns a trail for each of the mutants of the new run `run_id`.
+pub fn forward(parents: Parents, mutants: [Sought], run_id: Int) -> List<Trail> {
+  claim are_inherited(result, parents, mutants, run_id)
 
-  // **No mutant gets a verdict that neither parent had on its identity.**
-  claim every at, identity in identities {
+  // **No mutant gets a verdict that neither parent had on its identity, or on its old one.**
+  claim every at, mutant in mutants {
     result[at].mark_id is none
-      or result[at].mark_id == parents.own.trails.get(identity)?.mark_id
-      or result[at].mark_id == parents.other.trails.get(identity)?.mark_id
+      or parents.own.had(result[at].mark_id, mutant)
+      or parents.other.had(result[at].mark_id, mutant)
   }
 
   // **A verdict lands on at most one identity,** if it was on at most one in the parents.
-  claim if is_each_mark_on_one_identity(parents) { keeps_marks_apart(result, identities) }
+  claim if is_each_mark_on_one_identity(parents) {
+    keeps_marks_apart(result, mutants.map(mutant => mutant.identity))
+  }
 
-  sizes = group_sizes(identities)
-  own = matches_in(parents.own, identities, sizes)
-  other = matches_in(parents.other, identities, sizes)
-  List.filled_by(identities.size, at => Trail {
+  (own, other) = (parents.own.matches(mutants), parents.other.matches(mutants))
+  List.filled_by(mutants.size, at => Trail {
     first_run_id: own[at]?.first_run_id else run_id,
     mark_id: later_mark(own[at]?.mark_id, other[at]?.mark_id),
     from_run_id: if other[at] is none { none } else { parents.other.run_id },
   })
 }
 
-// Twins are only told apart by their order, which means nothing once one has come or gone.
-fn matches_in(parent: Parent, identities: [Text], sizes: Map<Text, Int>) -> List<Trail?> {
-  proved require has_group_sizes(sizes, identities)
-  claim result.size == identities.size
-  claim every at, identity in identities { result[at] == match_in(parent, identity, identities) }
+fn Parent.matches(self, mutants: [Sought]) -> List<Trail?> {
+  claim result.size == mutants.size
+  claim every at in 0..mutants.size { result[at] == @match_of(mutants, at) }
 
-  sizes_before = group_sizes(parent.trails.keys())
-  identities.map(identity => {
-    (trail, group) = (try parent.trails.get(identity), group_of(identity))
-    if sizes_before.get(group) == sizes.get(group) { some(trail) } else { none }
-  })
+  matching.find(@trails.keys(), mutants).map(identity => some(@trails[try identity]))
 }
 
 // A team's verdicts take turns, so their marks' ids are in the order that they were given.
 fn later_mark(a: Int?, b: Int?) -> Int? { max(a else return b, b else return a) }
-
-fn group_sizes(identities: [Text]) -> Map<Text, Int> {
-  claim has_group_sizes(result, identities)
-
-  var sizes = Map<Text, Int>()
-  for identity in identities { sizes.increment(group_of(identity)) }
-
-  sizes
-}
 
 // One run's mutant, among those that have the same identity.
 pub data Place is Row { run_id: Int, trail: Trail }
@@ -120,20 +102,21 @@ pub fn reach(places: [Place]) -> List<Bool> {
 // ## What the claims say
 // **A mutant has the later of its matches' verdicts, and with no match it starts untriaged.** Its
 // trail only goes on from its own branch.
-pub spec fn is_inherited(
-  trail: Trail,
-  identity: Text,
+pub spec fn are_inherited(
+  trails: [Trail],
   parents: Parents,
-  identities: [Text],
+  mutants: [Sought],
   run_id: Int,
 ) -> Bool {
-  own = match_in(parents.own, identity, identities)
-  other = match_in(parents.other, identity, identities)
-  (trail.mark_id == own?.mark_id or trail.mark_id == other?.mark_id)
-    and is_as_late(trail.mark_id, own?.mark_id)
-    and is_as_late(trail.mark_id, other?.mark_id)
-    and trail.first_run_id == (own?.first_run_id else run_id)
-    and trail.from_run_id == if other is none { none } else { parents.other.run_id }
+  trails.size == mutants.size and every at, trail in trails {
+    own = parents.own.match_of(mutants, at)
+    other = parents.other.match_of(mutants, at)
+    (trail.mark_id == own?.mark_id or trail.mark_id == other?.mark_id)
+      and is_as_late(trail.mark_id, own?.mark_id)
+      and is_as_late(trail.mark_id, other?.mark_id)
+      and trail.first_run_id == (own?.first_run_id else run_id)
+      and trail.from_run_id == if other is none { none } else { parents.other.run_id }
+  }
 }
 
 // A trail goes on through a deleted run. A step to another branch needs both of its runs.
@@ -147,26 +130,15 @@ spec fn is_as_late(mark_id: Int?, rival_id: Int?) -> Bool {
   mark_id is some(id) and id >= rival
 }
 
-// **A mutant matches one of a parent's that has its identity, and as many twins.**
-spec fn match_in(parent: Parent, identity: Text, identities: [Text]) -> Trail? {
-  if parent.trails.has(identity)
-      and not has_resized_group(identity, parent.trails.keys(), identities) {
-    parent.trails[identity]
-  } else {
-    none
-  }
+spec fn Parent.match_of(self, mutants: [Sought], at: Int) -> Trail? {
+  require 0 <= at < mutants.size
+
+  @trails.get(try matching.match_of(@trails.keys(), mutants, at))
 }
 
-spec fn has_group_sizes(sizes: Map<Text, Int>, identities: [Text]) -> Bool {
-  every group: Text {
-    (sizes.get(group) else 0) == identities.count(identity => group_of(identity) == group)
-  }
-}
-
-// Says whether two runs have different numbers of this mutant and its twins.
-spec fn has_resized_group(identity: Str, was: [Text], now: [Text]) -> Bool {
-  was.count(other => group_of(other) == group_of(identity))
-    != now.count(other => group_of(other) == group_of(identity))
+spec fn Parent.had(self, mark_id: Int?, mutant: Sought) -> Bool {
+  @trails.get(mutant.identity)?.mark_id == mark_id
+    or (mutant.old_identity is some(identity) and @trails.get(identity)?.mark_id == mark_id)
 }
 
 spec fn share_a_mark(a: Trail, b: Trail) -> Bool {

@@ -1,6 +1,6 @@
 // Files that say where they were before.
 import keys { FakeKeys }
-import server/scenarios
+import server/scenarios { wait }
 import ./helpers { Desk, file_of, new_desk, upload_of, with_server }
 import ./mutants { Verdict }
 import ./upload { File, FilePath, OldPath }
@@ -64,5 +64,89 @@ test "a partial upload doesn't fill in an old path, even for a file that has no 
 
     emptied = File { ..a_moved(), mutants: [] }
     expect shown(desk, desk.upload_to("main", [emptied], is_partial: true)) == "b.c untriaged"
+  })
+}
+
+test "a file that has only moved keeps its verdict, and its identity comes from its new path" {
+  with_server(() => {
+    (desk, other) = (desk_with_a(), new_desk("bo"))
+    wait(1m)
+    (was, now) = (desk.mutants(1)[0], desk.mutants(desk.upload([a_moved(), b()]))[1])
+    expect (now.file, now.verdict, now.note, now.reviewer)
+      == ("lib/a.c", :equivalent, "safe", "ann")
+    expect now.marked_at == was.marked_at
+    expect now.identity == other.mutants(other.upload([a_at("lib/a.c")]))[0].identity
+    expect shown(desk, desk.upload([a_at("lib/a.c")])) == "lib/a.c equivalent"
+  })
+}
+
+test "in a file that moves, lines elsewhere may change, but not those around the mutant" {
+  with_server(() => {
+    desk = desk_with_a()
+    shifted = File { ..file_of(List.filled(10, "new") + block, "lib/a.c"), old_path: "a.c" }
+    expect desk.mutants(desk.upload([shifted])).map(mutant => (mutant.line, mutant.verdict))
+      == [(13, :equivalent)]
+
+    changed = File { ..file_of(["p", "z", "a < b", "r", "s"], "src/a.c"), old_path: "lib/a.c" }
+    expect shown(desk, desk.upload([changed])) == "src/a.c untriaged"
+  })
+}
+
+test "twins that move keep their verdicts by order, unless their number changes" {
+  with_server(() => {
+    desk = desk_with_a()
+    twins = desk.mutants(desk.upload([a_at("t.c", times: 2)]))
+    expect desk.mark(desk.owner, twins[0], :equivalent).status() == 200
+    expect desk.mark(desk.owner, twins[1], :ignored).status() == 200
+    expect desk.verdicts(desk.upload([a_at("u.c", "t.c", 2)])) == [:equivalent, :ignored]
+    expect desk.verdicts(desk.upload([a_at("v.c", "u.c", 3)]))
+      == [:untriaged, :untriaged, :untriaged]
+  })
+}
+
+// NOTES.md has an open question about the swap.
+test "a match at a mutant's own path comes first, unless its twins rule that out" {
+  with_server(() => {
+    desk = desk_with_a()
+    _ = desk.upload([a_at("a.c"), a_at("z.c")])
+    expect shown(desk, desk.upload([a_at("a.c", "z.c"), a_at("z.c", "a.c")]))
+      == "a.c equivalent, z.c untriaged"
+
+    _ = desk.upload([a_at("a.c"), a_at("z.c", times: 2)])
+    expect shown(desk, desk.upload([a_at("z.c", "a.c")])) == "z.c equivalent"
+  })
+}
+
+test "files that swap names, or are split in two, keep the verdicts of their different mutants" {
+  with_server(() => {
+    desk = desk_with_a()
+    mark(desk, 1, "b.c", :ignored)
+    swapped = [a_at("b.c", "a.c"), File { ..b(), path: "a.c", old_path: "b.c" }]
+    for _ in 2..=3 {
+      expect shown(desk, desk.upload(swapped)) == "a.c ignored, b.c equivalent"
+    }
+
+    for mutant in desk.mutants(desk.upload([
+      file_of(block + ["p", "q", "c < d", "r", "s"], "ab.c"),
+    ])) {
+      expect desk.mark(desk.owner, mutant, :needs_test).status() == 200
+    }
+
+    expect shown(desk, desk.upload([a_at("a.c", "ab.c"), File { ..b(), old_path: "ab.c" }]))
+      == "a.c needs_test, b.c needs_test"
+  })
+}
+
+test "of a file and its copy, the one that stayed keeps the verdict, or else the first by path" {
+  with_server(() => {
+    desk = desk_with_a()
+    expect shown(desk, desk.upload([a_at("A.c", "a.c"), a_at("a.c"), a_moved()]))
+      == "A.c untriaged, a.c equivalent, lib/a.c untriaged"
+    expect shown(desk, desk.upload([a_at("y.c", "a.c"), a_at("Z.c", "a.c")]))
+      == "Z.c equivalent, y.c untriaged"
+
+    // What stayed has gained a twin, so it has no match.
+    expect shown(desk, desk.upload([a_at("Z.c", times: 2), a_at("z.c", "Z.c")]))
+      == "Z.c untriaged, Z.c untriaged, z.c equivalent"
   })
 }

@@ -2,6 +2,7 @@
 import sql { Row }
 import ./carry { Parents, Trail }
 import ./identity
+import ./matching { Sought }
 import ./upload { Identified, Outcome, Upload }
 
 pub type NewRun {
@@ -100,22 +101,11 @@ pub fn NewRun.rows(self, ids: Ids, parents: Parents, originals: [Original]) -> N
     every first in 0..later { result.sent[first].identity != result.sent[later].identity }
   }
 
-  // **Each row has the later of its matches' verdicts,** whatever its outcome, or starts afresh.
-  claim every row in result.sent {
-    carry.is_inherited(row.trail, row.identity, parents, result.identities(originals), ids.run)
-  }
+  claim every at, row in result.copies { row.original_id == originals[at].id }
 
-  // **So does each copy, as if it had been sent.**
-  claim every at, row in result.copies {
-    row.original_id == originals[at].id
-      and carry.is_inherited(
-        row.trail,
-        originals[at].identity,
-        parents,
-        result.identities(originals),
-        ids.run,
-      )
-  }
+  // **Each row has the later of its matches' verdicts,** whatever its outcome, or starts afresh. So
+  // does each copy, as if it had been sent.
+  claim carry.are_inherited(result.trails(), parents, @sought(originals), ids.run)
 
   // **A verdict lands on at most one identity,** unless it was already on two.
   claim if carry.is_each_mark_on_one_identity(parents) {
@@ -132,8 +122,7 @@ pub fn NewRun.rows(self, ids: Ids, parents: Parents, originals: [Original]) -> N
     identity.texts_differ(@mutants[first].identity, @mutants[later].identity)
   }
 
-  in_run = identities + originals.map(original => copy original.identity)
-  trails = carry.forward(parents, in_run, ids.run)
+  trails = carry.forward(parents, @sought(originals), ids.run)
   var sent = List<NewMutant>()
   for at, mutant in @mutants {
     sent.push(NewMutant {
@@ -158,6 +147,27 @@ pub fn NewRun.rows(self, ids: Ids, parents: Parents, originals: [Original]) -> N
 
   prove sent.map(each => each.identity) == identities
   NewRows { sent, copies }
+}
+
+// A copy stays at its original's path.
+fn NewRun.sought(self, originals: [Original]) -> List<Sought> {
+  claim result.size == @mutants.size + originals.size
+  claim every at, mutant in @mutants {
+    result[at].identity == mutant.identity.text()
+      and result[at].old_identity == mutant.old_fingerprint.map(fingerprint => {
+        identity.Identity { ..mutant.identity, fingerprint }.text()
+      })
+  }
+
+  claim every at, original in originals {
+    result[@mutants.size + at] == Sought { identity: original.identity }
+  }
+
+  sent = @mutants.map(mutant => Sought {
+    identity: mutant.identity.text(),
+    old_identity: mutant.old_identity().map(each => each.text()),
+  })
+  sent + originals.map(original => Sought { identity: original.identity })
 }
 
 spec fn NewRows.identities(self, originals: [Original]) -> [Text] {

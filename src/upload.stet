@@ -50,7 +50,18 @@ pub data Reported {
   outcome: Outcome,
 }
 
-pub data Identified { identity: Identity, file: Text, reported: Reported }
+// If its file has moved, `old_fingerprint` is the one that it would have at the old path.
+pub data Identified {
+  identity: Identity,
+  old_fingerprint: Fingerprint?,
+  file: Text,
+  reported: Reported,
+}
+
+// Its twins have moved with it, so it has the same number at either path.
+pub fn Identified.old_identity(self) -> Identity? {
+  Identity { fingerprint: try @old_fingerprint, order: @identity.order }
+}
 
 // Returns the mutants in the order of their files' paths and then their lines.
 pub fn Upload.identify(self) -> List<Identified> {
@@ -64,12 +75,13 @@ pub fn Upload.identify(self) -> List<Identified> {
     }
   }
 
-  // **Each has the fingerprint of its own file and line.**
+  // **Each has the fingerprint of its own file and line,** and that of its file's old path.
   claim if succeeds {
     every mutant in result {
       any file in @files {
         file.path == mutant.file
           and mutant.identity.fingerprint == own_fingerprint(file, mutant.reported)
+          and mutant.old_fingerprint == old_fingerprint_in(file, mutant.reported)
       }
     }
   }
@@ -140,12 +152,19 @@ fn File.mutants_by_line(self) -> List<Reported> {
 }
 
 // A mutant that has yet to be told apart from its twins.
-data Found { file: Text, reported: Reported, fingerprint: Fingerprint }
+data Found {
+  file: Text,
+  reported: Reported,
+  fingerprint: Fingerprint,
+  old_fingerprint: Fingerprint?,
+}
 
 fn File.fingerprint_each(self) -> List<Found> {
   claim result.map(found => found.reported) == @mutants_by_line()
   claim every found in result {
-    found.file == @path and found.fingerprint == own_fingerprint(self, found.reported)
+    found.file == @path
+      and found.fingerprint == own_fingerprint(self, found.reported)
+      and found.old_fingerprint == old_fingerprint_in(self, found.reported)
   }
 
   text = Source(source.lines_of(@source))
@@ -157,7 +176,13 @@ fn File.fingerprint_each(self) -> List<Found> {
     }
 
     fingerprint = identity.fingerprint(@path, text, mutant.line - 1, mutation)
-    Found { file: @path, reported: mutant, fingerprint }
+    old_fingerprint = if @old_path is some(old_path) and old_path != @path {
+      some(identity.fingerprint(old_path, text, mutant.line - 1, mutation))
+    } else {
+      none
+    }
+
+    Found { file: @path, reported: mutant, fingerprint, old_fingerprint }
   })
 }
 
@@ -170,7 +195,9 @@ fn fingerprint_all(files: [File]) -> List<Found> {
 
   claim every found in result {
     any file in files {
-      file.path == found.file and found.fingerprint == own_fingerprint(file, found.reported)
+      file.path == found.file
+        and found.fingerprint == own_fingerprint(file, found.reported)
+        and found.old_fingerprint == old_fingerprint_in(file, found.reported)
     }
   }
 
@@ -180,6 +207,7 @@ fn fingerprint_all(files: [File]) -> List<Found> {
       any done in 0..at {
         files[done].path == found.file
           and found.fingerprint == own_fingerprint(files[done], found.reported)
+          and found.old_fingerprint == old_fingerprint_in(files[done], found.reported)
       }
     }
 
@@ -205,8 +233,8 @@ fn number_all(take found: List<Found>) -> List<Identified> {
 
   identities = identity.number_twins(found.map(each => each.fingerprint))
   var mutants = List<Identified>()
-  for at, Found { file, reported, fingerprint: _ } in take found {
-    mutants.push(Identified { identity: identities[at], file, reported })
+  for at, Found { file, reported, fingerprint: _, old_fingerprint } in take found {
+    mutants.push(Identified { identity: identities[at], old_fingerprint, file, reported })
   }
 
   mutants
@@ -242,6 +270,12 @@ fn own_fingerprint(file: File, mutant: Reported) -> Fingerprint {
     original: mutant.original,
     replacement: mutant.replacement,
   })
+}
+
+// **A mutant's old fingerprint is the one that it would have if its file had the old path.**
+fn old_fingerprint_in(file: File, mutant: Reported) -> Fingerprint? {
+  path = try file.old_path
+  if path == file.path { none } else { own_fingerprint(File { ..file, path }, mutant) }
 }
 
 // **Lines elsewhere in an uploaded file never change a mutant's fingerprint,** and nor does its
@@ -280,7 +314,12 @@ pub proof fn own_fingerprint_stays(
 }
 
 spec fn Identified.found(self) -> Found {
-  Found { file: @file, reported: @reported, fingerprint: @identity.fingerprint }
+  Found {
+    file: @file,
+    reported: @reported,
+    fingerprint: @identity.fingerprint,
+    old_fingerprint: @old_fingerprint,
+  }
 }
 
 proof fn same_reports(mutants: [Identified], path: Str) {
