@@ -26,15 +26,14 @@ pub fn forward(parents: Parents, mutants: [Sought], run_id: Int) -> List<Trail> 
       or parents.other.had(result[at].mark_id, mutant)
   }
 
-  // **A verdict lands on at most one identity,** if it was on at most one in the parents.
-  claim if is_each_mark_on_one_identity(parents) {
-    keeps_marks_apart(result, mutants.map(mutant => mutant.identity))
-  }
+  // **A verdict lands on at most one mutant,** whatever the parents had.
+  claim keeps_marks_apart(result.map(trail => trail.mark_id))
 
   (own, other) = (parents.own.matches(mutants), parents.other.matches(mutants))
+  marks = choose_marks(own.map(trail => trail?.mark_id), other.map(trail => trail?.mark_id))
   List.filled_by(mutants.size, at => Trail {
     first_run_id: own[at]?.first_run_id else run_id,
-    mark_id: later_mark(own[at]?.mark_id, other[at]?.mark_id),
+    mark_id: marks[at],
     from_run_id: if other[at] is none { none } else { parents.other.run_id },
   })
 }
@@ -46,8 +45,30 @@ fn Parent.matches(self, mutants: [Sought]) -> List<Trail?> {
   matching.find(@trails.keys(), mutants).map(identity => some(@trails[try identity]))
 }
 
-// A team's verdicts take turns, so their marks' ids are in the order that they were given.
-fn later_mark(a: Int?, b: Int?) -> Int? { max(a else return b, b else return a) }
+data Offer { mark_id: Int, is_own: Bool, to: Size }
+
+// Takes the verdict that each mutant is offered by each parent. If a file has moved on just one of
+// the branches, they can offer the same verdict to two mutants.
+fn choose_marks(own: [Int?], other: [Int?]) -> List<Int?> {
+  require own.size == other.size
+  claim are_chosen(result, own, other)
+  claim keeps_marks_apart(result)
+
+  var offers = List<Offer>()
+  for to in 0..own.size {
+    if own[to] is some(mark_id) { offers.push(Offer { mark_id, is_own: true, to }) }
+    if other[to] is some(mark_id) { offers.push(Offer { mark_id, is_own: false, to }) }
+  }
+
+  // A team's verdicts take turns, so their marks' ids are in the order that they were given.
+  offers.sort_by(offer => (offer.mark_id, offer.is_own))
+  var marks: List<Int?> = List.filled(own.size, none), taken = Set<Int>()
+  for offer in reverse offers {
+    if marks[offer.to] is none and taken.add(offer.mark_id) { marks[offer.to] = offer.mark_id }
+  }
+
+  marks
+}
 
 // One run's mutant, among those that have the same identity.
 pub data Place is Row { run_id: Int, trail: Trail }
@@ -100,7 +121,7 @@ pub fn reach(places: [Place]) -> List<Bool> {
 }
 
 // ## What the claims say
-// **A mutant has the later of its matches' verdicts, and with no match it starts untriaged.** Its
+// **A mutant's verdict is chosen from its matches', and with no match it starts untriaged.** Its
 // trail only goes on from its own branch.
 pub spec fn are_inherited(
   trails: [Trail],
@@ -108,14 +129,27 @@ pub spec fn are_inherited(
   mutants: [Sought],
   run_id: Int,
 ) -> Bool {
-  trails.size == mutants.size and every at, trail in trails {
-    own = parents.own.match_of(mutants, at)
-    other = parents.other.match_of(mutants, at)
-    (trail.mark_id == own?.mark_id or trail.mark_id == other?.mark_id)
-      and is_as_late(trail.mark_id, own?.mark_id)
-      and is_as_late(trail.mark_id, other?.mark_id)
-      and trail.first_run_id == (own?.first_run_id else run_id)
-      and trail.from_run_id == if other is none { none } else { parents.other.run_id }
+  own = range_list(0, mutants.size).map(at => parents.own.match_of(mutants, at))
+  other = range_list(0, mutants.size).map(at => parents.other.match_of(mutants, at))
+  are_chosen(
+    trails.map(trail => trail.mark_id),
+    own.map(trail => trail?.mark_id),
+    other.map(trail => trail?.mark_id),
+  )
+    and every at, trail in trails {
+      trail.first_run_id == (own[at]?.first_run_id else run_id)
+        and trail.from_run_id == if other[at] is none { none } else { parents.other.run_id }
+    }
+}
+
+// **Each mutant has the later of the verdicts that it's offered, unless another has that one.** It
+// never loses what its own branch offers to a mutant that only the other branch offers it to.
+spec fn are_chosen(marks: [Int?], own: [Int?], other: [Int?]) -> Bool {
+  marks.size == own.size == other.size and every at, mark in marks {
+    (mark is none or mark == own[at] or mark == other[at])
+      and (is_as_late(mark, other[at]) or marks.has(other[at]))
+      and (is_as_late(mark, own[at])
+        or any rival in 0..marks.size { marks[rival] == own[at] and own[rival] == own[at] })
   }
 }
 
@@ -141,28 +175,8 @@ spec fn Parent.had(self, mark_id: Int?, mutant: Sought) -> Bool {
     or (mutant.old_identity is some(identity) and @trails.get(identity)?.mark_id == mark_id)
 }
 
-spec fn share_a_mark(a: Trail, b: Trail) -> Bool {
-  a.mark_id is not none and a.mark_id == b.mark_id
-}
-
-pub spec fn keeps_marks_apart(trails: [Trail], identities: [Text]) -> Bool {
-  trails.size == identities.size and every one in 0..trails.size {
-    every other in 0..trails.size {
-      identities[one] == identities[other] or not share_a_mark(trails[one], trails[other])
-    }
-  }
-}
-
-pub spec fn is_each_mark_on_one_identity(parents: Parents) -> Bool {
-  agree_on_marks(parents.own, parents.own)
-    and agree_on_marks(parents.own, parents.other)
-    and agree_on_marks(parents.other, parents.other)
-}
-
-spec fn agree_on_marks(a: Parent, b: Parent) -> Bool {
-  every one, its_trail in a.trails {
-    every other, other_trail in b.trails {
-      one == other or not share_a_mark(its_trail, other_trail)
-    }
+pub spec fn keeps_marks_apart(marks: [Int?]) -> Bool {
+  every later in 0..marks.size {
+    every earlier in 0..later { marks[later] is none or marks[later] != marks[earlier] }
   }
 }

@@ -10,7 +10,6 @@ import ./mutants { Verdict }
 with scenarios
 with Keys, KeyChecks = FakeKeys.with_keys([("DATABASE_URL", "".bytes)])
 
-// The proof that a verdict lands on at most one mutant relies on the second of these.
 test "the database refuses an identity, or a verdict, on two mutants of one run" {
   with_server(() => {
     desk = new_desk()

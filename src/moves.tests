@@ -150,3 +150,47 @@ test "of a file and its copy, the one that stayed keeps the verdict, or else the
       == "Z.c untriaged, Z.c untriaged, z.c equivalent"
   })
 }
+
+test "a merge that has a file at both its paths gives the verdict to the one on its own branch" {
+  is_partial = each(false, true)
+  with_server(() => {
+    desk = desk_with_a()
+    _ = desk.upload_to("pr", [a_at("A.c", "a.c")])
+    sent: List<File> = if is_partial { [a_at("A.c")] } else { [a_at("A.c"), a_at("a.c"), b()] }
+    expect shown(desk, desk.upload_to("main", sent, from: "pr", is_partial: is_partial))
+      == "A.c untriaged, a.c equivalent, b.c untriaged"
+  })
+}
+
+test "two branches that move a file to different places can both be merged" {
+  with_server(() => {
+    desk = desk_with_a()
+    moves = [("one", a_at("y.c", "a.c")), ("two", a_at("x.c", "a.c"))]
+    for (branch, file) in moves { _ = desk.upload_to(branch, [file], is_partial: true) }
+    for (from, file) in moves { _ = desk.upload_to("main", [file], from, is_partial: true) }
+    expect shown(desk, 5) == "b.c untriaged, x.c untriaged, y.c equivalent"
+  })
+}
+
+test "a moved file keeps its verdict in a merge if the mutant at its old path takes a later one" {
+  with_server(() => {
+    desk = desk_with_a()
+    _ = desk.upload_to("pr", [a_moved()])
+    both = [a_at("a.c"), a_at("lib/a.c")]
+    mark(desk, desk.upload_to("pr", both), "a.c", :ignored)
+    expect shown(desk, desk.upload_to("main", both, from: "pr"))
+      == "a.c ignored, lib/a.c equivalent"
+  })
+}
+
+test "a mutant that loses a later verdict to another keeps the one from its own branch" {
+  with_server(() => {
+    desk = desk_with_a()
+    both = [a_at("a.c"), a_at("z.c")]
+    mark(desk, desk.upload(both), "z.c", :ignored)
+    _ = desk.upload_to("pr", [a_at("z.c")])
+    _ = desk.upload_to("pr", [a_at("a.c", "z.c")])
+    expect shown(desk, 4) == "a.c ignored"
+    expect shown(desk, desk.upload_to("main", both, from: "pr")) == "a.c equivalent, z.c ignored"
+  })
+}

@@ -103,14 +103,12 @@ pub fn NewRun.rows(self, ids: Ids, parents: Parents, originals: [Original]) -> N
 
   claim every at, row in result.copies { row.original_id == originals[at].id }
 
-  // **Each row has the later of its matches' verdicts,** whatever its outcome, or starts afresh. So
+  // **Each row's verdict is chosen from its matches',** whatever its outcome, or starts afresh. So
   // does each copy, as if it had been sent.
   claim carry.are_inherited(result.trails(), parents, @sought(originals), ids.run)
 
-  // **A verdict lands on at most one identity,** unless it was already on two.
-  claim if carry.is_each_mark_on_one_identity(parents) {
-    carry.keeps_marks_apart(result.trails(), result.identities(originals))
-  }
+  // **A verdict lands on at most one mutant.**
+  claim carry.keeps_marks_apart(result.trails().map(trail => trail.mark_id))
 
   identities = @mutants.map(mutant => mutant.identity.text())
 
@@ -168,10 +166,6 @@ fn NewRun.sought(self, originals: [Original]) -> List<Sought> {
     old_identity: mutant.old_identity().map(each => each.text()),
   })
   sent + originals.map(original => Sought { identity: original.identity })
-}
-
-spec fn NewRows.identities(self, originals: [Original]) -> [Text] {
-  @sent.map(row => row.identity) + originals.map(original => original.identity)
 }
 
 spec fn NewRows.trails(self) -> [Trail] {
