@@ -2,12 +2,36 @@
 import sql { Row }
 import ./matching { Sought }
 
-// A mutant's history. Mutants with one identity and one `first_run_id` are the same mutant, in an
+// A mutant's history. Those with one `first_run_id` and `first_identity` are the same mutant, in an
 // unbroken series of one branch's runs with the same number of its twins, and only the first of
 // them can have been given a verdict of its own. `mark_id` is the verdict that it has, if any.
-// `from_run_id` is its run's parent on another branch, if it has a match there and hasn't been
-// given a verdict of its own.
-pub data Trail is Row { first_run_id: Int, mark_id: Int?, from_run_id: Int? = none }
+// `from_run_id` and `from_identity` are its match in its run's parent on another branch, if it has
+// one and hasn't been given a verdict of its own. Each identity is none if it's the mutant's own,
+// as it is unless a file has moved.
+pub data Trail is Row {
+  first_run_id: Int,
+  first_identity: Text? = none,
+  mark_id: Int?,
+  from_run_id: Int? = none,
+  from_identity: Text? = none,
+}
+
+// This names one of a team's mutants, which may have been deleted.
+data Link { run_id: Int, identity: Text }
+
+fn Trail.start(self, identity: Str) -> Link {
+  Link {
+    run_id: @first_run_id,
+    identity: if @first_identity is some(first) { first } else { identity },
+  }
+}
+
+fn Trail.source(self, identity: Str) -> Link? {
+  Link {
+    run_id: try @from_run_id,
+    identity: if @from_identity is some(was) { was } else { identity },
+  }
+}
 
 // A run's trails, by their identities. If there's no such run, it has none.
 pub data Parent { run_id: Int? = none, trails: Map<Text, Trail> = Map() }
@@ -29,20 +53,29 @@ pub fn forward(parents: Parents, mutants: [Sought], run_id: Int) -> List<Trail> 
   // **A verdict lands on at most one mutant,** whatever the parents had.
   claim keeps_marks_apart(result.map(trail => trail.mark_id))
 
-  (own, other) = (parents.own.matches(mutants), parents.other.matches(mutants))
-  marks = choose_marks(own.map(trail => trail?.mark_id), other.map(trail => trail?.mark_id))
-  List.filled_by(mutants.size, at => Trail {
-    first_run_id: own[at]?.first_run_id else run_id,
-    mark_id: marks[at],
-    from_run_id: if other[at] is none { none } else { parents.other.run_id },
+  own = matching.find(parents.own.trails.keys(), mutants)
+  other = matching.find(parents.other.trails.keys(), mutants)
+  marks = choose_marks(parents.own.marks_of(own), parents.other.marks_of(other))
+  List.filled_by(mutants.size, at => {
+    identity = mutants[at].identity
+    var trail = Trail { first_run_id: run_id, mark_id: marks[at] }
+    if own[at] is some(was) {
+      start = parents.own.trails[was].start(was)
+      trail.first_run_id = start.run_id
+      if start.identity != identity { trail.first_identity = start.identity }
+    }
+
+    if other[at] is some(was) {
+      trail.from_run_id = parents.other.run_id
+      if was != identity { trail.from_identity = was }
+    }
+
+    trail
   })
 }
 
-fn Parent.matches(self, mutants: [Sought]) -> List<Trail?> {
-  claim result.size == mutants.size
-  claim every at in 0..mutants.size { result[at] == @match_of(mutants, at) }
-
-  matching.find(@trails.keys(), mutants).map(identity => some(@trails[try identity]))
+fn Parent.marks_of(self, matches: [Text?]) -> List<Int?> {
+  matches.map(identity => @trails[try identity].mark_id)
 }
 
 data Offer { mark_id: Int, is_own: Bool, to: Size }
@@ -70,51 +103,43 @@ fn choose_marks(own: [Int?], other: [Int?]) -> List<Int?> {
   marks
 }
 
-// One run's mutant, among those that have the same identity.
-pub data Place is Row { run_id: Int, trail: Trail }
+// A stored mutant, which a late verdict might reach.
+pub data Place is Row { id: Int, run_id: Int, identity: Text, trail: Trail }
 
-// Takes a mutant, and then those with its identity in all later runs, in order. Says which of them
-// get a verdict that's given to the first.
-pub fn reach(places: [Place]) -> List<Bool> {
-  claim result.size == places.size
+fn Place.link(self) -> Link { Link { run_id: @run_id, identity: @identity } }
+pub fn Place.is_on_trail_of(self, other: Place) -> Bool { @start() == other.start() }
+fn Place.start(self) -> Link { @trail.start(@identity) }
 
-  // **A late verdict goes wherever a mutant that has it leads,** and nowhere else.
-  claim every at, is_reached in result {
-    is_reached
-      == (at == 0
-        or any earlier in 0..at { result[earlier] and leads_to(places[earlier], places[at]) })
-  }
+// Takes a mutant, and some of those of each later run, in order. Returns the position in each run
+// of the one that gets a verdict that's given to the first, so **it lands on at most one.**
+pub fn reach(marked: Place, runs: [List<Place>]) -> List<Int?> {
+  claim result.size == runs.size
+
+  // **A late verdict goes wherever a mutant that has it leads,** and nowhere else. If two in a run
+  // are led to, it goes to the one whose own branch leads there.
+  claim every at, run in runs { is_chosen(result[at], run, marked, runs, result[..at]) }
 
   // **It never replaces a later mutant's own verdict,** which begins a trail that nothing leads to.
-  claim every at, place in places {
-    if at > 0
-        and place.trail.from_run_id is none
-        and places[..at].all(earlier => earlier.trail.first_run_id < place.trail.first_run_id) {
-      not result[at]
+  claim every at, run in runs {
+    if result[at] is some(chosen) and run[chosen].trail.from_run_id is none {
+      first_run_id = run[chosen].trail.first_run_id
+      first_run_id == marked.trail.first_run_id or any earlier in 0..at {
+        runs[earlier].any(place => place.trail.first_run_id == first_run_id)
+      }
     }
   }
 
-  var reached = List<Bool>(), trails = Set<Int>(), runs = Set<Int>()
-  for at, place in places {
-    invariant reached.size == at
-    invariant every id: Int {
-      trails.has(id)
-        == any done in 0..at { reached[done] and places[done].trail.first_run_id == id }
+  var reached = List<Int?>(), starts = Set.of([marked.start()]), links = Set.of([marked.link()])
+  for run in runs {
+    chosen = run.find_where(place => starts.has(place.start())) else run.find_where(
+      place => place.trail.source(place.identity) is some(link) and links.has(link)
+    )
+    if chosen is some(at) {
+      starts.add(run[at].start())
+      links.add(run[at].link())
     }
 
-    invariant every id: Int {
-      runs.has(id) == any done in 0..at { reached[done] and places[done].run_id == id }
-    }
-
-    is_reached = at == 0
-      or trails.has(place.trail.first_run_id)
-      or (place.trail.from_run_id is some(parent) and runs.has(parent))
-    if is_reached {
-      trails.add(place.trail.first_run_id)
-      runs.add(place.run_id)
-    }
-
-    reached.push(is_reached)
+    reached.push(chosen)
   }
 
   reached
@@ -133,13 +158,31 @@ pub spec fn are_inherited(
   other = range_list(0, mutants.size).map(at => parents.other.match_of(mutants, at))
   are_chosen(
     trails.map(trail => trail.mark_id),
-    own.map(trail => trail?.mark_id),
-    other.map(trail => trail?.mark_id),
+    parents.own.marks_on(own),
+    parents.other.marks_on(other),
   )
     and every at, trail in trails {
-      trail.first_run_id == (own[at]?.first_run_id else run_id)
-        and trail.from_run_id == if other[at] is none { none } else { parents.other.run_id }
+      is_linked(trail, mutants[at].identity, own[at], other[at], parents, run_id)
     }
+}
+
+spec fn is_linked(
+  trail: Trail,
+  identity: Text,
+  own: Text?,
+  other: Text?,
+  parents: Parents,
+  run_id: Int,
+) -> Bool {
+  start = if own is some(was) and parents.own.trails.get(was) is some(earlier) {
+    earlier.start(was)
+  } else {
+    Link { run_id, identity }
+  }
+
+  trail.start(identity) == start
+    and trail.from_run_id == (if other is none { none } else { parents.other.run_id })
+    and (trail.from_identity else identity) == (other else identity)
 }
 
 // **Each mutant has the later of the verdicts that it's offered, unless another has that one.** It
@@ -153,10 +196,48 @@ spec fn are_chosen(marks: [Int?], own: [Int?], other: [Int?]) -> Bool {
   }
 }
 
-// A trail goes on through a deleted run. A step to another branch needs both of its runs.
-spec fn leads_to(earlier: Place, later: Place) -> Bool {
-  later.trail.first_run_id == earlier.trail.first_run_id
-    or later.trail.from_run_id == earlier.run_id
+// `before` has what was chosen in each of the earlier runs.
+spec fn is_chosen(
+  chosen: Int?,
+  run: [Place],
+  marked: Place,
+  runs: [List<Place>],
+  before: [Int?],
+) -> Bool {
+  at = chosen else return every place in run {
+    not goes_on_to(place, marked, runs, before) and not crosses_to(place, marked, runs, before)
+  }
+
+  0 <= at < run.size
+    and (goes_on_to(run[at], marked, runs, before)
+      or (crosses_to(run[at], marked, runs, before)
+        and every place in run { not goes_on_to(place, marked, runs, before) }))
+}
+
+// A trail goes on through a deleted run.
+spec fn goes_on_to(place: Place, marked: Place, runs: [List<Place>], before: [Int?]) -> Bool {
+  has_start(place.start(), marked, runs, before)
+}
+
+// A step to another branch needs both of its runs.
+spec fn crosses_to(place: Place, marked: Place, runs: [List<Place>], before: [Int?]) -> Bool {
+  place.trail.source(place.identity) is some(link) and has_link(link, marked, runs, before)
+}
+
+spec fn has_start(start: Link, marked: Place, runs: [List<Place>], before: [Int?]) -> Bool {
+  marked.start() == start or any at, chosen in before {
+    picked(runs, at, chosen) is some(place) and place.start() == start
+  }
+}
+
+spec fn has_link(link: Link, marked: Place, runs: [List<Place>], before: [Int?]) -> Bool {
+  marked.link() == link or any at, chosen in before {
+    picked(runs, at, chosen) is some(place) and place.link() == link
+  }
+}
+
+spec fn picked(runs: [List<Place>], at: Int, chosen: Int?) -> Place? {
+  (try runs.get(at)).get(try chosen)
 }
 
 spec fn is_as_late(mark_id: Int?, rival_id: Int?) -> Bool {
@@ -164,10 +245,14 @@ spec fn is_as_late(mark_id: Int?, rival_id: Int?) -> Bool {
   mark_id is some(id) and id >= rival
 }
 
-spec fn Parent.match_of(self, mutants: [Sought], at: Int) -> Trail? {
+spec fn Parent.match_of(self, mutants: [Sought], at: Int) -> Text? {
   require 0 <= at < mutants.size
 
-  @trails.get(try matching.match_of(@trails.keys(), mutants, at))
+  matching.match_of(@trails.keys(), mutants, at)
+}
+
+spec fn Parent.marks_on(self, matches: [Text?]) -> [Int?] {
+  matches.map(identity => @trails.get(try identity)?.mark_id)
 }
 
 spec fn Parent.had(self, mark_id: Int?, mutant: Sought) -> Bool {

@@ -184,5 +184,29 @@ pub Migrations is db.Schema {
       "add_mutant_is_copy",
       "alter table mutant add column is_copy boolean not null default false",
     ),
+
+    // These are null unless a file has moved. An older build would lose a trail at a move.
+    db.step(
+      "add_mutant_linked_identities",
+      """
+        alter table mutant
+          add column first_identity text collate "C",
+          add column from_identity text collate "C"
+        """,
+    ).block_rollback(),
+    db.step(
+      "index_mutant_by_first_identity",
+      """
+        create index concurrently if not exists mutant_by_first_identity
+          on mutant (team_id, first_identity, run_id) where first_identity is not null
+        """,
+    ),
+    db.step(
+      "index_mutant_by_from_identity",
+      """
+        create index concurrently if not exists mutant_by_from_identity
+          on mutant (team_id, from_identity, run_id) where from_identity is not null
+        """,
+    ),
   ]
 }

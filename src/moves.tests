@@ -1,5 +1,6 @@
 // Files that say where they were before.
 import keys { FakeKeys }
+import tasks
 import server/scenarios { wait }
 import ./helpers { Desk, file_of, new_desk, upload_of, with_server }
 import ./mutants { Verdict }
@@ -192,5 +193,105 @@ test "a mutant that loses a later verdict to another keeps the one from its own 
     _ = desk.upload_to("pr", [a_at("a.c", "z.c")])
     expect shown(desk, 4) == "a.c ignored"
     expect shown(desk, desk.upload_to("main", both, from: "pr")) == "a.c equivalent, z.c ignored"
+  })
+}
+
+// Returns the verdict of the last mutant in each of the runs.
+fn across(desk: Desk, runs: [Int]) -> List<Verdict> {
+  runs.map(run => desk.verdicts(run).last() else panic("the run is empty"))
+}
+
+test "a late verdict follows a file through its moves, until it meets one's own" {
+  with_server(() => {
+    desk = desk_with_a()
+    _ = (desk.upload([a_moved()]), desk.upload([a_at("src/a.c", "lib/a.c")]))
+    mark(desk, 1, "a.c", :ignored)
+    expect across(desk, [2, 3]) == [:ignored, :ignored]
+
+    mark(desk, 2, "lib/a.c", :needs_test)
+    expect across(desk, [3]) == [:needs_test] and shown(desk, 1) == "a.c ignored, b.c untriaged"
+
+    mark(desk, 1, "a.c", :equivalent)
+    expect across(desk, [2, 3]) == [:needs_test, :needs_test]
+  })
+}
+
+test "a pull request moves a file, repeats its old path, and is merged" {
+  with_server(() => {
+    desk = desk_with_a()
+    _ = desk.upload_to("pr", [a_moved()], from: "main", is_partial: true)
+    expect shown(desk, 2) == "b.c untriaged, lib/a.c equivalent"
+    expect shown(desk, 1) == "a.c equivalent, b.c untriaged"
+
+    mark(desk, 2, "lib/a.c", :ignored)
+    _ = desk.upload_to("pr", [a_moved()], from: "main", is_partial: true)
+    _ = desk.upload_to("main", [a_moved()], from: "pr", is_partial: true)
+    for run in 2..=4 {
+      expect shown(desk, run) == "b.c untriaged, lib/a.c ignored"
+      expect desk.mutants(run).map(mutant => mutant.is_copy) == [true, false]
+    }
+
+    mark(desk, 1, "a.c", :needs_test)
+    expect across(desk, [2, 3, 4]) == [:ignored, :needs_test, :needs_test]
+  })
+}
+
+test "a late verdict passes moves in deleted runs, to a copy and to a file that has moved back" {
+  with_server(() => {
+    desk = desk_with_a()
+    _ = (desk.upload([a_moved()]), desk.upload([a_at("src/a.c", "lib/a.c")]))
+    _ = (desk.upload_to("main", [], is_partial: true), desk.upload([a_at("a.c", "src/a.c")]))
+    for run in 2..=3 {
+      expect desk.owner.delete("{desk.path}/runs/{run}").status() == 204
+    }
+
+    mark(desk, 1, "a.c", :ignored)
+    expect across(desk, [4, 5]) == [:ignored, :ignored]
+    mark(desk, 4, "src/a.c", :needs_test)
+    mark(desk, 1, "a.c", :equivalent)
+    expect across(desk, [4, 5]) == [:needs_test, :needs_test]
+  })
+}
+
+test "a late verdict goes with the file that moved, and not to a new one at its old path" {
+  with_server(() => {
+    desk = desk_with_a()
+    _ = desk.upload([a_moved()])
+    for _ in 3..=4 { _ = desk.upload([a_at("a.c"), a_at("lib/a.c")]) }
+
+    mark(desk, 1, "a.c", :ignored)
+    expect shown(desk, 4) == "a.c untriaged, lib/a.c ignored"
+    mark(desk, 3, "lib/a.c", :needs_test)
+    mark(desk, 3, "a.c", :equivalent)
+    expect shown(desk, 4) == "a.c equivalent, lib/a.c needs_test"
+  })
+}
+
+test "a late verdict lands on one mutant of a run that has a file at both its paths" {
+  is_merge = each(false, true)
+  with_server(() => {
+    desk = desk_with_a()
+    _ = desk.upload_to("pr", [a_at("A.c", "a.c")])
+    from: upload.Branch? = if is_merge { "pr" } else { none }
+    _ = desk.upload_to("main", [a_at("A.c", "a.c"), a_at("a.c")], from)
+    _ = desk.upload([a_at("A.c")])
+    mark(desk, 1, "a.c", :ignored)
+    expect [2, 3, 4].map(run => shown(desk, run))
+      == ["A.c ignored", "A.c untriaged, a.c ignored", "A.c untriaged"]
+  })
+}
+
+test "a verdict that's given while its file is moved on two branches reaches both" {
+  set_time_limit(120s)
+  with_server(() => {
+    desk = desk_with_a()
+    (mutant, pr) = (desk.mutants(1)[0], desk.upload_to("pr", [a_at("a.c")]))
+    _ = simulate(only: [], () => tasks.map_index(3, i => match i {
+      0 => desk.mark(desk.owner, mutant, :ignored).status()
+      1 => desk.upload([a_moved()])
+      else => desk.upload_to("pr", [a_at("src/a.c", "a.c")])
+    }))
+
+    expect across(desk, [pr, 3, 4]) == [:ignored, :ignored, :ignored]
   })
 }

@@ -137,17 +137,21 @@ fn insert_copies(edit tx: Tx, uploader: Uploader, from: Int, run_id: Int, copies
   tx.execute("set local enable_nestloop = off")
   tx.execute("""
     insert into {stored} (
-      id, run_id, first_run_id, mark_id, from_run_id, is_copy,
+      id, run_id, first_run_id, first_identity, mark_id, from_run_id, from_identity, is_copy,
       identity, file, line, operator, original, replacement, outcome)
-    select added.id, {run_id}, added.first_run_id, added.mark_id, added.from_run_id, true,
+    select added.id, {run_id}, added.first_run_id, added.first_identity,
+      added.mark_id, added.from_run_id, added.from_identity, true,
       identity, file, line, operator, original, replacement, outcome
     from {stored} join unnest(
       {copies.map(each => each.id)}::bigint[],
       {copies.map(each => each.original_id)}::bigint[],
       {copies.map(each => each.trail.first_run_id)}::bigint[],
+      {copies.map(each => copy each.trail.first_identity)}::text[],
       {copies.map(each => each.trail.mark_id)}::bigint[],
-      {copies.map(each => each.trail.from_run_id)}::bigint[]
-    ) added (id, original_id, first_run_id, mark_id, from_run_id) on added.original_id = mutant.id
+      {copies.map(each => each.trail.from_run_id)}::bigint[],
+      {copies.map(each => copy each.trail.from_identity)}::text[]
+    ) added (id, original_id, first_run_id, first_identity, mark_id, from_run_id, from_identity)
+      on added.original_id = mutant.id
     where mutant.run_id = {from}
     """)
 }
@@ -178,10 +182,10 @@ fn latest_as_parent(edit tx: Tx, uploader: Uploader, branch: Str) -> Parent {
   run = latest_run(edit tx, access.runs_for_upload(uploader).read_only(), branch)
     else return Parent {}
   found = tx.all<Earlier>("""
-    select identity, first_run_id, mark_id, from_run_id from {access.mutants_for_upload(uploader)}
-    where run_id = {run.id}
+    select identity, first_run_id, first_identity, mark_id, from_run_id, from_identity
+    from {access.mutants_for_upload(uploader)} where run_id = {run.id}
     """)
-  Parent { run_id: run.id, trails: Map.of(found, mutant => (copy mutant.identity, mutant.trail)) }
+  Parent { run_id: run.id, trails: Map.of(found, mutant => (copy mutant.identity, copy mutant.trail)) }
 }
 
 data OnBranch is http.Query { branch: Text? = none }

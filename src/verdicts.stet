@@ -18,11 +18,9 @@ pub fn add_routes(edit router: http.Router<Text>) {
 type Note = Text where it.size <= 2_000
 data NewMark is Json { verdict: Verdict, note: Note = "" }
 
-data Marked is sql.Row { id: Int, run_id: Int, identity: Text, first_run_id: Int }
-
 // Returns the mutant's id.
 fn set_verdict(member: Member, edit tx: Tx, id: Int, new: NewMark) -> http.Noted<db.NoNote, Int> {
-  marked = error.found(tx.find<Marked>(access.mutants(member), id))
+  marked = error.found(tx.find<Place>(access.mutants(member), id))
   reviewer = row.required(tx.one<Text>("select name from {access.myself(member)}"))
   mark_id = row.required(tx.execute_one<Int>("""
     insert into {access.editable_marks(member)} (verdict, note, reviewer)
@@ -33,13 +31,16 @@ fn set_verdict(member: Member, edit tx: Tx, id: Int, new: NewMark) -> http.Noted
   reached = reached_from(edit tx, member, marked)
 
   // The mutant is cut off from both parents, so a verdict that's given further back will stop here.
+  on_trail = reached.filter(place => place.is_on_trail_of(marked)).map(place => place.id)
   tx.must_change("""
     update {access.editable_mutants(member)}
     set mark_id = {mark_id},
-      first_run_id = case when first_run_id = {marked.first_run_id}
-        then {marked.run_id} else first_run_id end,
-      from_run_id = case when id = {id} then null else from_run_id end
-    where identity = {marked.identity} and run_id = any({reached.map(place => place.run_id)})
+      first_run_id = case when id = any({on_trail}) then {marked.run_id} else first_run_id end,
+      first_identity = case when id = any({on_trail})
+        then nullif({marked.identity}, identity) else first_identity end,
+      from_run_id = case when id = {id} then null else from_run_id end,
+      from_identity = case when id = {id} then null else from_identity end
+    where id = any({reached.map(place => place.id)})
     """)
 
   replaced = Set.of(reached.filter_map(place => place.trail.mark_id)).keys()
@@ -53,18 +54,34 @@ fn set_verdict(member: Member, edit tx: Tx, id: Int, new: NewMark) -> http.Noted
 
 // Builds don't wait for reviewers, so later runs may be here already. This returns each place that
 // a verdict goes to, beginning with the mutant that it's given to.
-fn reached_from(edit tx: Tx, member: Member, marked: Marked) -> List<Place> {
-  places = tx.all<Place>("""
-    select run_id, first_run_id, mark_id, from_run_id from {access.mutants(member)}
-    where identity = {marked.identity} and run_id >= {marked.run_id} order by run_id
-    """)
-
-  var reached = List<Place>()
-  for at, is_reached in carry.reach(places) {
-    if is_reached { reached.push(places[at]) }
+fn reached_from(edit tx: Tx, member: Member, marked: Place) -> List<Place> {
+  runs = later_relatives(edit tx, member, marked).group_by(place => place.run_id).values()
+  var reached: List<Place> = [marked]
+  for at, chosen in carry.reach(marked, runs) {
+    if chosen is some(position) { reached.push(runs[at][position]) }
   }
 
   reached
+}
+
+// Returns the later runs' mutants that have this one's identity, or any that moves link it to.
+fn later_relatives(edit tx: Tx, member: Member, marked: Place) -> List<Place> {
+  later = access.mutants(member).where("run_id > {marked.run_id}")
+  tx.all<Place>("""
+    with recursive related (name) as (
+      select unnest(array[{marked.identity}, {marked.trail.first_identity}]::text[]) collate "C"
+      union
+      select linked.name from related, lateral (
+        select unnest(array[identity, first_identity]) as name from {later}
+        where related.name in (identity, first_identity, from_identity)
+      ) linked
+    )
+    select found.* from related, lateral (
+      select id, run_id, identity, first_run_id, first_identity, mark_id, from_run_id, from_identity
+      from {later} where identity = related.name offset 0
+    ) found
+    order by run_id, id
+    """)
 }
 
 fn find_mutant(member: Member, edit tx: Tx, id: Int) -> Mutant? {
