@@ -1,5 +1,5 @@
-// Random histories with branches, merges and partial runs, compared with a model. That keeps every
-// run, even a deleted one, and works all of their verdicts out again after each step.
+// Random histories with branches, merges, partial runs and moves, compared with a model. That keeps
+// every run, even a deleted one, and works all of their verdicts out again after each change.
 import keys { FakeKeys }
 import random { Rng }
 import server/scenarios
@@ -12,13 +12,17 @@ with scenarios
 with Keys, KeyChecks = FakeKeys.with_keys([("DATABASE_URL", "".bytes)])
 
 const branches: List<Branch> = ["main", "main", "pr", "pr", "next"]
-const paths: List<upload.FilePath> = ["a.c", "b.c", "c.c"]
+const paths: List<upload.FilePath> = ["a.c", "b.c", "c.c", "d.c", "e.c"]
 
-// A verdict's note is the branch that it was given on, and the step.
-data Given { step: Int, verdict: Verdict, note: Text }
+// A verdict's note is the branch that it was given on, and its number.
+data Given { number: Int, verdict: Verdict, note: Text }
 data ModelFile { mutants: List<ModelMutant>, text: upload.File, is_copy: Bool }
 
+// A mutant, and its match in one of its run's parents.
+data ModelLink { mutant: ModelMutant, parent: Int, was: ModelMutant, is_own: Bool, is_copy: Bool }
+
 // A run's id is its position in the list, plus one. `own` and `other` are positions.
+// `landed` has the number of each verdict that one of its mutants has ever shown.
 data ModelRun {
   branch: Text,
   own: Int?,
@@ -26,6 +30,8 @@ data ModelRun {
   files: List<ModelFile>,
   marked: Set<ModelMutant> = Set(),
   shown: Map<ModelMutant, Given> = Map(),
+  landed: Set<Int> = Set(),
+  links: List<ModelLink> = [],
   is_deleted: Bool = false,
 }
 
@@ -35,50 +41,147 @@ fn ModelRun.twins_of(self, mutant: ModelMutant) -> Int {
   @mutants().count(other => other.path == mutant.path and other.block_number == mutant.block_number)
 }
 
-// A history shows little unless each of these has happened in it.
-type Event = parents_disagree | crosses_late | stops_at_deleted_run | copy_takes_from_other
+// A history shows little unless each of these has happened in it. The last five take moves.
+type Event =
+  | parents_disagree
+  | crosses_late
+  | stops_at_deleted_run
+  | copy_takes_from_other
+  | follows_move_late
+  | follows_deleted_move
+  | two_want_a_match
+  | two_want_a_verdict
+  | two_want_a_late_verdict
 
-type Model { runs: List<ModelRun> = [], events: Set<Event> = Set() }
+type Model {
+  has_moves: Bool,
+  runs: List<ModelRun> = [],
+  verdicts: Int = 0,
+  events: Set<Event> = Set(),
+}
+
+fn Model.missing_events(self) -> List<Event> {
+  needed = if @has_moves { Event.all[..] } else { Event.all[..Int(Event.follows_move_late)] }
+  needed.filter(event => not @events.has(event))
+}
 
 fn Model.latest(self, branch: Str) -> Int? {
   @runs.find_last_where(run => run.branch == branch and not run.is_deleted)
 }
 
-fn Model.offer(self, parent: Int?, child: Int, mutant: ModelMutant) -> Given? {
-  from = @runs[try parent]
-  if from.twins_of(mutant) != @runs[child].twins_of(mutant) { return none }
-  from.shown.get(mutant)
-}
+// Every mutant is looked for at its path, and then those that have no match at their old paths.
+fn Model.match_in(edit self, parent: Int, run: ModelRun, is_own: Bool) -> List<ModelLink> {
+  var links = List<ModelLink>()
+  for is_again in [false, true] {
+    for file in run.files {
+      path: Text = if is_again { file.text.old_path else continue } else { file.text.path }
+      for mutant in file.mutants {
+        was = ModelMutant { ..mutant, path }
+        if links.any(link => link.mutant == mutant) { continue }
+        if @runs[parent].twins_of(was) != run.twins_of(mutant) { continue }
+        if links.any(link => link.was == was) {
+          @events.add(:two_want_a_match)
+        } else {
+          links.push(ModelLink { mutant, parent, was, is_own, is_copy: file.is_copy })
+        }
+      }
+    }
+  }
 
-fn is_later(offer: Given?, than: Given?) -> Bool { (offer?.step else -1) > (than?.step else -1) }
+  links
+}
 
 fn Model.settle(edit self, is_late: Bool) {
   for at in 0..@runs.size {
-    run = copy @runs[at]
-    is_cut = run.is_deleted or (run.other is some(parent) and @runs[parent].is_deleted)
-    for file in run.files {
-      for mutant in file.mutants {
-        if run.marked.has(mutant) { continue }
-        (own, other) = (@offer(run.own, at, mutant), @offer(run.other, at, mutant))
-        if own is not none and other is not none and own != other { @events.add(:parents_disagree) }
-
-        var verdict: Given? = run.shown.get(mutant)
-        if is_later(own, verdict) { verdict = own }
-        if is_later(other, verdict) and is_cut { @events.add(:stops_at_deleted_run) }
-        if is_later(other, verdict) and not is_cut {
-          verdict = other
-          if is_late { @events.add(:crosses_late) }
-          if file.is_copy and run.own is not none { @events.add(:copy_takes_from_other) }
-        }
-
-        if verdict is some(given) { @runs[at].shown[mutant] = given }
+    var offers = @runs[at].links.filter_map(
+      link => some((copy link, copy (try @runs[link.parent].shown.get(link.was))))
+    )
+    offers.sort_by(((link, given)) => (-given.number, not link.is_own))
+    for (link, given) in offers {
+      if @runs[at].marked.has(link.mutant) { continue }
+      if offers.any(
+        ((rival, offer)) => rival.mutant == link.mutant and offer.number != given.number
+      ) {
+        @events.add(:parents_disagree)
       }
+
+      @offer(at, link, given, is_late)
     }
   }
 }
 
+fn Model.offer(edit self, at: Int, link: ModelLink, given: Given, is_late: Bool) {
+  is_cut = @runs[at].is_deleted or @runs[link.parent].is_deleted
+  edit run = @runs[at]
+  if given.number <= (run.shown.get(link.mutant)?.number else 0) { return }
+  if is_cut and not link.is_own {
+    @events.add(:stops_at_deleted_run)
+  } else if run.landed.has(given.number) {
+    @events.add(
+      if is_late and given.number == @verdicts {
+        :two_want_a_late_verdict
+      } else {
+        :two_want_a_verdict
+      }
+    )
+  } else {
+    run.show(link.mutant, given)
+    if not link.is_own and is_late { @events.add(:crosses_late) }
+    if not link.is_own and link.is_copy and run.own is not none {
+      @events.add(:copy_takes_from_other)
+    }
+
+    if link.was != link.mutant and is_late {
+      @events.add(if run.is_deleted { :follows_deleted_move } else { :follows_move_late })
+    }
+  }
+}
+
+fn ModelRun.show(edit self, mutant: ModelMutant, given: Given) {
+  @shown[mutant] = given
+  @landed.add(given.number)
+}
+
 // The second team does all that the first does, but sends every file of each run.
 data Desks { partial: Desk, whole: Desk }
+
+fn random_files(edit rng: Rng, is_partial: Bool) -> List<ModelFile> {
+  var files = List<ModelFile>()
+  for path in paths[..3] {
+    if rng.below(if is_partial { 2 } else { 12 }) == 0 { continue }
+    (mutants, text) = random_file(edit rng, path)
+    files.push(ModelFile { mutants, text, is_copy: false })
+  }
+
+  files
+}
+
+// The parents' files stay, move or are copied, now and then onto each other. Most have the same
+// text, so that their twins let a verdict go far.
+fn Model.moved_files(self, edit rng: Rng, parents: [Int]) -> List<ModelFile> {
+  var had = parents.flat_map(at => @runs[at].files.map(file => copy file.text.path))
+  if had.is_empty() { had.push(paths[0]) }
+
+  var old_paths = Map<upload.FilePath, upload.OldPath?>()
+  for path in Set.of(had) {
+    choice = rng.below(8)
+    if choice < 5 { old_paths[path] = none }
+    if 4 <= choice < 7 { old_paths[paths[rng.below(paths.size)]] = some(path) }
+  }
+
+  var files = List<ModelFile>()
+  for path in old_paths.keys().sorted() {
+    var text_rng = random.new(if rng.below(8) > 0 { 0 } else { u64(rng.below(1_000)) })
+    (mutants, text) = random_file(edit text_rng, path)
+    files.push(ModelFile {
+      mutants,
+      text: upload.File { ..text, old_path: old_paths[path] },
+      is_copy: false,
+    })
+  }
+
+  files
+}
 
 fn Model.upload_at_random(edit self, edit rng: Rng, desks: Desks) {
   (branch, source) = (branches[rng.below(branches.size)], branches[rng.below(branches.size)])
@@ -93,37 +196,56 @@ fn Model.upload_at_random(edit self, edit rng: Rng, desks: Desks) {
   }
 
   is_partial = rng.below(2) == 0
-  var files = List<ModelFile>()
-  for path in paths {
-    if rng.below(if is_partial { 2 } else { 12 }) > 0 {
-      (mutants, text) = random_file(edit rng, path)
-      files.push(ModelFile { mutants, text, is_copy: false })
-    } else if is_partial and (own else other) is some(base) {
-      for file in @runs[base].files {
-        if file.text.path == path { files.push(ModelFile { ..file, is_copy: true }) }
-      }
+  var files = if @has_moves {
+    @moved_files(edit rng, [own, other].filter_map(parent => parent))
+  } else {
+    random_files(edit rng, is_partial)
+  }
+
+  if is_partial and (own else other) is some(base) {
+    left_out = @runs[base].files.filter(old_file => {
+      files.all(
+        file => file.text.path != old_file.text.path and file.text.old_path != old_file.text.path
+      )
+    })
+
+    for file in left_out {
+      files.push(ModelFile {
+        ..file,
+        text: upload.File { ..file.text, old_path: none },
+        is_copy: true,
+      })
     }
+
+    files.sort_by(file => copy file.text.path)
   }
 
   var sent = files.filter(file => not file.is_copy).map(file => copy file.text)
   rng.shuffle(edit sent)
   expect desks.partial.upload_to(branch, sent, from, is_partial) == @runs.size + 1
   _ = desks.whole.upload_to(branch, files.map(file => copy file.text), from)
-  @runs.push(ModelRun { branch, own, other, files })
+
+  var run = ModelRun { branch, own, other, files }
+  if own is some(parent) { run.links.append(@match_in(parent, copy run, is_own: true)) }
+  if other is some(parent) { run.links.append(@match_in(parent, copy run, is_own: false)) }
+  @runs.push(run)
+  @settle(is_late: false)
 }
 
-fn Model.mark_at_random(edit self, edit rng: Rng, desks: Desks, at: Int, step: Int) {
-  edit run = @runs[at]
+fn Model.mark_at_random(edit self, edit rng: Rng, desks: Desks, at: Int) {
   for place, stored in desks.partial.mutants(at + 1) {
-    if rng.below(4) > 0 { continue }
+    // With fewer verdicts in its way, a late one can get round a move to a merge.
+    if rng.below(if @has_moves { 10 } else { 4 }) > 0 { continue }
     verdict = Verdict.all[rng.below(Verdict.all.size)]
-    (note, mutant) = ("{run.branch} {step}", copy run.mutants()[place])
+    @verdicts += 1
+    (note, mutant) = ("{@runs[at].branch} {@verdicts}", copy @runs[at].mutants()[place])
     for desk in [desks.partial, desks.whole] {
       expect desk.mark(desk.owner, stored, verdict, note).status() == 200
     }
 
-    run.marked.add(mutant)
-    run.shown[mutant] = Given { step, verdict, note }
+    @runs[at].marked.add(mutant)
+    @runs[at].show(mutant, Given { number: @verdicts, verdict, note })
+    @settle(is_late: true)
   }
 }
 
@@ -158,15 +280,23 @@ fn Model.check(self, desks: Desks, at: Int) {
 test "after any history, verdicts are the model's, and partial runs are as if they were whole" {
   set_time_limit(300s)
   var rng = random.new(each(0..4))
+  has_moves = each(false, true)
   with_server(() => {
     partial = new_desk()
     second_team = partial.owner.post("/teams", `{"name":"Whole"}`).text_at("id")
     desks = Desks { whole: Desk { ..partial, path: "/teams/{second_team}" }, partial }
 
-    var model = Model {}, kept = List<Int>()
+    var model = Model { has_moves }, kept = List<Int>()
     for step in 0..200 {
-      if step >= 50 and model.events.size == Event.all.size { break }
-      choice = if kept.is_empty() { 0 } else { rng.below(6) }
+      // With moves, it begins with twelve uploads and three deletions, for verdicts to get past.
+      choice = if has_moves and 12 <= step < 15 {
+        2
+      } else if kept.is_empty() or (has_moves and step < 12) {
+        0
+      } else {
+        rng.below(6)
+      }
+
       if choice < 2 {
         kept.push(model.runs.size)
         model.upload_at_random(edit rng, desks)
@@ -177,15 +307,18 @@ test "after any history, verdicts are the model's, and partial runs are as if th
           expect desk.owner.delete("{desk.path}/runs/{at + 1}").status() == 204
         }
       } else {
-        at = kept[rng.below(kept.size)]
-        model.mark_at_random(edit rng, desks, at, step)
+        among = if has_moves { 1 + rng.below(kept.size) } else { kept.size }
+        at = kept[rng.below(among)]
+        model.mark_at_random(edit rng, desks, at)
       }
 
-      model.settle(is_late: choice > 2)
+      // A history with moves is longer, so it's read less often.
+      if has_moves and step % 5 != 4 { continue }
       for at in kept { model.check(desks, at) }
+      if step >= 49 and model.missing_events().is_empty() { break }
     }
 
-    expect model.events.size == Event.all.size
+    expect model.missing_events() == []
     expect test_db.rows("select id from mark except select mark_id from mutant").is_empty()
   })
 }
