@@ -17,7 +17,7 @@ pub data Trail is Row {
 }
 
 // This names one of a team's mutants, which may have been deleted.
-data Link { run_id: Int, identity: Text }
+pub data Link { run_id: Int, identity: Text }
 
 fn Trail.start(self, identity: Str) -> Link {
   Link {
@@ -107,8 +107,7 @@ fn choose_marks(own: [Int?], other: [Int?]) -> List<Int?> {
 pub data Place is Row { id: Int, run_id: Int, identity: Text, trail: Trail }
 
 fn Place.link(self) -> Link { Link { run_id: @run_id, identity: @identity } }
-pub fn Place.is_on_trail_of(self, other: Place) -> Bool { @start() == other.start() }
-fn Place.start(self) -> Link { @trail.start(@identity) }
+pub fn Place.start(self) -> Link { @trail.start(@identity) }
 
 // Takes a mutant, and some of those of each later run, in order. Returns the position in each run
 // of the one that gets a verdict that's given to the first, so **it lands on at most one.**

@@ -104,5 +104,7 @@ spec fn found_at_old_path(was: [Text], now: [Sought], at: Int) -> Text? {
 spec fn is_found(was: [Text], now: [Sought], mutant: Sought, identity: Text) -> Bool {
   was.has(identity)
     and was.count(other => group_of(other) == group_of(identity))
-      == now.map(other => other.identity).count(other => group_of(other) == group_of(mutant.identity))
+      == now
+        .map(other => other.identity)
+        .count(other => group_of(other) == group_of(mutant.identity))
 }

@@ -165,6 +165,7 @@ fn NewRun.sought(self, originals: [Original]) -> List<Sought> {
     identity: mutant.identity.text(),
     old_identity: mutant.old_identity().map(each => each.text()),
   })
+
   sent + originals.map(original => Sought { identity: original.identity })
 }
 

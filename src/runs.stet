@@ -185,7 +185,10 @@ fn latest_as_parent(edit tx: Tx, uploader: Uploader, branch: Str) -> Parent {
     select identity, first_run_id, first_identity, mark_id, from_run_id, from_identity
     from {access.mutants_for_upload(uploader)} where run_id = {run.id}
     """)
-  Parent { run_id: run.id, trails: Map.of(found, mutant => (copy mutant.identity, copy mutant.trail)) }
+  Parent {
+    run_id: run.id,
+    trails: Map.of(found, mutant => (copy mutant.identity, copy mutant.trail)),
+  }
 }
 
 data OnBranch is http.Query { branch: Text? = none }

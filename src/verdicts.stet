@@ -7,7 +7,7 @@ import server/db { Tx }
 import server/http
 import server/row
 import server/verbs { Verbs }
-import ./access { Marks, Member }
+import ./access { Marks, Member, Mutants }
 import ./carry { Place }
 import ./mutants { Mutant, Verdict }
 
@@ -31,12 +31,14 @@ fn set_verdict(member: Member, edit tx: Tx, id: Int, new: NewMark) -> http.Noted
   reached = reached_from(edit tx, member, marked)
 
   // The mutant is cut off from both parents, so a verdict that's given further back will stop here.
-  on_trail = reached.filter(place => place.is_on_trail_of(marked)).map(place => place.id)
+  start = marked.start()
+  is_on_its_trail: sql.Fragment<Mutants> =
+    "first_run_id = {start.run_id} and coalesce(first_identity, identity) = {start.identity}"
   tx.must_change("""
     update {access.editable_mutants(member)}
     set mark_id = {mark_id},
-      first_run_id = case when id = any({on_trail}) then {marked.run_id} else first_run_id end,
-      first_identity = case when id = any({on_trail})
+      first_run_id = case when {is_on_its_trail} then {marked.run_id} else first_run_id end,
+      first_identity = case when {is_on_its_trail}
         then nullif({marked.identity}, identity) else first_identity end,
       from_run_id = case when id = {id} then null else from_run_id end,
       from_identity = case when id = {id} then null else from_identity end
@@ -64,9 +66,14 @@ fn reached_from(edit tx: Tx, member: Member, marked: Place) -> List<Place> {
   reached
 }
 
-// Returns the later runs' mutants that have this one's identity, or any that moves link it to.
+// Returns the later runs' mutants that have this one's identity, or any that moves link it to. Each
+// identity has to be looked up in the indexes, so Postgres is told to plan for any team, and
+// `offset` keeps it from making a join. It could otherwise read all of a new team's mutants for
+// each move.
 fn later_relatives(edit tx: Tx, member: Member, marked: Place) -> List<Place> {
   later = access.mutants(member).where("run_id > {marked.run_id}")
+  tx.execute("set local plan_cache_mode = force_generic_plan")
+  tx.execute("set local jit = off")  // Compiling the statement would take longer than running it.
   tx.all<Place>("""
     with recursive related (name) as (
       select unnest(array[{marked.identity}, {marked.trail.first_identity}]::text[]) collate "C"

@@ -9,9 +9,10 @@ CONNECTIONS = """select count(*) from pg_stat_activity
   where datname = current_database() and backend_type = 'client backend' and pid <> pg_backend_pid()"""
 
 
-def run_of(size):
+def run_of(size, path="a.c", old_path=None):
     source = "\n".join(f"a < {n}" for n in range(size))
-    return {"commit": "c0ffee", "files": [{"path": "a.c", "source": source, "mutants": [mutant(n + 1) for n in range(size)]}]}
+    mutants = [mutant(n + 1) for n in range(size)]
+    return {"commit": "c0ffee", "files": [{"path": path, "old_path": old_path, "source": source, "mutants": mutants}]}
 
 
 def sql(statement):
@@ -74,6 +75,19 @@ def check_new_team(analyzed_after):
     check_reads("PUT", team + "/mutants/2/verdict", {"verdict": "equivalent"})
     for run in [3, 4]:
         check_reads("DELETE", f"{team}/runs/{run}", status=204)
+
+    # The file moves in each of many runs, and a late verdict follows it.
+    moves, old_path, from_branch = [], "a.c", "main"
+    with running():
+        for name in map(str, range(30)):
+            moved = {**run_of(300, name, old_path), "branch": name, "from_branch": from_branch}
+            moves.append(call("POST", team + "/runs", ann, moved, 201))
+            old_path = from_branch = name
+    check_reads("PUT", team + "/mutants/3/verdict", {"verdict": "equivalent"})
+    with running():
+        assert call("GET", f"{team}/runs/{moves[-1]['id']}/mutants?limit=3", ann)["items"][2]["verdict"] == "equivalent"
+        for run in moves:
+            call("DELETE", f"{team}/runs/{run['id']}", ann, status=204)
 
     # Half of the second run's verdicts go with it, and half stay in the first.
     mark(team, range(4001, 5001))
