@@ -26,13 +26,6 @@ fn Trail.start(self, identity: Str) -> Link {
   }
 }
 
-fn Trail.source(self, identity: Str) -> Link? {
-  Link {
-    run_id: try @from_run_id,
-    identity: if @from_identity is some(was) { was } else { identity },
-  }
-}
-
 // A run's trails, by their identities. If there's no such run, it has none.
 pub data Parent { run_id: Int? = none, trails: Map<Text, Trail> = Map() }
 
@@ -87,20 +80,70 @@ fn choose_marks(own: [Int?], other: [Int?]) -> List<Int?> {
   claim are_chosen(result, own, other)
   claim keeps_marks_apart(result)
 
-  var offers = List<Offer>()
-  for to in 0..own.size {
-    if own[to] is some(mark_id) { offers.push(Offer { mark_id, is_own: true, to }) }
-    if other[to] is some(mark_id) { offers.push(Offer { mark_id, is_own: false, to }) }
-  }
-
-  // A team's verdicts take turns, so their marks' ids are in the order that they were given.
-  offers.sort_by(offer => (offer.mark_id, offer.is_own))
+  offers = latest_first(own, other)
   var marks: List<Int?> = List.filled(own.size, none), taken = Set<Int>()
-  for offer in reverse offers {
+  for at, offer in offers {
+    invariant marks.size == own.size and keeps_marks_apart(marks)
+    invariant every id: Int { taken.has(id) == marks.has(id) }
+    invariant every to, mark in marks {
+      mark is none or any done in 0..at { offers[done].to == to and offers[done].mark_id == mark }
+    }
+
+    invariant every done in 0..at { is_settled(offers[done], marks, own) }
+
     if marks[offer.to] is none and taken.add(offer.mark_id) { marks[offer.to] = offer.mark_id }
   }
 
   marks
+}
+
+// A team's verdicts take turns, so their marks' ids are in the order that they were given. Of two
+// offers of one verdict, the one from the run's own branch is first.
+fn latest_first(own: [Int?], other: [Int?]) -> List<Offer> {
+  require own.size == other.size
+  claim every offer in result {
+    offer.to < own.size
+      and offer.mark_id == if offer.is_own { own[offer.to] } else { other[offer.to] }
+  }
+
+  claim every to in 0..own.size {
+    (own[to] is none or result.any(offer => offer.to == to and offer.is_own))
+      and (other[to] is none or result.any(offer => offer.to == to and not offer.is_own))
+  }
+
+  claim every later in 0..result.size {
+    every earlier in 0..later {
+      result[earlier].mark_id > result[later].mark_id
+        or (result[earlier].mark_id == result[later].mark_id
+          and (result[earlier].is_own or not result[later].is_own))
+    }
+  }
+
+  var offers = List<Offer>()
+  for to in 0..own.size {
+    invariant every offer in offers {
+      offer.to < own.size
+        and offer.mark_id == if offer.is_own { own[offer.to] } else { other[offer.to] }
+    }
+
+    invariant every done in 0..to {
+      (own[done] is none or offers.any(offer => offer.to == done and offer.is_own))
+        and (other[done] is none or offers.any(offer => offer.to == done and not offer.is_own))
+    }
+
+    if own[to] is some(mark_id) { offers.push(Offer { mark_id, is_own: true, to }) }
+    if other[to] is some(mark_id) { offers.push(Offer { mark_id, is_own: false, to }) }
+  }
+
+  offers.sorted_by(offer => (-offer.mark_id, not offer.is_own))
+}
+
+// Its mutant has that verdict or a later one, or else a mutant with as good an offer has it.
+spec fn is_settled(offer: Offer, marks: [Int?], own: [Int?]) -> Bool {
+  0 <= offer.to < marks.size == own.size
+    and (is_as_late(marks[offer.to], offer.mark_id) or any rival in 0..marks.size {
+      marks[rival] == offer.mark_id and (not offer.is_own or own[rival] == offer.mark_id)
+    })
 }
 
 // A stored mutant, which a late verdict might reach.
@@ -108,6 +151,10 @@ pub data Place is Row { id: Int, run_id: Int, identity: Text, trail: Trail }
 
 fn Place.link(self) -> Link { Link { run_id: @run_id, identity: @identity } }
 pub fn Place.start(self) -> Link { @trail.start(@identity) }
+
+fn Place.source(self) -> Link? {
+  Link { run_id: try @trail.from_run_id, identity: @trail.from_identity else @identity }
+}
 
 // Takes a mutant, and some of those of each later run, in order. Returns the position in each run
 // of the one that gets a verdict that's given to the first, so **it lands on at most one.**
@@ -129,13 +176,19 @@ pub fn reach(marked: Place, runs: [List<Place>]) -> List<Int?> {
   }
 
   var reached = List<Int?>(), starts = Set.of([marked.start()]), links = Set.of([marked.link()])
-  for run in runs {
-    chosen = run.find_where(place => starts.has(place.start())) else run.find_where(
-      place => place.trail.source(place.identity) is some(link) and links.has(link)
-    )
-    if chosen is some(at) {
-      starts.add(run[at].start())
-      links.add(run[at].link())
+  for at, run in runs {
+    invariant reached.size == at
+    invariant every start: Link { starts.has(start) == has_start(start, marked, runs, reached) }
+    invariant every link: Link { links.has(link) == has_link(link, marked, runs, reached) }
+    invariant every done in 0..at {
+      is_chosen(reached[done], runs[done], marked, runs, reached[..done])
+    }
+
+    chosen = run.find_where(place => starts.has(place.start()))
+      else run.find_where(place => place.source() is some(link) and links.has(link))
+    if chosen is some(position) {
+      starts.add(run[position].start())
+      links.add(run[position].link())
     }
 
     reached.push(chosen)
@@ -220,7 +273,7 @@ spec fn goes_on_to(place: Place, marked: Place, runs: [List<Place>], before: [In
 
 // A step to another branch needs both of its runs.
 spec fn crosses_to(place: Place, marked: Place, runs: [List<Place>], before: [Int?]) -> Bool {
-  place.trail.source(place.identity) is some(link) and has_link(link, marked, runs, before)
+  place.source() is some(link) and has_link(link, marked, runs, before)
 }
 
 spec fn has_start(start: Link, marked: Place, runs: [List<Place>], before: [Int?]) -> Bool {

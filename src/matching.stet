@@ -18,21 +18,51 @@ pub fn find(was: [Text], now: [Sought]) -> List<Text?> {
     }
   }
 
-  choices = choices_in(was, now)
+  give_out(choices_in(was, now))
+}
+
+// What a mutant could match, if no other wanted it.
+data Choices { at_path: Text?, at_old_path: Text? }
+
+fn give_out(choices: [Choices]) -> List<Text?> {
+  claim result.size == choices.size
+  claim every at in 0..choices.size { is_given(result[at], choices, at) }
+
   var matches = List<Text?>(), taken = Set.of(choices.filter_map(each => each.at_path))
-  for Choices { at_path, at_old_path } in take choices {
-    if at_path is none and at_old_path is some(wanted) and taken.add(wanted) {
-      matches.push(at_old_path)
+  for at, choice in choices {
+    invariant matches.size == at
+    invariant every identity: Text { taken.has(identity) == is_taken(identity, choices, at) }
+    invariant every done in 0..at { is_given(matches[done], choices, done) }
+
+    if choice.at_path is none and choice.at_old_path is some(wanted) and taken.add(wanted) {
+      matches.push(choice.at_old_path)
     } else {
-      matches.push(at_path)
+      matches.push(choice.at_path)
     }
   }
 
   matches
 }
 
-// What a mutant could match, if no other wanted it.
-data Choices { at_path: Text?, at_old_path: Text? }
+spec fn is_given(found: Text?, choices: [Choices], at: Int) -> Bool {
+  require 0 <= at < choices.size
+
+  choice = choices[at]
+  if choice.at_path is none
+      and choice.at_old_path is some(wanted)
+      and not is_taken(wanted, choices, at) {
+    found == choice.at_old_path
+  } else {
+    found == choice.at_path
+  }
+}
+
+spec fn is_taken(identity: Text, choices: [Choices], before: Int) -> Bool {
+  any at, rival in choices {
+    rival.at_path == identity
+      or (at < before and rival.at_path is none and rival.at_old_path == identity)
+  }
+}
 
 // Twins are only told apart by their order, which means nothing once one has come or gone.
 fn choices_in(was: [Text], now: [Sought]) -> List<Choices> {
@@ -77,14 +107,14 @@ pub spec fn match_of(was: [Text], now: [Sought], at: Int) -> Text? {
 
   if found_at_path(was, now, at) is some(identity) { return identity }
   wanted = try found_at_old_path(was, now, at)
-  is_taken = any rival in 0..now.size {
+  is_lost = any rival in 0..now.size {
     found_at_path(was, now, rival) == wanted
       or (rival < at
         and found_at_path(was, now, rival) is none
         and found_at_old_path(was, now, rival) == wanted)
   }
 
-  if is_taken { none } else { wanted }
+  if is_lost { none } else { wanted }
 }
 
 spec fn found_at_path(was: [Text], now: [Sought], at: Int) -> Text? {
