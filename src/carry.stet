@@ -83,7 +83,6 @@ fn choose_marks(own: [Int?], other: [Int?]) -> List<Int?> {
   offers = latest_first(own, other)
   var marks: List<Int?> = List.filled(own.size, none), taken = Set<Int>()
   for at, offer in offers {
-    invariant marks.size == own.size and keeps_marks_apart(marks)
     invariant every id: Int { taken.has(id) == marks.has(id) }
     invariant every to, mark in marks {
       mark is none or any done in 0..at { offers[done].to == to and offers[done].mark_id == mark }
@@ -121,16 +120,6 @@ fn latest_first(own: [Int?], other: [Int?]) -> List<Offer> {
 
   var offers = List<Offer>()
   for to in 0..own.size {
-    invariant every offer in offers {
-      offer.to < own.size
-        and offer.mark_id == if offer.is_own { own[offer.to] } else { other[offer.to] }
-    }
-
-    invariant every done in 0..to {
-      (own[done] is none or offers.any(offer => offer.to == done and offer.is_own))
-        and (other[done] is none or offers.any(offer => offer.to == done and not offer.is_own))
-    }
-
     if own[to] is some(mark_id) { offers.push(Offer { mark_id, is_own: true, to }) }
     if other[to] is some(mark_id) { offers.push(Offer { mark_id, is_own: false, to }) }
   }

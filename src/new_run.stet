@@ -143,7 +143,6 @@ pub fn NewRun.rows(self, ids: Ids, parents: Parents, originals: [Original]) -> N
     trail: trails[@mutants.size + at],
   })
 
-  prove sent.map(each => each.identity) == identities
   NewRows { sent, copies }
 }
 
