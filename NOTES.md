@@ -3,7 +3,8 @@
 ## Open questions about the spec
 1. Which mutant should get a verdict that could go to two? The ticket on moves would give it to both when
    a file is copied or split, or when a merge has both the old file and the moved one. Rule 3 forbids
-   that, so one gets it, as "Moves" says below.
+   that, so one gets it, as "Moves" says below. In a partial merge that doesn't repeat `old_path`, that's
+   the old file, which is filled in, and not the moved one.
 2. Should `old_path` come first when a file moves onto a path that had the very same mutant, as when two
    files swap names? The ticket looks at `path` first, so that mutant gets the verdict of the one that
    was there, and not its own, despite rule 13. The desk can't tell that from a repeated `old_path`.
@@ -20,8 +21,9 @@
 6. Nobody outside my team sees or changes our runs, verdicts or queries, and nobody else sees a
    query of mine until I share it. No count, order, id or refusal gives any of them away.
 7. A build machine's key can only upload runs, only to its own team, and only until it's revoked.
-8. When a run has another number of identical mutants than one of its parents, none of them gets a
-   verdict from that parent. The other parent may still give them one, even an old one.
+8. When a run has another number of identical mutants than one of its parents, at their path and at any
+   `old_path`, none of them gets a verdict from that parent. The other parent may still give them one,
+   even an old one.
 9. Giving a verdict to a mutant that I've already been shown never gets my next page refused, and never
    makes me miss another mutant.
 10. Nothing that's uploaded or marked on one branch shows on another, unless that one took from it,
@@ -102,7 +104,7 @@
 - Twins are counted whatever their outcomes, and a mutant with no twin is a group of one. If a group
   has another size than in a parent, none of it has a match there. So it gets no verdict, note, reviewer
   or time from that parent, now or later, and the old ones don't come back that way with the old size.
-  If the size is the same, verdicts go by order.
+  If the size is the same, verdicts go by order. At an `old_path`, the sizes are compared again.
 - Runs that were stored before that rule keep the verdicts that they had, right or wrong, and pass them
   on. A late verdict stops at a change of size among them too, unless the group only grew in runs that
   had been deleted by then.

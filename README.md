@@ -3,7 +3,8 @@
 An HTTP service on Postgres, where a team decides which surviving mutants matter. Builds upload
 their mutation runs. Reviewers save and share queries over the survivors, mark each as equivalent,
 ignored or needing a test, and export sheets. A verdict follows its mutant into later runs, even
-when its code moves, and from a pull request into its merge. NOTES.md has the open questions about SPEC.md, and the finer rules.
+when its code or its file moves, and from a pull request into its merge. NOTES.md has the open
+questions about SPEC.md, and the finer rules.
 
 ## Running it
 **The desk is for a network whose users are known, and not for the open internet.** Anyone who can
@@ -17,10 +18,10 @@ It listens on `HOST` and `PORT`, which are 127.0.0.1 and 8080 unless you set the
 the names that it's called by. One caller can use four of its 16 database connections, so keep
 `SQL_POOL` well above that.
 
-Stop any build from before branches before you start this one. It would take all branches for one,
-and a verdict that it saved could be replaced by one given in an earlier run. Once this build has
-migrated a database, such a build won't start there again. The first start reads every stored mutant,
-and rewrites many that have a verdict, which takes 45 s for a million if nearly all do.
+Stop any build from before `old_path` before you start this one, since it can't follow a verdict
+through a move. Once this build has migrated a database, such a build won't start there again. The
+first start reads every stored mutant. If the database is from before branches, it also rewrites many
+that have a verdict, which takes 45 s for a million if nearly all do.
 
 ## A first session
 ```sh
@@ -71,16 +72,36 @@ curl -s --oauth2-bearer $ann $team/runs/$merge/mutants | jq -c '.items[] | [.fil
 ```
 - **A partial merge has to list every file that the pull request changed.** Once `main` has a run, only
   verdicts come from `from_branch`, and not files.
-- To drop a file that was deleted or renamed, list it with an empty `source` and no `mutants`. If a push
-  undoes its changes to a file, list that too, or the branch keeps the changed mutants.
+- To drop a file that was deleted, list it with an empty `source` and no `mutants`. If a push undoes its
+  changes to a file, list that too, or the branch keeps the changed mutants.
 - To see just what a run sent, add `is_copy = false` to a query's filter.
 - A verdict that's given on the pull request after its merge still reaches `main`, unless the merge's
   run or its parent on that branch has been deleted, or the mutant was given its own on the way.
 
+## Moving a file
+Give a file that was moved or renamed an `old_path`. A mutant that has no match in a parent is looked
+for there again, as if its file had that path. This goes on from the merge above.
+```sh
+# peek.c has moved to src/scan. Its mutant is still equivalent, and the old file isn't copied.
+moved=$(curl -s --oauth2-bearer $key $team/runs --json '{"commit": "5d83f17", "is_partial": true, "files": [{
+  "path": "src/scan/peek.c", "old_path": "src/parser/peek.c", "source": "return at < end;\n",
+  "mutants": [{"line": 1, "operator": "boundary", "original": "<", "replacement": "<=", "outcome": "survived"}]}]}' | jq .id)
+curl -s --oauth2-bearer $ann $team/runs/$moved/mutants | jq -c '.items[] | [.file, .verdict, .is_copy]'
+```
+- A mutant's `file` and `identity` come from `path`, so the branch's next upload needn't repeat
+  `old_path`, though it may. A verdict that's given later, in a run from before the move, follows too.
+- **A partial merge has to repeat `old_path`.** Otherwise the old file is copied from `main`, and keeps
+  its verdicts.
+- A verdict never lands on two mutants of a run. If a file is copied, the one that stayed keeps it. If
+  two files give one `old_path` and have the same mutant, the first by path gets it.
+- A match at a mutant's own path comes first. So if two files swap names, and both have a mutant with
+  the same surrounding lines, its verdicts stay with the names.
+
 ## Identical mutants
 Twins are mutants with the same file, mutation and surrounding lines, so only their order tells them
 apart. If an upload has more or fewer of them than a parent, whatever their outcomes, none of them
-gets a verdict from that parent. If it has as many, their verdicts go by order.
+gets a verdict from that parent. If it has as many, their verdicts go by order. If their file has an
+`old_path`, the same rule is then tried there.
 
 **The other parent may still give them a verdict, even an old one.** Say that `main` goes from two
 twins to one, and then to two again, while a pull request keeps the first two. Its merge brings their
@@ -139,20 +160,26 @@ by a number that tells identical mutants apart.
 - It gets identities unless it has over 100,000 mutants, repeats a path or has a line past the end
   of its source. Every mutant then becomes one row, with its file, line, code and outcome as sent.
 - Each has the fingerprint of its own file and line. Inserting, deleting or changing lines outside
-  its surroundings leaves the fingerprint as it was.
+  its surroundings leaves the fingerprint as it was. If its file has moved, it also has an old identity,
+  with the same number and the fingerprint that it would have at the old path.
 - Its number is how many mutants before it have the same fingerprint. So a change elsewhere that adds
   or removes one of those does change its identity.
 - No two of the mutants that were sent have the same identity, as it's written in the database.
 - Of the mutants that were loaded for it to copy, it keeps just those of the files that it doesn't
-  list. They get it refused just if they would take it over 100,000.
+  list or give as an old path. They get it refused just if they would take it over 100,000.
 - A mutant, whether it's sent or copied, matches one that was loaded from a parent if that has its
-  identity and as many twins. Whatever its outcome, it gets the verdict of one of its matches, and of
-  two, the one with the higher number. If they have none, or it has no match, it starts untriaged.
-  If no verdict was on two identities in the parents, none lands on two in the new run.
+  identity and as many twins. If none does, it matches one with its old identity and as many twins,
+  unless another mutant has that match by its own identity, or an earlier one by its old identity.
+- Whatever its outcome, it gets the verdict of one of its matches, and of two, the one with the higher
+  number, unless another mutant gets that one. A mutant that has a verdict from the other branch alone
+  never takes it from one that has it from its own. With no verdict left, or no match, it starts untriaged.
+- No verdict lands on two mutants of the new run.
 
-**Proved of a late verdict:** of the rows that were loaded with its mutant's identity, the desk picks
-just those that the links between them lead to. Loading and updating those rows is only tested. So is
-cutting a mutant's links when it's given a verdict, which is what stops a late one there.
+**Proved of a late verdict:** of the rows that were loaded for each later run, the desk picks one that
+the links between them lead to, if there is one, and no other. One that its own branch leads to comes
+first. Loading those rows, which includes finding the identities that moves link together, is only
+tested. So are grouping and updating them, and cutting a mutant's links when it's given a verdict, which
+is what stops a late one there.
 
 **Proved of the routes:**
 - All but signing up, logging in and `/healthz` need a session or a key.
@@ -174,7 +201,9 @@ statement does, so none says that a reply keeps teams or private queries apart.
   inserts themselves, which is where a copy gets its original's identity, file, line, code and outcome.
 - That a verdict reaches runs that were uploaded before it was given, or at the same time. Random
   histories with twins, every outcome and deleted runs are compared with two models. One has branches,
-  merges and partial runs, and the other is of a team that uses none of those.
+  merges and partial runs, with moves and without, and the other is of a team that uses none of those.
+- That a file that has only moved keeps its verdicts, with their notes, reviewers and times, from one
+  upload to the next.
 - That nothing shows on a branch that didn't take it, and that a partial upload gives what a whole one
   would. In those histories, a second team sends every file, and has to get the same mutants.
 - That a late verdict stops where the number of twins changed, or where another verdict was given, even
@@ -190,5 +219,5 @@ statement does, so none says that a reply keeps teams or private queries apart.
 - That one caller's slow requests leave room for others, that a search of one mutant is quick or is
   refused, and that a request reads few rows even if Postgres's statistics are old. Scripts in test/
   try these on the built program, and some of them need `psql`.
-- The sheets, the other limits, and the largest uploads, which test/largest_run.py and
-  test/largest_partial_run.py send to the program.
+- The sheets, the other limits, and the largest uploads, which test/largest_run.py,
+  test/largest_partial_run.py and test/largest_move.py send to the program.
