@@ -153,57 +153,62 @@ A filter compares `file`, `line`, `operator`, `original`, `replacement`, `outcom
 parentheses. A blank one finds every survivor. A sort lists fields, as in `file,-line`.
 
 ## What's proved, and what's tested
-A mutant's identity is a fingerprint of its file, its mutation and its surrounding lines, followed
-by a number that tells identical mutants apart.
+A mutant's identity is a fingerprint of its path, its mutation and its surroundings, followed by a
+number that tells twins apart. Its surroundings are its own line, and the two on each side that aren't
+blank. If a side has fewer, its surroundings go to that end of the file.
 
-**Proved of an upload,** from its decoded body to the rows that are handed to the database:
+**No proof sees what a SQL statement does.** So what's loaded, what's stored and what a reply shows are
+only tested, and so is keeping teams and private queries apart. The proofs are for calls that return,
+and they trust the server library.
+
+**Proved of an upload,** between reading its JSON and storing it:
 - It gets identities unless it has over 100,000 mutants, repeats a path or has a line past the end
-  of its source. Every mutant then becomes one row, with its file, line, code and outcome as sent.
-- Each has the fingerprint of its own file and line. Inserting, deleting or changing lines outside
-  its surroundings leaves the fingerprint as it was. If its file has moved, it also has an old identity,
-  with the same number and the fingerprint that it would have at the old path.
-- Its number is how many mutants before it have the same fingerprint. So a change elsewhere that adds
-  or removes one of those does change its identity.
-- No two of the mutants that were sent have the same identity, as it's written in the database.
-- Of the mutants that were loaded for it to copy, it keeps just those of the files that it doesn't
-  list or give as an old path. They get it refused just if they would take it over 100,000.
-- A mutant, whether it's sent or copied, matches one that was loaded from a parent if that has its
-  identity and as many twins. If none does, it matches one with its old identity and as many twins,
-  unless another mutant has that match by its own identity, or an earlier one by its old identity.
-- Whatever its outcome, it gets the verdict of one of its matches, and of two, the one with the higher
-  number, unless another mutant gets that one. A mutant that has a verdict from the other branch alone
-  never takes it from one that has it from its own. With no verdict left, or no match, it starts untriaged.
-- No verdict lands on two mutants of the new run.
+  of its source. Each mutant is then handed to the database once, with its file, line, code and outcome
+  as sent.
+- Each has the fingerprint of its own file and line. Inserting, deleting or changing lines outside its
+  surroundings leaves that as it was.
+- Its number is how many twins are before it, so adding or removing one of those does change its identity.
+- No two of the mutants that were sent have the same identity.
+- Of its parent's mutants, a partial upload picks just those of the files that it doesn't list or give as
+  an `old_path`. They get it refused only if they would take it over 100,000.
+- A mutant, whether it's sent or copied, matches the one in a parent that has its identity and as many
+  twins. If there's none, it's looked for in the same way as if its file had the `old_path`.
+- No two mutants have the same match. One that matches at its own path gets it, or else the first that
+  matches at its `old_path`.
+- A mutant gets its match's verdict, whatever its outcome, and the later one if it has two matches with
+  verdicts. It gets no other verdict, so with no match it starts untriaged.
+- No verdict lands on two mutants of the new run. If two could get it, one that has it from its own branch
+  comes first. The other gets its remaining match's verdict, if that's free.
 
-**Proved of a late verdict:** of the rows that were loaded for each later run, the desk picks one that
-the links between them lead to, if there is one, and no other. One that its own branch leads to comes
-first. Loading those rows, which includes finding the identities that moves link together, is only
-tested. So are grouping and updating them, and cutting a mutant's links when it's given a verdict, which
-is what stops a late one there.
+**Proved of a late verdict,** which is one that's given when later runs are already there: each upload
+records what its mutants matched, and the desk follows those records to at most one of the mutants that it
+loaded for each later run. A match on the run's own branch comes first. Finding the records, and reading
+them rightly, are only tested. So it isn't proved that a late verdict follows a move or a merge, or that it
+stops at a mutant that was given its own.
 
 **Proved of the routes:**
 - All but signing up, logging in and `/healthz` need a session or a key.
-- A caller is admitted to a team only if the library finds their seat in it. A key's seat only
-  admits an uploader, and only an owner's admits an owner.
-- Each function that allows a write to a team's rows, apart from starting the team, is only called
-  for someone who was admitted in the same transaction. src/main.stet lists those functions.
-- A query is only replaced or deleted after it's been looked up for the caller.
-
-These are for calls that return, and they trust the server library. No proof sees what a SQL
-statement does, so none says that a reply keeps teams or private queries apart.
+- A caller only counts as a team's member, owner or build machine if the library finds them in that team
+  with such a role. A member may upload too. That a new key gets a build machine's role, and so can only
+  upload, is only tested.
+- Once a team has been started, whoever changes its data was checked that way in the same transaction.
+  Deleting a run, adding someone, changing a role, and making or revoking a key take an owner. This covers
+  the functions that src/main.stet lists, and that list is kept by hand.
+- `PUT` and `DELETE` on a query look it up for the caller first. Who may see, change or delete it is only
+  tested.
 
 **Checked by the database** at every write: no identity, and no verdict, is on two mutants of a run.
 
 **Only tested:**
-- What the proofs of an upload stop at: reading its JSON, normalizing a line, that different code
-  gets different fingerprints, the order of files and of mutants on one line, giving out ids,
-  choosing and loading the parents, that verdicts are numbered in the order they're given, and the
-  inserts themselves, which is where a copy gets its original's identity, file, line, code and outcome.
+- The rest of an upload: reading its JSON, normalizing whitespace, that different code gets different
+  fingerprints, the order of files and of mutants on one line, giving out ids, choosing the parents, and
+  that verdicts are kept in the order they were given. So is storing a partial run's copies, with their
+  originals' identities, files, lines, code and outcomes.
 - That a verdict reaches runs that were uploaded before it was given, or at the same time. Random
   histories with twins, every outcome and deleted runs are compared with two models. One has branches,
   merges and partial runs, with moves and without, and the other is of a team that uses none of those.
 - That a file that has only moved keeps its verdicts, with their notes, reviewers and times, from one
-  upload to the next.
+  upload to the next. "Moving a file" has the exceptions.
 - That nothing shows on a branch that didn't take it, and that a partial upload gives what a whole one
   would. In those histories, a second team sends every file, and has to get the same mutants.
 - That a late verdict stops where the number of twins changed, or where another verdict was given, even
