@@ -1,6 +1,8 @@
 // Uploads of a commit that their branch already has a run of.
 import json
 import keys { FakeKeys }
+import random
+import tasks
 import server/scenarios { Reply }
 import ./helpers { Desk, lettered, new_desk, with_server }
 import ./upload { Branch, Commit, Upload }
@@ -55,5 +57,65 @@ test "a repeat of an older commit's upload gets its first reply" {
     _ = build(desk, "c2", "AB")
     again = build(keyed, "c1", "A")
     expect (again.status(), copy again.body) == (201, copy first.body) and run_count(desk) == 2
+  })
+}
+
+test "a rebuild that arrives with the next commit is stored before it, or not at all" {
+  set_time_limit(120s)
+  with_server(() => {
+    (desk, builds) = (new_desk(), [("c1", "A"), ("c2", "AB"), ("c1", "A")])
+    _ = build(desk, "c1", "A")
+    statuses = simulate(
+      only: [],
+      () => tasks.map_index(3, i => build(desk, builds[i].0, builds[i].1).status()),
+    )
+    expect statuses[1] == 201 and run_count(desk) == 1 + statuses.count(status => status == 201)
+    expect desk.owner.get("{desk.path}/runs").text_at("items.0.commit") == "c2"
+  })
+}
+
+data Built { id: Int, branch: Text, commit: Text }
+
+// Each commit is named for the files that it has.
+const commits: List<Commit> = ["A", "AB", "ABC", "BC"]
+
+test "whatever is built or deleted, building a commit again never costs its branch a verdict" {
+  set_time_limit(120s)
+  var rng = random.new(each(0..2))
+  with_server(() => {
+    (desk, other) = (new_desk("ann"), new_desk("bo"))
+    for commit in commits { _ = build(other, commit, commit) }
+
+    var kept = List<Built>(), refusals = 0
+    for _ in 0..60 {
+      if not kept.is_empty() and rng.below(3) == 0 {
+        id = kept.remove(rng.below(kept.size)).id
+        expect desk.owner.delete("{desk.path}/runs/{id}").status() == 204
+        continue
+      }
+
+      (branch, commit) = (["main", "pr"][rng.below(2)], commits[rng.below(commits.size)])
+      earlier = kept.filter(run => run.branch == branch)
+      same = earlier.last_where(run => run.commit == commit)
+      before = kept.map(run => desk.mutants(run.id))
+      reply = build(desk, commit, commit, branch, same is not none and rng.below(2) == 0)
+      if reply.status() == 201 { kept.push(Built { id: reply.int_at("id"), branch, commit }) }
+      latest = kept.last_where(run => run.branch == branch) else panic("a first build was refused")
+      if same is none {
+        desk.mark_file(latest.id, commit.last_bytes(1), :ignored)
+      } else {
+        expect desk.summary(latest.id) == desk.summary(earlier[earlier.size - 1].id)
+      }
+
+      if same is some(run) and earlier.last()?.commit != commit {
+        expect is_refused_for(reply, run.id)
+        expect run_count(desk) == before.size and kept.map(each => desk.mutants(each.id)) == before
+        refusals += 1
+      } else {
+        expect reply.status() == 201
+      }
+    }
+
+    expect refusals > 0
   })
 }
