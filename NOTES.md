@@ -35,6 +35,7 @@
 13. A file that has only moved, and says so by `old_path`, keeps its verdicts, with their notes,
     reviewers and times.
 14. A team that never sends `old_path` only has its mutants matched by their identities.
+15. An upload that's refused changes no run and no verdict.
 
 ## Other rules
 **Identities**
@@ -60,11 +61,12 @@
 - An upload gets 400 if its `from_branch` is its own branch. Runs from before branches are on `main`.
 - A mutant that's missing from both parents comes back untriaged. So an upload that leaves files out,
   and doesn't say `is_partial`, does that to their mutants in its branch's next run.
-- Each upload is a new run, even for a commit that has one. It's stored whole or not at all.
+- Each upload that's accepted is a new run, even for a commit that has one. It's stored whole or not at all.
+- A `commit` is compared exactly.
 - Each team numbers its own runs and mutants, and never uses a number again. So an id means nothing
   without its team, and no gap counts another team's uploads.
 - A repeat of an upload, by its `idempotency-key`, gets the first reply for a day, even once the run
-  is gone.
+  is gone or its branch has gone on to another commit.
 - An upload is refused if it repeats a path, has a line past the end of its source, or has a NUL in
   a text that's stored. Sources aren't stored.
 - Deleting a run changes no other run's verdicts or copies. Deleting a branch's latest makes the one

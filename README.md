@@ -97,6 +97,14 @@ curl -s --oauth2-bearer $ann $team/runs/$moved/mutants | jq -c '.items[] | [.fil
 - A match at a mutant's own path comes first. So if two files swap names, and both have a mutant with
   the same surrounding lines, its verdicts stay with the names.
 
+## Building a commit again
+An upload gets 409, and isn't stored, if its branch has a run of the same `commit` and that branch's
+latest run is of another. Storing it would drop the verdicts on whatever has been added since. The reply's
+`code` is `older_commit`, and its `error` names that commit's newest run there. Deleted runs don't count.
+
+**The desk can't tell when two commits' first builds finish out of order.** The one that arrives last
+becomes the branch's latest run, even if its commit is the older.
+
 ## Identical mutants
 Twins are mutants with the same file, mutation and surrounding lines, so only their order tells them
 apart. If an upload has more or fewer of them than a parent, whatever their outcomes, none of them
@@ -213,6 +221,8 @@ stops at a mutant that was given its own.
   would. In those histories, a second team sends every file, and has to get the same mutants.
 - That a late verdict stops where the number of twins changed, or where another verdict was given, even
   in runs that an older build stored.
+- That an older commit's rebuild is refused and changes nothing, in random histories and when it arrives
+  with the next commit.
 - That a query gives the same mutants, in the same order, in the database and in memory. Hundreds of
   random and odd queries are compared.
 - That verdicts between pages never get one refused, or hide another mutant. Every field is sorted both

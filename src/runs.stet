@@ -93,6 +93,7 @@ fn add_run(uploader: Uploader, edit tx: Tx, new: NewRun) -> Created<Run> {
   claim if succeeds { Tx.insert_all.calls.size == 1 and Tx.insert_all never failed }
 
   runs = access.runs_for_upload(uploader)
+  refuse_older_commit(edit tx, runs.read_only(), new)
   if row.required(tx.one<Int>("select count(*) from {runs}")) >= max_runs_per_team {
     fail error.conflict(
       "a team can keep {max_runs_per_team} runs, so delete an old one",
@@ -120,6 +121,17 @@ fn add_run(uploader: Uploader, edit tx: Tx, new: NewRun) -> Created<Run> {
   _ = tx.insert_all(access.mutants_for_upload(uploader), rows.sent)
   if base_id is some(from) { insert_copies(edit tx, uploader, from, ids.run, rows.copies) }
   Created(run)
+}
+
+// Its run would become the branch's latest, and drop the verdicts on whatever has been added since.
+fn refuse_older_commit(edit tx: Tx, among: sql.Rows<Runs>, new: NewRun) {
+  built = latest_run(edit tx, among.where("commit = {new.commit}"), new.branch) else return
+  if latest_run(edit tx, among, new.branch)?.commit != new.commit {
+    fail error.conflict(
+      "run {built.id} is of this commit, and its branch has gone on to another",
+      code: "older_commit",
+    )
+  }
 }
 
 // A run's mutants are numbered in the order of their paths.
