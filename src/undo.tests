@@ -1,0 +1,35 @@
+// Deleting a branch's latest run, which is how an upload is undone.
+import keys { FakeKeys }
+import server/scenarios { Reply }
+import ./helpers { Desk, lettered, new_desk, with_server }
+
+with scenarios
+with Keys, KeyChecks = FakeKeys.with_keys([("DATABASE_URL", "".bytes)])
+
+fn delete(desk: Desk, run: Int, query: Str = "") -> Reply {
+  desk.owner.delete("{desk.path}/runs/{run}{query}")
+}
+
+fn is_refused_for(reply: Reply, verdicts: Int) -> Bool {
+  reply.status() == 409
+    and reply.text_at("code") == "would_lose_verdicts"
+    and reply.text_at("error").contains(" {verdicts} ")
+}
+
+test "a latest run that has the only copy of a verdict is only deleted by force" {
+  with_server(() => {
+    desk = new_desk()
+    desk.mark_file(desk.upload(lettered("A")), "A", :equivalent)
+    desk.mark_file(desk.upload(lettered("AB")), "B", :ignored)
+    before = desk.mutants(2)
+    for query in ["", "?force=false"] { expect is_refused_for(delete(desk, 2, query), 1) }
+    expect desk.join("bo").delete("{desk.path}/runs/2?force=true").status() == 403
+    expect desk.mutants(2) == before
+
+    for _ in 3..=4 { _ = desk.upload(lettered("AB")) }
+    expect [4, 2].map(run => delete(desk, run).status()) == [204, 204]
+    expect is_refused_for(delete(desk, 3), 1)
+    expect [3, 3].map(run => delete(desk, run, "?force=true").status()) == [204, 404]
+    expect desk.summary(1) == "A equivalent"
+  })
+}
