@@ -47,6 +47,7 @@ type Event =
   | crosses_late
   | stops_at_deleted_run
   | copy_takes_from_other
+  | deletion_is_refused
   | follows_move_late
   | follows_deleted_move
   | two_want_a_match
@@ -249,6 +250,31 @@ fn Model.mark_at_random(edit self, edit rng: Rng, desks: Desks, at: Int) {
   }
 }
 
+// Returns the numbers of the verdicts that a reviewer can see in any run.
+fn Model.visible(self) -> Set<Int> {
+  kept = @runs.filter(run => not run.is_deleted)
+  Set.of(kept.flat_map(run => run.shown.values().map(given => given.number)))
+}
+
+// Undoing an upload never takes a verdict from the team, unless it's forced.
+fn Model.delete(edit self, desks: Desks, at: Int) {
+  (before, is_latest) = (@visible(), @latest(@runs[at].branch) == at)
+  @runs[at].is_deleted = true
+  lost = before.difference(@visible()).size
+
+  (desk, path) = (desks.partial, "{desks.partial.path}/runs/{at + 1}")
+  var reply = desk.owner.delete(path)
+  if is_latest and lost > 0 {
+    @events.add(:deletion_is_refused)
+    expect reply.status() == 409 and reply.text_at("error").contains(" {lost} ")
+    @check(desks, at)
+    reply = desk.owner.delete("{path}?force=true")
+  }
+
+  expect reply.status() == 204
+  expect desk.owner.delete("{desks.whole.path}/runs/{at + 1}?force=true").status() == 204
+}
+
 // Returns the branches that a run took from, directly or through others, and its own.
 fn Model.sources(self, at: Int) -> Set<Text> {
   var ancestors = Set.of([at]), found = Set<Text>()
@@ -301,11 +327,7 @@ test "after any history, verdicts are the model's, and partial runs are as if th
         kept.push(model.runs.size)
         model.upload_at_random(edit rng, desks)
       } else if choice == 2 {
-        at = kept.remove(rng.below(kept.size))
-        model.runs[at].is_deleted = true
-        for desk in [desks.partial, desks.whole] {
-          expect desk.owner.delete("{desk.path}/runs/{at + 1}").status() == 204
-        }
+        model.delete(desks, kept.remove(rng.below(kept.size)))
       } else {
         among = if has_moves { 1 + rng.below(kept.size) } else { kept.size }
         at = kept[rng.below(among)]
