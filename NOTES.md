@@ -35,7 +35,7 @@
 13. A file that has only moved, and says so by `old_path`, keeps its verdicts, with their notes,
     reviewers and times.
 14. A team that never sends `old_path` only has its mutants matched by their identities.
-15. An upload that's refused changes no run and no verdict.
+15. An upload or a deletion that's refused changes no run and no verdict.
 
 ## Other rules
 **Identities**
@@ -72,6 +72,8 @@
 - Deleting a run changes no other run's verdicts or copies. Deleting a branch's latest makes the one
   before it the latest again, which is how to undo a bad upload. Deleting any other doesn't join the
   runs on each side of it, so a mutant that it lacked still starts afresh after it.
+- The verdicts that get a deletion refused include one that was given as `untriaged`. Another run has a
+  verdict only if it's the very same one, and not if it was given again there.
 
 **Partial runs**
 - A partial upload has all the mutants of each file that it lists, so a file with none is dropped. The
@@ -87,7 +89,8 @@
   its file had the old path. Its twins in its own file are counted against those at the old path. What's
   found is a match like any other, so a late verdict passes a move, even one in a deleted run.
 - A match at a mutant's own path comes first, even if it's untriaged. So an `old_path` that was
-  forgotten can't be sent in the next run. Delete that run, and upload it again.
+  forgotten can't be sent in the next run. Delete that run, and upload it again. That loses any verdicts
+  that only it has, so it then takes `?force=true`.
 - A mutant's `file` and `identity` come from `path` alone.
 - A parent's mutant is the match of at most one in the new run. That's the one with its identity, if
   they match, or else the one whose path is first by bytes. The others get nothing from it, now or later.

@@ -144,7 +144,7 @@ Bodies are JSON, and a session's token or a key is sent as a bearer token. A lis
 | `POST T/keys`, `GET T/keys`, `DELETE T/keys/:id` | owner | `label`, and the owner's `password`. The `key` is shown once |
 | `POST T/runs` | key or member | As above. Send an `idempotency-key` header, so that a retry makes no second run |
 | `GET T/runs`, `GET T/runs/:id/mutants` | member | The runs, newest first, or just those of `?branch=NAME`, and all of one's mutants |
-| `DELETE T/runs/:id` | owner | |
+| `DELETE T/runs/:id` | owner | A branch's latest run gets 409 if it has verdicts that no other run of the team has, and the `error` says how many. With `?force=true` it's deleted, and they're lost |
 | `PUT T/mutants/:id/verdict` | member | `verdict`: `equivalent`, `ignored`, `needs_test` or `untriaged`, and an optional `note` |
 | `POST T/queries`, `GET T/queries`, `GET T/queries/:id` | member | `name`, `filter`, and optionally `sort` and `is_shared` |
 | `PUT T/queries/:id`, `DELETE T/queries/:id` | its author | An owner can also delete a shared one |
@@ -223,6 +223,8 @@ stops at a mutant that was given its own.
   in runs that an older build stored.
 - That an older commit's rebuild is refused and changes nothing, in random histories and when it arrives
   with the next commit.
+- That deleting a branch's latest run loses no verdict unless it's forced, in those histories with branches,
+  and when a verdict is given at the same time.
 - That a query gives the same mutants, in the same order, in the database and in memory. Hundreds of
   random and odd queries are compared.
 - That verdicts between pages never get one refused, or hide another mutant. Every field is sorted both

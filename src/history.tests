@@ -42,12 +42,13 @@ fn ModelRun.twins_of(self, mutant: ModelMutant) -> Int {
 }
 
 // A history shows little unless each of these has happened in it. The last five take moves.
+// The first is only asked of one without moves, which gives more verdicts on its latest runs.
 type Event =
+  | deletion_is_refused
   | parents_disagree
   | crosses_late
   | stops_at_deleted_run
   | copy_takes_from_other
-  | deletion_is_refused
   | follows_move_late
   | follows_deleted_move
   | two_want_a_match
@@ -62,7 +63,7 @@ type Model {
 }
 
 fn Model.missing_events(self) -> List<Event> {
-  needed = if @has_moves { Event.all[..] } else { Event.all[..Int(Event.follows_move_late)] }
+  needed = if @has_moves { Event.all[1..] } else { Event.all[..Int(Event.follows_move_late)] }
   needed.filter(event => not @events.has(event))
 }
 

@@ -90,7 +90,7 @@ test "whatever is built or deleted, building a commit again never costs its bran
     for _ in 0..60 {
       if not kept.is_empty() and rng.below(3) == 0 {
         id = kept.remove(rng.below(kept.size)).id
-        expect desk.owner.delete("{desk.path}/runs/{id}").status() == 204
+        expect desk.owner.delete("{desk.path}/runs/{id}?force=true").status() == 204
         continue
       }
 

@@ -218,7 +218,7 @@ test "results and sheets are of main, or of the latest run of the branch that's 
 
     expect desk.summary(desk.upload_to("main", lettered("AB"))) == "A equivalent, B untriaged"
     for run in [1, 3] {
-      expect desk.owner.delete("{desk.path}/runs/{run}").status() == 204
+      expect desk.owner.delete("{desk.path}/runs/{run}?force=true").status() == 204
     }
 
     expect desk.owner.get(path).status() == 404

@@ -216,8 +216,25 @@ fn list_mutants(member: Member, edit tx: Tx, id: Int, paging: owned.Wanted<1000>
   tx.page<Mutant>(mutants.of_run(member, id), "id", paging.page())
 }
 
+data Deletion is http.Query { force: Bool = false }
+
 // Later runs keep the verdicts that were carried to them.
-fn delete_run(owner: Owner, edit tx: Tx, id: Int) {
+fn delete_run(owner: Owner, edit tx: Tx, id: Int, asked: Deletion) {
+  if not asked.force { refuse_losing_verdicts(edit tx, owner.member, id) }
   access.delete_run(edit tx, owner, id)
   verdicts.delete_unused_marks(edit tx, owner.member, access.editable_marks(owner.member))
+}
+
+// Deleting a branch's latest run undoes its upload, which shouldn't quietly undo reviewers' work
+// too.
+fn refuse_losing_verdicts(edit tx: Tx, member: Member, id: Int) {
+  run = tx.find<Run>(access.runs(member), id) else return
+  if latest_run(edit tx, access.runs(member), run.branch)?.id != id { return }
+  count = verdicts.count_only_in(edit tx, member, id)
+  if count > 0 {
+    fail error.conflict(
+      "no other run has {count} of this run's verdicts, so add ?force=true to delete it",
+      code: "would_lose_verdicts",
+    )
+  }
 }

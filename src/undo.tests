@@ -1,5 +1,6 @@
 // Deleting a branch's latest run, which is how an upload is undone.
 import keys { FakeKeys }
+import tasks
 import server/scenarios { Reply }
 import ./helpers { Desk, lettered, new_desk, with_server }
 
@@ -31,5 +32,19 @@ test "a latest run that has the only copy of a verdict is only deleted by force"
     expect is_refused_for(delete(desk, 3), 1)
     expect [3, 3].map(run => delete(desk, run, "?force=true").status()) == [204, 404]
     expect desk.summary(1) == "A equivalent"
+  })
+}
+
+test "a verdict that's given while its run is deleted is either kept or refused" {
+  set_time_limit(120s)
+  with_server(() => {
+    desk = new_desk()
+    (bo, mutant) = (desk.join("bo"), desk.mutants(desk.upload(lettered("A")))[0])
+    statuses = simulate(only: [], () => tasks.map_index(2, i => match i {
+      0 => desk.mark(bo, mutant, :ignored).status()
+      else => delete(desk, 1).status()
+    }))
+
+    expect statuses == [404, 204] or (statuses == [200, 409] and desk.summary(1) == "A ignored")
   })
 }

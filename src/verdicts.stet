@@ -105,3 +105,16 @@ pub fn delete_unused_marks(edit tx: Tx, member: Member, among: sql.Writable<Mark
     where (select 1 from {access.mutants(member)} where mutant.mark_id = mark.id limit 1) is null
     """)
 }
+
+// Returns how many of a run's verdicts no other run has. It's planned like the statement above.
+pub fn count_only_in(edit tx: Tx, member: Member, run_id: Int) -> Int {
+  (here, elsewhere) = (
+    access.mutants(member).where("run_id = {run_id} and mark_id is not null"),
+    access.mutants(member).where("run_id <> {run_id}"),
+  )
+  tx.execute("set local plan_cache_mode = force_generic_plan")
+  row.required(tx.one<Int>("""
+    select count(*) from (select mark_id from {here}) here
+    where (select 1 from {elsewhere} where mutant.mark_id = here.mark_id limit 1) is null
+    """))
+}

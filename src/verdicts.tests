@@ -113,7 +113,7 @@ test "deleting a bad run lets the next one inherit from the run before" {
     second = upload_lines(desk, block)
     expect desk.owner.delete("{desk.path}/runs/{first}").status() == 204
     expect desk.verdicts(second) == [:equivalent]
-    expect desk.owner.delete("{desk.path}/runs/{second}").status() == 204
+    expect desk.owner.delete("{desk.path}/runs/{second}?force=true").status() == 204
     expect test_db.rows("select id from mark").is_empty()
   })
 }
@@ -164,7 +164,7 @@ test "a repeated request doesn't undo a verdict that was given since" {
     mark_first(desk, run, :needs_test)
     expect desk.mark(ann, mutant, :ignored).text_at("verdict") == "needs_test"
 
-    expect desk.owner.delete("{desk.path}/runs/{run}").status() == 204
+    expect desk.owner.delete("{desk.path}/runs/{run}?force=true").status() == 204
     expect desk.mark(ann, mutant, :ignored).status() == 409
   })
 }
@@ -283,7 +283,7 @@ test "after any uploads, deletions and verdicts, each mutant has the nearest ver
         kept.push(runs.size - 1)
       } else if choice == 2 {
         edit run = runs[kept.remove(rng.below(kept.size))]
-        expect desk.owner.delete("{desk.path}/runs/{run.id}").status() == 204
+        expect desk.owner.delete("{desk.path}/runs/{run.id}?force=true").status() == 204
         run.is_deleted = true
       } else {
         marked = kept[rng.below(kept.size)]

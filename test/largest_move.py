@@ -44,6 +44,9 @@ with running():
     assert moved["mutants"] == MAX_MUTANTS
     mark(MAX_MUTANTS, "equivalent")
     assert (count("equivalent", "pr"), count("ignored", "pr")) == (1, MAX_MUTANTS - 1)
+    for run in [3, 2]:
+        call("DELETE", f"{team}/runs/{run}", ann, status=204)
+    assert f" {MAX_MUTANTS} " in call("DELETE", team + "/runs/1", ann, status=409)["error"]
 
     # One mutant's code fills the body. Then the most files all give the same old path.
     team = start_team(ann)

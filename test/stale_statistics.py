@@ -91,8 +91,9 @@ def check_new_team(analyzed_after):
 
     # Half of the second run's verdicts go with it, and half stay in the first.
     mark(team, range(4001, 5001))
-    check_reads("DELETE", team + "/runs/2", status=204)
-    check_reads("DELETE", team + "/runs/1", status=204)
+    for run in [2, 1]:
+        assert " 1000 " in check_reads("DELETE", f"{team}/runs/{run}", status=409)["error"]
+        check_reads("DELETE", f"{team}/runs/{run}?force=true", status=204)
 
 
 with running():
