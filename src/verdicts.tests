@@ -86,6 +86,39 @@ test "a mutant starts untriaged if a line next to it changed, or if it missed a 
   })
 }
 
+// Returns the mutants of a new run, which has one on each of those lines, even if it's blank.
+fn upload_on(desk: Desk, source: upload.SourceText, lines: [upload.LineNumber]) -> List<Mutant> {
+  file = file_of(block)
+  mutants = lines.map(line => upload.Reported { ..file.mutants[0], line })
+  desk.mutants(desk.upload([upload.File { ..file, source, mutants }]))
+}
+
+test "a mutant on a blank line keeps its verdict, unless its two lines of code on a side change" {
+  with_server(() => {
+    desk = new_desk()
+    was = upload_on(desk, "p\nq\n\nr\ns\nt\n", [3])[0]
+    mark_first(desk, was.run_id, :equivalent)
+    for source in ["p\nq\n\nr\ns\nx\nt\n", "p\nq\n  \nr\ns\nx\nt\n"] {
+      now = upload_on(desk, source, [3])[0]
+      expect now.identity == was.identity and now.verdict == :equivalent
+    }
+
+    expect upload_on(desk, "p\nq\n\nr\nz\nt\n", [3])[0].verdict == :untriaged
+  })
+}
+
+test "a mutant on a blank line isn't a twin of the same one on the next line of code" {
+  source = each("p\nq\n\nr\ns\nt\n", "p\nq\n\nr\ns\n")
+  with_server(() => {
+    desk = new_desk()
+    was = upload_on(desk, source, [4])[0]
+    mark_first(desk, was.run_id, :ignored)
+    now = upload_on(desk, source, [3, 4])
+    expect now.map(mutant => mutant.verdict) == [:untriaged, :ignored]
+    expect now[1].identity == was.identity
+  })
+}
+
 test "a late verdict goes forward, but not back, and not past a later one" {
   with_server(() => {
     desk = new_desk()
