@@ -50,3 +50,21 @@ test "any text above and below leaves a fingerprint alone" (top: Text, bottom: T
   lines_on_top = top.count("\n") + 1
   expect print_of("{top}\n{block}\n{bottom}", lines_on_top + 3) == print_of(block, 3)
 }
+
+// This tries each line of every file of seven lines that are blank, `a` or `b`.
+test "two lines have one fingerprint just if they, and their two lines of code on each side, agree" {
+  var views = Set<Text>(), prints = Set<Fingerprint>(), pairs = Set<(Text, Fingerprint)>()
+  for number in 0..3.pow(7) {
+    lines = List.filled_by(7, at => copy ["", "a", "b"][number / 3.pow(at) % 3])
+    for at, own in lines {
+      (above, below) = (lines[..at].join(""), lines[at + 1..].join(""))
+      view = "{above.last_bytes(2)}[{own}]{below.first_bytes(2)}"
+      print = print_of(lines.join("\n") + "\n", at)
+      views.add(view)
+      prints.add(print)
+      pairs.add((view, print))
+    }
+  }
+
+  expect (views.size, prints.size, pairs.size) == (7 * 3 * 7, 7 * 3 * 7, 7 * 3 * 7)
+}

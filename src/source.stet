@@ -61,7 +61,7 @@ spec fn first_three(lines: [Line]) -> [Line] { lines[..min(lines.size, 3)] }
 
 // Says that two versions of a file differ only outside the surroundings of one line, which is at
 // `was_at` in the first and `now_at` in the second. They agree on `up` lines above it and `down`
-// from it on, and on each side that either has enough code or goes to the end of both files.
+// from it on, and on each side that either has two lines of code or goes to the end of both files.
 pub spec fn differs_elsewhere(
   was: [Line],
   was_at: Int,
@@ -75,7 +75,7 @@ pub spec fn differs_elsewhere(
     and was[was_at - up..was_at] == now[now_at - up..now_at]
     and was[was_at..was_at + down] == now[now_at..now_at + down]
     and (code_in(was[was_at - up..was_at]).size >= 2 or (up == was_at and up == now_at))
-    and (code_in(was[was_at..was_at + down]).size >= 3
+    and (code_in(was[was_at + 1..was_at + down]).size >= 2
       or (was_at + down == was.size and now_at + down == now.size))
 }
 
@@ -94,6 +94,13 @@ pub proof fn surroundings_stay(
   // In each version, the code that's nearest the line is in the part that they agree on.
   nearest_code_decides(was.lines, was_at, up, down)
   nearest_code_decides(now.lines, now_at, up, down)
+}
+
+// **A mutant's own line always matters,** even if it's blank.
+pub proof fn own_line_counts(was: Source, was_at: Size, now: Source, now_at: Size) {
+  require was_at < was.lines.size and now_at < now.lines.size
+  require was.lines[was_at] != now.lines[now_at]
+  claim was.surroundings(was_at) != now.surroundings(now_at)
 }
 
 proof fn nearest_code_decides(lines: [Line], at: Int, up: Int, down: Int) {
