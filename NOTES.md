@@ -10,8 +10,9 @@
    was there, and not its own, despite rule 13. The desk can't tell that from a repeated `old_path`.
 
 ## Rules that must always hold
-1. Inserting or deleting lines elsewhere in a file never changes a mutant's identity, unless that adds
-   or removes a twin above it. Twins are mutants whose identities differ only in their order.
+1. Lines elsewhere in a file never change a mutant's fingerprint, even if its own line is blank. So they
+   never change its identity, unless they add or remove a twin above it. Twins are mutants whose
+   identities differ only in their order.
 2. No two mutants of one run share an identity.
 3. My verdict follows its mutant into the runs that come from its run, except as in rule 8 or where
    another verdict wins, and lands on at most one mutant in each, whatever was moved or copied.
@@ -41,8 +42,8 @@
 **Identities**
 - The original and the replaced code, with whitespace normalized, count as part of the operator. So a
   mutant whose code differs starts untriaged.
-- The build sends the text of each mutated file. A mutant's surroundings are its own line and the two
-  lines on each side that aren't blank, and "elsewhere" is anywhere outside those.
+- The build sends the text of each mutated file. A mutant's surroundings are its own line, even if that's
+  blank, and the two lines on each side that aren't. "Elsewhere" is anywhere outside those.
 - Normalizing trims a line, and turns each run of whitespace into one space. So `a<b` isn't `a < b`.
 - A line ends with LF or CR LF, and not with a CR alone.
 - A path is compared exactly as it's sent, so the mutants of a renamed file start untriaged unless it

@@ -23,6 +23,9 @@ through a move. Once this build has migrated a database, such a build won't star
 first start reads every stored mutant. If the database is from before branches, it also rewrites many
 that have a verdict, which takes 45 s for a million if nearly all do.
 
+Older builds gave a mutant on a blank line the fingerprint of the next line of code. Those that they
+stored, and those that they stored as their twins, start untriaged once, when their file is next sent.
+
 ## A first session
 ```sh
 desk=http://127.0.0.1:8080
@@ -162,8 +165,8 @@ parentheses. A blank one finds every survivor. A sort lists fields, as in `file,
 
 ## What's proved, and what's tested
 A mutant's identity is a fingerprint of its path, its mutation and its surroundings, followed by a
-number that tells twins apart. Its surroundings are its own line, and the two on each side that aren't
-blank. If a side has fewer, its surroundings go to that end of the file.
+number that tells twins apart. Its surroundings are its own line, even if that's blank, and the two on each
+side that aren't. If a side has fewer, its surroundings go to that end of the file.
 
 **No proof sees what a SQL statement does.** So what's loaded, what's stored and what a reply shows are
 only tested, and so is keeping teams and private queries apart. The proofs are for calls that return,
@@ -174,7 +177,7 @@ and they trust the server library.
   of its source. Each mutant is then handed to the database once, with its file, line, code and outcome
   as sent.
 - Each has the fingerprint of its own file and line. Inserting, deleting or changing lines outside its
-  surroundings leaves that as it was.
+  surroundings leaves that as it was, even if its own line is blank.
 - Its number is how many twins are before it, so adding or removing one of those does change its identity.
 - No two of the mutants that were sent have the same identity.
 - Of its parent's mutants, a partial upload picks just those of the files that it doesn't list or give as
@@ -208,7 +211,7 @@ stops at a mutant that was given its own.
 **Checked by the database** at every write: no identity, and no verdict, is on two mutants of a run.
 
 **Only tested:**
-- The rest of an upload: reading its JSON, normalizing whitespace, that different code gets different
+- The rest of an upload: reading its JSON, normalizing whitespace, that different surroundings get different
   fingerprints, the order of files and of mutants on one line, giving out ids, choosing the parents, and
   that verdicts are kept in the order they were given. So is storing a partial run's copies, with their
   originals' identities, files, lines, code and outcomes.

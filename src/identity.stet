@@ -33,7 +33,8 @@ pub proof fn fingerprint_stays(
 }
 
 // Saved identities depend on these exact bytes. Each part follows its size, so that no part can be
-// mistaken for the end of the one before.
+// mistaken for the end of the one before. A mutant's own line may be blank, and then only counts in
+// the last size.
 fn digest_of(path: Str, around: Surroundings, mutation: Mutation) -> Fingerprint {
   var hash = sha256.Sha256()
   for part in [

@@ -12,11 +12,13 @@ fn print_of(
   fingerprint(path, Source(lines_of(text)), at, mutation)
 }
 
-// The hash was worked out apart from this code. If it changes, saved verdicts stop being carried.
+// The hashes were worked out apart from this code. If one changes, saved verdicts stop being
+// carried.
 test "an identity is the same in every build" {
   print = print_of(sample, 1)
   expect number_twins([print, print]).map(identity => identity.text())
     == ["360a2240665cdb730b9f54f2cb0c34b8-0", "360a2240665cdb730b9f54f2cb0c34b8-1"]
+  expect codec.hex(print_of("one\n\ntwo", 1)) == "7e0817ef1e8c91a1171260a6749e6831"
 }
 
 test "each part of a fingerprint counts" {

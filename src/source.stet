@@ -23,8 +23,9 @@ pub fn lines_of(text: Str) -> List<Line> {
   text.lines().map(line => line_of(line))
 }
 
-// The two lines of code above a line, and the three that begin with it. There are fewer at the ends
-// of a file. Saved identities depend on these numbers, so changing one would lose every verdict.
+// `above` is the two lines of code above a line. `from_here` is that line, even if it's blank, and
+// the two below it. There are fewer at the ends of a file. Saved identities depend on these
+// numbers, so changing one would lose every verdict.
 pub data Surroundings { above: List<Line>, from_here: List<Line> }
 
 // A file, whose lines are counted from 0. `code_before` has how many lines of code are above each
@@ -49,15 +50,19 @@ pub fn Source.new(take lines: List<Line>) -> Source {
 pub fn Source.surroundings(self, at: Size) -> Surroundings {
   require at < @lines.size
   claim result.above == last_two(code_in(@lines[..at]))
-  claim result.from_here == first_three(code_in(@lines[at..]))
+  claim result.from_here == @lines[at..at + 1] + first_two(code_in(@lines[at + 1..]))
 
   here = @code_before[at]
-  Surroundings { above: @code[..here].last_items(2), from_here: @code[here..].first_items(3) }
+  below = if @lines[at] is :blank { here } else { here + 1 }
+  Surroundings {
+    above: @code[..here].last_items(2),
+    from_here: @lines[at..at + 1] + @code[below..].first_items(2),
+  }
 }
 
 pub spec fn code_in(lines: [Line]) -> [Line] { lines.filter(line => line is :code(_)) }
 spec fn last_two(lines: [Line]) -> [Line] { lines[max(lines.size - 2, 0)..] }
-spec fn first_three(lines: [Line]) -> [Line] { lines[..min(lines.size, 3)] }
+spec fn first_two(lines: [Line]) -> [Line] { lines[..min(lines.size, 2)] }
 
 // Says that two versions of a file differ only outside the surroundings of one line, which is at
 // `was_at` in the first and `now_at` in the second. They agree on `up` lines above it and `down`
@@ -104,7 +109,7 @@ pub proof fn own_line_counts(was: Source, was_at: Size, now: Source, now_at: Siz
 }
 
 proof fn nearest_code_decides(lines: [Line], at: Int, up: Int, down: Int) {
-  require 0 <= up <= at and 0 <= down <= lines.size - at
+  require 0 <= up <= at and 1 <= down <= lines.size - at
   claim code_in(lines[..at]) == code_in(lines[..at - up]) + code_in(lines[at - up..at])
-  claim code_in(lines[at..]) == code_in(lines[at..at + down]) + code_in(lines[at + down..])
+  claim code_in(lines[at + 1..]) == code_in(lines[at + 1..at + down]) + code_in(lines[at + down..])
 }

@@ -11,7 +11,7 @@ test "a line's surroundings are the two lines of code on each side" {
 test "there are fewer at the ends of a file" {
   expect around("a\nb", 0) == Surroundings { above: [], from_here: lines_of("a\nb") }
   expect around("a\nb", 1) == Surroundings { above: lines_of("a"), from_here: lines_of("b") }
-  expect around("a\n\n", 1) == Surroundings { above: lines_of("a"), from_here: [] }
+  expect around("a\n\n", 1) == Surroundings { above: lines_of("a"), from_here: [:blank] }
 }
 
 test "indentation, line endings, blank lines and a byte order mark don't count" {
