@@ -3,6 +3,9 @@ import contextlib, json, os, subprocess, time, urllib.error, urllib.request
 
 URL = os.environ["URL"]
 PASSWORD = "a long password"
+ROWS_READ = """select sum(seq_tup_read + coalesce(idx_tup_fetch, 0)) from pg_stat_user_tables"""
+CONNECTIONS = """select count(*) from pg_stat_activity
+  where datname = current_database() and backend_type = 'client backend' and pid <> pg_backend_pid()"""
 
 
 def send(method, path, token="", body=None):
@@ -59,6 +62,19 @@ def database():
             return output.strip()
 
         yield run
+
+
+def sql(statement):
+    """A connection reports what it has read as it ends, so each statement has its own."""
+    with database() as run:
+        return run(statement)
+
+
+def rows_read():
+    """Returns how many rows the database has ever read. The program has to have stopped."""
+    while sql(CONNECTIONS) != "0":
+        time.sleep(0.05)
+    return int(sql(ROWS_READ))
 
 
 @contextlib.contextmanager

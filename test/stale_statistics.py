@@ -1,24 +1,13 @@
 #!/usr/bin/env python3
 """Postgres plans by statistics that may be from before a team's work, and then expects it to have one
 row. A request still has to read only a few times as many rows as there are."""
-import time
-from desk import call, database, mutant, running, sign_up, start_team
-
-ROWS_READ = """select sum(seq_tup_read + coalesce(idx_tup_fetch, 0)) from pg_stat_user_tables"""
-CONNECTIONS = """select count(*) from pg_stat_activity
-  where datname = current_database() and backend_type = 'client backend' and pid <> pg_backend_pid()"""
+from desk import call, mutant, rows_read, running, sign_up, sql, start_team
 
 
 def run_of(size, path="a.c", old_path=None):
     source = "\n".join(f"a < {n}" for n in range(size))
     mutants = [mutant(n + 1) for n in range(size)]
     return {"commit": "c0ffee", "files": [{"path": path, "old_path": old_path, "source": source, "mutants": mutants}]}
-
-
-def sql(statement):
-    """A connection reports what it has read as it ends, so each statement has its own."""
-    with database() as run:
-        return run(statement)
 
 
 def mark(team, ids):
@@ -30,12 +19,6 @@ def mark(team, ids):
       select min(id) from added"""))
     sql(f"""update mutant set mark_id = id - {ids[0]} + {first}
       where team_id = '{team_id}' and id between {ids[0]} and {ids[-1]}""")
-
-
-def rows_read():
-    while sql(CONNECTIONS) != "0":
-        time.sleep(0.05)
-    return int(sql(ROWS_READ))
 
 
 def check_reads(method, path, body=None, status=200):
