@@ -192,10 +192,10 @@ and they trust the server library.
   comes first. The other gets its remaining match's verdict, if that's free.
 
 **Proved of a late verdict,** which is one that's given when later runs are already there: each upload
-records what its mutants matched, and the desk follows those records to at most one of the mutants that it
-loaded for each later run. A match on the run's own branch comes first. Finding the records, and reading
-them rightly, are only tested. So it isn't proved that a late verdict follows a move or a merge, or that it
-stops at a mutant that was given its own.
+records what its mutants matched, and the desk follows those records one run at a time. In each, the verdict
+goes to at most one of the mutants that were loaded, and goes on only from that one. A match on the run's own
+branch comes first. Finding the runs and their records, and taking them in order, are only tested. So it isn't
+proved that a late verdict follows a move or a merge, or that it stops at a mutant that was given its own.
 
 **Proved of the routes:**
 - All but signing up, logging in and `/healthz` need a session or a key.
@@ -237,7 +237,8 @@ stops at a mutant that was given its own.
   played with the secret and without it, and an outsider's replies have to match to the byte. How
   long a reply takes isn't compared.
 - That one caller's slow requests leave room for others, that a search of one mutant is quick or is
-  refused, and that a request reads few rows even if Postgres's statistics are old. Scripts in test/
-  try these on the built program, and some of them need `psql`.
+  refused, that a request reads few rows even if Postgres's statistics are old, and that a late verdict
+  reads few for each later run in 18 ways of renaming and merging files. Scripts in test/ try these on the
+  built program, and some of them need `psql`.
 - The sheets, the other limits, and the largest uploads, which test/largest_run.py,
-  test/largest_partial_run.py and test/largest_move.py send to the program.
+  test/largest_partial_run.py, test/largest_move.py and test/many_renames.py send to the program.

@@ -145,45 +145,52 @@ fn Place.source(self) -> Link? {
   Link { run_id: try @trail.from_run_id, identity: @trail.from_identity else @identity }
 }
 
-// Takes a mutant, and some of those of each later run, in order. Returns the position in each run
-// of the one that gets a verdict that's given to the first, so **it lands on at most one.**
-pub fn reach(marked: Place, runs: [List<Place>]) -> List<Int?> {
-  claim result.size == runs.size
+// A stored run. If it has a parent on another branch, that was the latest on `other_branch`.
+pub data Stop is Row { id: Int, branch: Text, other_branch: Text }
 
+// A late verdict on its way through a team's runs, in order. `holders` has the mutant that got it
+// in each branch's last run so far, if any did.
+pub data Journey { holders: Map<Text, Place> }
+
+// Takes the next run, and some of its mutants. Returns the position of the one that gets the
+// verdict, so **it lands on at most one.**
+pub fn Journey.enter(edit self, run: Stop, places: [Place]) -> Int? {
   // **A late verdict goes wherever a mutant that has it leads,** and nowhere else. If two in a run
   // are led to, it goes to the one whose own branch leads there.
-  claim every at, run in runs { is_chosen(result[at], run, marked, runs, result[..at]) }
+  claim is_chosen(
+    result,
+    places,
+    (old @holders).get(run.branch),
+    (old @holders).get(run.other_branch),
+  )
+
+  // **It only goes on from the mutant that got it.**
+  claim if result is some(at) {
+    @holders.get(run.branch) == places[at]
+  } else {
+    not @holders.has(run.branch)
+  }
+
+  claim every branch: Text {
+    branch == run.branch or @holders.get(branch) == (old @holders).get(branch)
+  }
 
   // **It never replaces a later mutant's own verdict,** which begins a trail that nothing leads to.
-  claim every at, run in runs {
-    if result[at] is some(chosen) and run[chosen].trail.from_run_id is none {
-      first_run_id = run[chosen].trail.first_run_id
-      first_run_id == marked.trail.first_run_id or any earlier in 0..at {
-        runs[earlier].any(place => place.trail.first_run_id == first_run_id)
-      }
-    }
+  claim if result is some(at) and places[at].trail.from_run_id is none {
+    places[at].trail.first_run_id == (old @holders).get(run.branch)?.trail.first_run_id
   }
 
-  var reached = List<Int?>(), starts = Set.of([marked.start()]), links = Set.of([marked.link()])
-  for at, run in runs {
-    invariant reached.size == at
-    invariant every start: Link { starts.has(start) == has_start(start, marked, runs, reached) }
-    invariant every link: Link { links.has(link) == has_link(link, marked, runs, reached) }
-    invariant every done in 0..at {
-      is_chosen(reached[done], runs[done], marked, runs, reached[..done])
-    }
-
-    chosen = run.find_where(place => starts.has(place.start()))
-      else run.find_where(place => place.source() is some(link) and links.has(link))
-    if chosen is some(position) {
-      starts.add(run[position].start())
-      links.add(run[position].link())
-    }
-
-    reached.push(chosen)
+  start = @holders.get(run.branch).map(holder => holder.start())
+  link = @holders.get(run.other_branch).map(holder => holder.link())
+  chosen = places.find_where(place => place.start() == start)
+    else places.find_where(place => link is not none and place.source() == link)
+  if chosen is some(at) {
+    @holders[run.branch] = places[at]
+  } else {
+    _ = @holders.swap_remove(run.branch)
   }
 
-  reached
+  chosen
 }
 
 // ## What the claims say
@@ -237,48 +244,27 @@ spec fn are_chosen(marks: [Int?], own: [Int?], other: [Int?]) -> Bool {
   }
 }
 
-// `before` has what was chosen in each of the earlier runs.
-spec fn is_chosen(
-  chosen: Int?,
-  run: [Place],
-  marked: Place,
-  runs: [List<Place>],
-  before: [Int?],
-) -> Bool {
-  at = chosen else return every place in run {
-    not goes_on_to(place, marked, runs, before) and not crosses_to(place, marked, runs, before)
+// `own` and `other` are the mutants that have the verdict on the run's two branches.
+spec fn is_chosen(chosen: Int?, places: [Place], own: Place?, other: Place?) -> Bool {
+  at = chosen else return every place in places {
+    not goes_on_to(place, own) and not crosses_to(place, other)
   }
 
-  0 <= at < run.size
-    and (goes_on_to(run[at], marked, runs, before)
-      or (crosses_to(run[at], marked, runs, before)
-        and every place in run { not goes_on_to(place, marked, runs, before) }))
+  0 <= at < places.size
+    and (goes_on_to(places[at], own)
+      or (crosses_to(places[at], other) and every place in places { not goes_on_to(place, own) }))
 }
 
 // A trail goes on through a deleted run.
-spec fn goes_on_to(place: Place, marked: Place, runs: [List<Place>], before: [Int?]) -> Bool {
-  has_start(place.start(), marked, runs, before)
+spec fn goes_on_to(place: Place, own: Place?) -> Bool {
+  own is some(holder) and place.start() == holder.start()
 }
 
 // A step to another branch needs both of its runs.
-spec fn crosses_to(place: Place, marked: Place, runs: [List<Place>], before: [Int?]) -> Bool {
-  place.source() is some(link) and has_link(link, marked, runs, before)
-}
-
-spec fn has_start(start: Link, marked: Place, runs: [List<Place>], before: [Int?]) -> Bool {
-  marked.start() == start or any at, chosen in before {
-    picked(runs, at, chosen) is some(place) and place.start() == start
-  }
-}
-
-spec fn has_link(link: Link, marked: Place, runs: [List<Place>], before: [Int?]) -> Bool {
-  marked.link() == link or any at, chosen in before {
-    picked(runs, at, chosen) is some(place) and place.link() == link
-  }
-}
-
-spec fn picked(runs: [List<Place>], at: Int, chosen: Int?) -> Place? {
-  (try runs.get(at)).get(try chosen)
+spec fn crosses_to(place: Place, other: Place?) -> Bool {
+  other is some(holder)
+    and place.trail.from_run_id == holder.run_id
+    and (place.trail.from_identity else place.identity) == holder.identity
 }
 
 spec fn is_as_late(mark_id: Int?, rival_id: Int?) -> Bool {

@@ -208,5 +208,18 @@ pub Migrations is db.Schema {
           on mutant (team_id, from_identity, run_id) where from_identity is not null
         """,
     ),
+
+    // Many trails can begin with one identity, if many files have been moved from one path.
+    db.step(
+      "index_mutant_by_moved_trail",
+      """
+        create index concurrently if not exists mutant_by_moved_trail
+          on mutant (team_id, first_identity, first_run_id, run_id) where first_identity is not null
+        """,
+    ),
+    db.step(
+      "drop_mutant_by_first_identity",
+      "drop index concurrently if exists mutant_by_first_identity",
+    ),
   ]
 }

@@ -8,8 +8,9 @@ import server/http
 import server/row
 import server/verbs { Verbs }
 import ./access { Marks, Member, Mutants }
-import ./carry { Place }
+import ./carry { Journey, Place, Stop }
 import ./mutants { Mutant, Verdict }
+import ./upload
 
 pub fn add_routes(edit router: http.Router<Text>) {
   router.change_then("PUT /teams/:team/mutants/:id/verdict", set_verdict, find_mutant)
@@ -54,40 +55,67 @@ fn set_verdict(member: Member, edit tx: Tx, id: Int, new: NewMark) -> http.Noted
   http.Noted { note: (), reply: id }
 }
 
+// Links also lead to mutants that lose a verdict to another, and on from those. Following them for
+// only this many runs at a time keeps such mutants from adding up.
+const runs_per_batch = 16
+
 // Builds don't wait for reviewers, so later runs may be here already. This returns each place that
 // a verdict goes to, beginning with the mutant that it's given to.
 fn reached_from(edit tx: Tx, member: Member, marked: Place) -> List<Place> {
-  runs = later_relatives(edit tx, member, marked).group_by(place => place.run_id).values()
+  runs = tx.all<Stop>("""
+    select id, branch, coalesce(from_branch, {upload.default_branch}) as other_branch
+    from {access.runs(member)} where id >= {marked.run_id} order by id
+    """)
+  var journey = Journey { holders: Map.of_pairs([(copy runs[0].branch, copy marked)]) }
   var reached: List<Place> = [marked]
-  for at, chosen in carry.reach(marked, runs) {
-    if chosen is some(position) { reached.push(runs[at][position]) }
+
+  // Each link has to be looked up in the indexes, so Postgres is told to plan for any team.
+  tx.execute("set local plan_cache_mode = force_generic_plan")
+  tx.execute("set local jit = off")  // Compiling a statement would take longer than running it.
+  for batch in runs[1..].chunks(runs_per_batch) {
+    by_run = led_to(edit tx, member, journey, batch).group_by(place => place.run_id)
+    for run in batch {
+      places = by_run.get(run.id) else []
+      if journey.enter(run, places) is some(at) { reached.push(places[at]) }
+    }
   }
 
   reached
 }
 
-// Returns the later runs' mutants that have this one's identity, or any that moves link it to. Each
-// identity has to be looked up in the indexes, so Postgres is told to plan for any team, and
-// `offset` keeps it from making a join. It could otherwise read all of a new team's mutants for
-// each move.
-fn later_relatives(edit tx: Tx, member: Member, marked: Place) -> List<Place> {
-  later = access.mutants(member).where("run_id > {marked.run_id}")
-  tx.execute("set local plan_cache_mode = force_generic_plan")
-  tx.execute("set local jit = off")  // Compiling the statement would take longer than running it.
+// Returns the mutants that have the verdict on those runs' branches, and all that links lead to
+// from them in those runs. An identity is in a run at most once, so a `limit` ends each search.
+// Given a range of runs instead, Postgres may expect them to have one mutant, and read them all.
+fn led_to(edit tx: Tx, member: Member, journey: Journey, runs: [Stop]) -> List<Place> {
+  branches = runs.flat_map(run => [copy run.branch, copy run.other_branch])
+  holder_ids = branches.filter_map(branch => journey.holders.get(branch)?.id)
+  if holder_ids.is_empty() { return [] }
+
+  (first, last) = (runs[0].id, runs[runs.size - 1].id)
+  places: sql.Rows<Place> = """
+    select id, run_id, identity, first_run_id, first_identity, mark_id, from_run_id, from_identity
+    from {access.mutants(member)}
+    """
+  is_next: sql.Fragment<Place> = """
+    run_id >= greatest(led.run_id + 1, {first})
+    order by run_id limit least({last} - led.run_id, {runs.size})
+    """
   tx.all<Place>("""
-    with recursive related (name) as (
-      select unnest(array[{marked.identity}, {marked.trail.first_identity}]::text[]) collate "C"
+    with recursive led as (
+      select * from {places} place where id = any({holder_ids})
       union
-      select linked.name from related, lateral (
-        select unnest(array[identity, first_identity]) as name from {later}
-        where related.name in (identity, first_identity, from_identity)
-      ) linked
+      select later.* from (select *, coalesce(first_identity, identity) as start from led) led, lateral (
+        (select * from {places} place where identity = led.identity and {is_next})
+        union all (select * from {places} place where identity = led.first_identity and {is_next})
+        union all (select * from {places} place where from_identity = led.identity and {is_next})
+        union all (select * from {places} place
+          where first_identity = led.start and first_run_id = led.first_run_id and {is_next})
+      ) later
+      where later.run_id <= {last} and (
+        (later.first_run_id = led.first_run_id and led.start = coalesce(later.first_identity, later.identity))
+        or (later.from_run_id = led.run_id and led.identity = coalesce(later.from_identity, later.identity)))
     )
-    select found.* from related, lateral (
-      select id, run_id, identity, first_run_id, first_identity, mark_id, from_run_id, from_identity
-      from {later} where identity = related.name offset 0
-    ) found
-    order by run_id, id
+    select * from led
     """)
 }
 

@@ -59,14 +59,14 @@ with running():
         assert count("ignored", branch) == 1
 
     # Each of a team's runs moved the file, either along one branch or onto a branch of its own.
-    for branch, links in [("'main'", "1, start, null, null"), ("n", "n, null, n - 1, previous")]:
+    for branches, links in [("'main', null", "1, start, null, null"), ("n, nullif(n - 1, 1)", "n, null, n - 1, previous")]:
         team, last = start_team(ann), MAX_RUNS - 2
         upload("main", [file_of("a.c"), file_of("b.c")])
         with database() as sql:
             # The runs between the first and the last have made-up identities.
             start, end = sql(f"select identity from mutant where team_id = '{team_id()}' order by id").split()
-            sql(f"""insert into run (team_id, id, commit, branch, mutants, survivors)
-              select '{team_id()}', n, n, {branch}, 1, 1 from generate_series(2, {last}) n""")
+            sql(f"""insert into run (team_id, id, commit, branch, from_branch, mutants, survivors)
+              select '{team_id()}', n, n, {branches}, 1, 1 from generate_series(2, {last}) n""")
             sql(f"""insert into mutant (team_id, id, run_id, first_run_id, first_identity, from_run_id, from_identity,
                 identity, file, line, operator, original, replacement, outcome)
               select '{team_id()}', n + 1, n, {links}, own, 'b.c', 1, 'boundary', '<', '<=', 'survived'
