@@ -25,6 +25,12 @@ fn desk_with_a() -> Desk {
   desk
 }
 
+fn desk_with_only_a() -> Desk {
+  desk = new_desk()
+  mark(desk, desk.upload([a_at("a.c")]), "a.c", :equivalent)
+  desk
+}
+
 fn mark(desk: Desk, run: Int, path: Str, verdict: Verdict, note: Str = "") {
   found = desk.mutants(run).filter(mutant => mutant.file == path)
   expect found.size == 1 and desk.mark(desk.owner, found[0], verdict, note).status() == 200
@@ -193,6 +199,47 @@ test "a mutant that loses a later verdict to another keeps the one from its own 
     _ = desk.upload_to("pr", [a_at("a.c", "z.c")])
     expect shown(desk, 4) == "a.c ignored"
     expect shown(desk, desk.upload_to("main", both, from: "pr")) == "a.c equivalent, z.c ignored"
+  })
+}
+
+test "a rebased pull request's file keeps its verdict, and the copy at its old path doesn't take it" {
+  with_server(() => {
+    desk = desk_with_only_a()
+    _ = (desk.upload_to("pr", [a_at("a.c")], from: "main"), desk.upload([a_moved()]))
+    _ = desk.upload_to("pr", [a_at("lib/a.c")], from: "main", is_partial: true)
+    expect shown(desk, 4) == "a.c untriaged, lib/a.c equivalent"
+    expect desk.mutants(4).map(mutant => mutant.is_copy) == [true, false]
+
+    mark(desk, 4, "a.c", :ignored)
+    _ = desk.upload_to("pr", [a_at("lib/a.c")], from: "main", is_partial: true)
+    expect shown(desk, 5) == "a.c ignored, lib/a.c equivalent"
+  })
+}
+
+test "a partial merge that doesn't repeat an old path keeps the verdict, and so does a late one" {
+  with_server(() => {
+    desk = desk_with_only_a()
+    _ = desk.upload_to("pr", [a_moved()], is_partial: true)
+    _ = desk.upload_to("main", [a_at("lib/a.c")], from: "pr", is_partial: true)
+    _ = desk.upload_to("main", [], is_partial: true)
+    for run in 3..=4 {
+      expect shown(desk, run) == "a.c untriaged, lib/a.c equivalent"
+        and desk.mutants(run)[0].is_copy
+    }
+
+    mark(desk, 1, "a.c", :ignored)
+    expect shown(desk, 2) == "lib/a.c ignored"
+    for run in 3..=4 { expect shown(desk, run) == "a.c untriaged, lib/a.c ignored" }
+    expect shown(desk, desk.upload([a_at("lib/a.c")])) == "lib/a.c ignored"
+  })
+}
+
+test "if a merge sends a file at both its paths, the one on its own branch keeps the verdict" {
+  with_server(() => {
+    desk = desk_with_only_a()
+    _ = desk.upload_to("pr", [a_moved()])
+    expect shown(desk, desk.upload_to("main", [a_at("a.c"), a_at("lib/a.c")], from: "pr"))
+      == "a.c equivalent, lib/a.c untriaged"
   })
 }
 
