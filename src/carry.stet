@@ -48,7 +48,8 @@ pub fn forward(parents: Parents, mutants: [Sought], run_id: Int) -> List<Trail> 
 
   own = matching.find(parents.own.trails.keys(), mutants)
   other = matching.find(parents.other.trails.keys(), mutants)
-  marks = choose_marks(parents.own.marks_of(own), parents.other.marks_of(other))
+  is_copy = mutants.map(mutant => mutant.is_copy)
+  marks = choose_marks(parents.own.marks_of(own), parents.other.marks_of(other), is_copy)
   List.filled_by(mutants.size, at => {
     identity = mutants[at].identity
     var trail = Trail { first_run_id: run_id, mark_id: marks[at] }
@@ -75,9 +76,9 @@ data Offer { mark_id: Int, is_own: Bool, to: Size }
 
 // Takes the verdict that each mutant is offered by each parent. If a file has moved on just one of
 // the branches, they can offer the same verdict to two mutants.
-fn choose_marks(own: [Int?], other: [Int?]) -> List<Int?> {
-  require own.size == other.size
-  claim are_chosen(result, own, other)
+fn choose_marks(own: [Int?], other: [Int?], is_copy: [Bool]) -> List<Int?> {
+  require own.size == other.size == is_copy.size
+  claim are_chosen(result, own, other, is_copy)
   claim keeps_marks_apart(result)
 
   offers = latest_first(own, other)
@@ -208,6 +209,7 @@ pub spec fn are_inherited(
     trails.map(trail => trail.mark_id),
     parents.own.marks_on(own),
     parents.other.marks_on(other),
+    mutants.map(mutant => mutant.is_copy),
   )
     and every at, trail in trails {
       is_linked(trail, mutants[at].identity, own[at], other[at], parents, run_id)
@@ -233,14 +235,19 @@ spec fn is_linked(
     and (trail.from_identity else identity) == (other else identity)
 }
 
-// **Each mutant has the later of the verdicts that it's offered, unless another has that one.** It
-// never loses what its own branch offers to a mutant that only the other branch offers it to.
-spec fn are_chosen(marks: [Int?], own: [Int?], other: [Int?]) -> Bool {
-  marks.size == own.size == other.size and every at, mark in marks {
+// **Each mutant has the later of the verdicts that it's offered, unless another has that one.** One
+// that was sent never loses a verdict to a copy. Between two of a kind, neither loses what its own
+// branch offers to one that only the other branch offers it to.
+spec fn are_chosen(marks: [Int?], own: [Int?], other: [Int?], is_copy: [Bool]) -> Bool {
+  marks.size == own.size == other.size == is_copy.size and every at, mark in marks {
     (mark is none or mark == own[at] or mark == other[at])
-      and (is_as_late(mark, other[at]) or marks.has(other[at]))
-      and (is_as_late(mark, own[at])
-        or any rival in 0..marks.size { marks[rival] == own[at] and own[rival] == own[at] })
+      and (is_as_late(mark, other[at]) or any rival in 0..marks.size {
+        marks[rival] == other[at] and (is_copy[at] or not is_copy[rival])
+      })
+      and (is_as_late(mark, own[at]) or any rival in 0..marks.size {
+        marks[rival] == own[at]
+          and if is_copy[at] == is_copy[rival] { own[rival] == own[at] } else { is_copy[at] }
+      })
   }
 }
 

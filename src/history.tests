@@ -23,6 +23,8 @@ data ModelLink { mutant: ModelMutant, parent: Int, was: ModelMutant, is_own: Boo
 
 // A run's id is its position in the list, plus one. `own` and `other` are positions.
 // `landed` has the number of each verdict that one of its mutants has ever shown.
+// `has_outranked_copy` says that one went to a mutant that was sent, and not to a copy from its own
+// branch.
 data ModelRun {
   branch: Text,
   own: Int?,
@@ -33,6 +35,7 @@ data ModelRun {
   landed: Set<Int> = Set(),
   links: List<ModelLink> = [],
   is_deleted: Bool = false,
+  has_outranked_copy: Bool = false,
 }
 
 fn ModelRun.mutants(self) -> List<ModelMutant> { @files.flat_map(file => file.mutants) }
@@ -41,7 +44,7 @@ fn ModelRun.twins_of(self, mutant: ModelMutant) -> Int {
   @mutants().count(other => other.path == mutant.path and other.block_number == mutant.block_number)
 }
 
-// A history shows little unless each of these has happened in it. The last five take moves.
+// A history shows little unless each of these has happened in it. The last seven take moves.
 // The first is only asked of one without moves, which gives more verdicts on its latest runs.
 type Event =
   | deletion_is_refused
@@ -54,6 +57,8 @@ type Event =
   | two_want_a_match
   | two_want_a_verdict
   | two_want_a_late_verdict
+  | copy_loses
+  | copy_loses_late
 
 type Model {
   has_moves: Bool,
@@ -98,7 +103,7 @@ fn Model.settle(edit self, is_late: Bool) {
     var offers = @runs[at].links.filter_map(
       link => some((copy link, copy (try @runs[link.parent].shown.get(link.was))))
     )
-    offers.sort_by(((link, given)) => (-given.number, not link.is_own))
+    offers.sort_by(((link, given)) => (-given.number, link.is_copy, not link.is_own))
     for (link, given) in offers {
       if @runs[at].marked.has(link.mutant) { continue }
       if offers.any(
@@ -119,13 +124,15 @@ fn Model.offer(edit self, at: Int, link: ModelLink, given: Given, is_late: Bool)
   if is_cut and not link.is_own {
     @events.add(:stops_at_deleted_run)
   } else if run.landed.has(given.number) {
-    @events.add(
-      if is_late and given.number == @verdicts {
-        :two_want_a_late_verdict
-      } else {
-        :two_want_a_verdict
-      }
+    is_new = is_late and given.number == @verdicts
+    @events.add(if is_new { :two_want_a_late_verdict } else { :two_want_a_verdict })
+    is_on_sent = run.links.any(
+      rival => not rival.is_copy and run.shown.get(rival.mutant)?.number == given.number
     )
+    if link.is_copy and link.is_own and is_on_sent {
+      run.has_outranked_copy = true
+      @events.add(if is_new { :copy_loses_late } else { :copy_loses })
+    }
   } else {
     run.show(link.mutant, given)
     if not link.is_own and is_late { @events.add(:crosses_late) }
@@ -276,16 +283,16 @@ fn Model.delete(edit self, desks: Desks, at: Int) {
   expect desk.owner.delete("{desks.whole.path}/runs/{at + 1}?force=true").status() == 204
 }
 
-// Returns the branches that a run took from, directly or through others, and its own.
-fn Model.sources(self, at: Int) -> Set<Text> {
-  var ancestors = Set.of([at]), found = Set<Text>()
+// Returns the runs that one took from, directly or through others, and itself.
+fn Model.ancestors(self, at: Int) -> List<Int> {
+  var ancestors = Set.of([at])
   for earlier, run in reverse @runs[..at + 1] {
-    if not ancestors.has(earlier) { continue }
-    found.add(run.branch)
-    ancestors.extend([run.own, run.other].filter_map(parent => parent))
+    if ancestors.has(earlier) {
+      ancestors.extend([run.own, run.other].filter_map(parent => parent))
+    }
   }
 
-  found
+  ancestors.keys()
 }
 
 fn Model.check(self, desks: Desks, at: Int) {
@@ -298,10 +305,23 @@ fn Model.check(self, desks: Desks, at: Int) {
   expect stored.map(mutant => mutant.is_copy)
     == run.files.flat_map(file => List.filled(file.mutants.size, file.is_copy))
 
-  sources = @sources(at)
+  ancestors = @ancestors(at)
+  sources = Set.of(ancestors.map(earlier => copy @runs[earlier].branch))
   expect stored.all(mutant => mutant.note == "" or sources.has(mutant.note.cut(' ').0))
-  expect stored.map(mutant => Mutant { ..mutant, is_copy: false, marked_at: none })
-    == desks.whole.mutants(at + 1).map(mutant => Mutant { ..mutant, marked_at: none })
+
+  // This is rule 11's exception.
+  may_differ = ancestors.any(earlier => @runs[earlier].has_outranked_copy)
+  expect stored.map(mutant => comparable(mutant, may_differ))
+    == desks.whole.mutants(at + 1).map(mutant => comparable(mutant, may_differ))
+}
+
+fn comparable(mutant: Mutant, drops_verdict: Bool) -> Mutant {
+  plain = Mutant { ..mutant, is_copy: false, marked_at: none }
+  if drops_verdict {
+    Mutant { ..plain, verdict: :untriaged, note: "", reviewer: none }
+  } else {
+    plain
+  }
 }
 
 test "after any history, verdicts are the model's, and partial runs are as if they were whole" {

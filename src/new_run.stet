@@ -104,7 +104,7 @@ pub fn NewRun.rows(self, ids: Ids, parents: Parents, originals: [Original]) -> N
   claim every at, row in result.copies { row.original_id == originals[at].id }
 
   // **Each row's verdict is chosen from its matches',** whatever its outcome, or starts afresh. So
-  // does each copy, as if it had been sent.
+  // is each copy's.
   claim carry.are_inherited(result.trails(), parents, @sought(originals), ids.run)
 
   // **A verdict lands on at most one mutant.**
@@ -151,13 +151,14 @@ fn NewRun.sought(self, originals: [Original]) -> List<Sought> {
   claim result.size == @mutants.size + originals.size
   claim every at, mutant in @mutants {
     result[at].identity == mutant.identity.text()
+      and not result[at].is_copy
       and result[at].old_identity == mutant.old_fingerprint.map(fingerprint => {
         identity.Identity { ..mutant.identity, fingerprint }.text()
       })
   }
 
   claim every at, original in originals {
-    result[@mutants.size + at] == Sought { identity: original.identity }
+    result[@mutants.size + at] == Sought { identity: original.identity, is_copy: true }
   }
 
   sent = @mutants.map(mutant => Sought {
@@ -165,7 +166,7 @@ fn NewRun.sought(self, originals: [Original]) -> List<Sought> {
     old_identity: mutant.old_identity().map(each => each.text()),
   })
 
-  sent + originals.map(original => Sought { identity: original.identity })
+  sent + originals.map(original => Sought { identity: original.identity, is_copy: true })
 }
 
 spec fn NewRows.trails(self) -> [Trail] {
