@@ -1,13 +1,7 @@
 # Notes
 
 ## Open questions about the spec
-1. Which mutant should get a verdict that could go to two? The ticket on moves would give it to both when
-   a file is copied or split, or when a merge has both the old file and the moved one. Rule 3 forbids
-   that, so one gets it, as "Moves" says below. In a partial merge that doesn't repeat `old_path`, that's
-   the old file, which is filled in, and not the moved one.
-2. Should `old_path` come first when a file moves onto a path that had the very same mutant, as when two
-   files swap names? The ticket looks at `path` first, so that mutant gets the verdict of the one that
-   was there, and not its own, despite rule 13. The desk can't tell that from a repeated `old_path`.
+None.
 
 ## Rules that must always hold
 1. Lines elsewhere in a file never change a mutant's fingerprint, even if its own line is blank. So they
@@ -30,11 +24,13 @@
 10. Nothing that's uploaded or marked on one branch shows on another, unless that one took from it,
     directly or through others.
 11. A partial upload gives the same mutants and verdicts as if it had sent the other files unchanged,
-    apart from those that it gives as an `old_path`.
+    apart from those that it gives as an `old_path`. The exception is a verdict that its parents offer
+    both to a copy and to a mutant that was sent, as "Moves" says.
 12. A team that never sends `branch`, `from_branch` or `is_partial` has one line of history, in which
     each run takes its verdicts from the team's last upload.
 13. A file that has only moved, and says so by `old_path`, keeps its verdicts, with their notes,
-    reviewers and times.
+    reviewers and times. The exception is a mutant that has a match at its new `path`. That comes first,
+    even when two files swap names.
 14. A team that never sends `old_path` only has its mutants matched by their identities.
 15. An upload or a deletion that's refused changes no run and no verdict.
 
@@ -81,7 +77,7 @@
   other files' are copied from the parent on its own branch, or else from its only parent, if any. A
   file that it gives as an `old_path` isn't copied.
 - A copy keeps its identity, file, line, code and outcome. It gets an id and a verdict, and is counted,
-  as if it had been sent. `is_copy` is true only in the run that filled it in.
+  as if it had been sent, but for rule 11's exception. `is_copy` is true only in the run that filled it in.
 
 **Moves**
 - An `old_path` that's null, or is the file's `path`, changes nothing. It's no error if no parent has
@@ -95,9 +91,14 @@
 - A mutant's `file` and `identity` come from `path` alone.
 - A parent's mutant is the match of at most one in the new run. That's the one with its identity, if
   they match, or else the one whose path is first by bytes. The others get nothing from it, now or later.
-- If the two parents offer one verdict to two mutants, the one that has it from its own branch keeps it,
-  unless it takes a later one. The other gets what its own branch gave it, if anything. A late verdict
-  chooses the same way, and only goes on from the mutant that got it.
+- If the two parents offer one verdict to two mutants, and just one is a copy, the one that was sent gets
+  it. If both are copies or neither is, the one that has it from its own branch does. Either way, it's left
+  to the other if that one takes a later verdict. Whichever loses it gets what its remaining parent offers,
+  if no other mutant takes that.
+- A late verdict chooses the same way, and only goes on from the mutant that got it. The one that loses
+  keeps what it had. A copy does get it if the mutant that was sent isn't offered it, because that one has
+  its own, or because its run or its parent on the other branch has been deleted.
+- Stored runs in which a copy took a verdict from a mutant that was sent keep their verdicts.
 
 **Verdicts**
 - A mutant is matched in each parent separately. If both matches have a verdict, the one that was given

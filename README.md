@@ -93,8 +93,11 @@ curl -s --oauth2-bearer $ann $team/runs/$moved/mutants | jq -c '.items[] | [.fil
 ```
 - A mutant's `file` and `identity` come from `path`, so the branch's next upload needn't repeat
   `old_path`, though it may. A verdict that's given later, in a run from before the move, follows too.
-- **A partial merge has to repeat `old_path`.** Otherwise the old file is copied from `main`, and keeps
-  its verdicts.
+- A partial merge should repeat `old_path`, and so should a pull request that's rebased onto a move.
+  Otherwise the old file is copied from the upload's own branch. If both parents have the same verdict,
+  it goes to the file that was sent, and not to that copy.
+- **A verdict that was given at the old path on the pull request only follows if the upload sends
+  `old_path`.** Otherwise it stays with the copy.
 - A verdict never lands on two mutants of a run. If a file is copied, the one that stayed keeps it. If
   two files give one `old_path` and have the same mutant, the first by path gets it.
 - A match at a mutant's own path comes first. So if two files swap names, and both have a mutant with
@@ -188,13 +191,13 @@ and they trust the server library.
   matches at its `old_path`.
 - A mutant gets its match's verdict, whatever its outcome, and the later one if it has two matches with
   verdicts. It gets no other verdict, so with no match it starts untriaged.
-- No verdict lands on two mutants of the new run. If two could get it, one that has it from its own branch
-  comes first. The other gets its remaining match's verdict, if that's free.
+- No verdict lands on two mutants of the new run. If two could get it, one that was sent comes before a
+  copy, and otherwise one that has it from its own branch comes first. The other gets its remaining match's verdict, if that's free.
 
 **Proved of a late verdict,** which is one that's given when later runs are already there: each upload
 records what its mutants matched, and the desk follows those records one run at a time. In each, the verdict
-goes to at most one of the mutants that were loaded, and goes on only from that one. A match on the run's own
-branch comes first. Finding the runs and their records, and taking them in order, are only tested. So it isn't
+goes to at most one of the mutants that were loaded, and goes on only from that one. One that was sent comes
+before a copy, and otherwise a match on the run's own branch comes first. Finding the runs and their records, and taking them in order, are only tested. So it isn't
 proved that a late verdict follows a move or a merge, or that it stops at a mutant that was given its own.
 
 **Proved of the routes:**
@@ -221,7 +224,8 @@ proved that a late verdict follows a move or a merge, or that it stops at a muta
 - That a file that has only moved keeps its verdicts, with their notes, reviewers and times, from one
   upload to the next. "Moving a file" has the exceptions.
 - That nothing shows on a branch that didn't take it, and that a partial upload gives what a whole one
-  would. In those histories, a second team sends every file, and has to get the same mutants.
+  would. In those histories, a second team sends every file, and has to get the same mutants. Their
+  verdicts aren't compared once a copy has lost one to a mutant that was sent.
 - That a late verdict stops where the number of twins changed, or where another verdict was given, even
   in runs that an older build stored.
 - That an older commit's rebuild is refused and changes nothing, in random histories and when it arrives

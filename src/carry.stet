@@ -81,7 +81,7 @@ fn choose_marks(own: [Int?], other: [Int?], is_copy: [Bool]) -> List<Int?> {
   claim are_chosen(result, own, other, is_copy)
   claim keeps_marks_apart(result)
 
-  offers = latest_first(own, other)
+  offers = latest_first(own, other, is_copy)
   var marks: List<Int?> = List.filled(own.size, none), taken = Set<Int>()
   for at, offer in offers {
     invariant every id: Int { taken.has(id) == marks.has(id) }
@@ -89,7 +89,7 @@ fn choose_marks(own: [Int?], other: [Int?], is_copy: [Bool]) -> List<Int?> {
       mark is none or any done in 0..at { offers[done].to == to and offers[done].mark_id == mark }
     }
 
-    invariant every done in 0..at { is_settled(offers[done], marks, own) }
+    invariant every done in 0..at { is_settled(offers[done], marks, own, is_copy) }
 
     if marks[offer.to] is none and taken.add(offer.mark_id) { marks[offer.to] = offer.mark_id }
   }
@@ -98,9 +98,10 @@ fn choose_marks(own: [Int?], other: [Int?], is_copy: [Bool]) -> List<Int?> {
 }
 
 // A team's verdicts take turns, so their marks' ids are in the order that they were given. Of two
-// offers of one verdict, the one from the run's own branch is first.
-fn latest_first(own: [Int?], other: [Int?]) -> List<Offer> {
-  require own.size == other.size
+// offers of one verdict, one to a mutant that was sent is first, or else the one from the run's own
+// branch.
+fn latest_first(own: [Int?], other: [Int?], is_copy: [Bool]) -> List<Offer> {
+  require own.size == other.size == is_copy.size
   claim every offer in result {
     offer.to < own.size
       and offer.mark_id == if offer.is_own { own[offer.to] } else { other[offer.to] }
@@ -115,7 +116,12 @@ fn latest_first(own: [Int?], other: [Int?]) -> List<Offer> {
     every earlier in 0..later {
       result[earlier].mark_id > result[later].mark_id
         or (result[earlier].mark_id == result[later].mark_id
-          and (result[earlier].is_own or not result[later].is_own))
+          and is_as_good(
+            is_copy[result[earlier].to],
+            result[earlier].is_own,
+            is_copy[result[later].to],
+            result[later].is_own,
+          ))
     }
   }
 
@@ -125,19 +131,21 @@ fn latest_first(own: [Int?], other: [Int?]) -> List<Offer> {
     if other[to] is some(mark_id) { offers.push(Offer { mark_id, is_own: false, to }) }
   }
 
-  offers.sorted_by(offer => (-offer.mark_id, not offer.is_own))
+  offers.sorted_by(offer => (-offer.mark_id, is_copy[offer.to], not offer.is_own))
 }
 
 // Its mutant has that verdict or a later one, or else a mutant with as good an offer has it.
-spec fn is_settled(offer: Offer, marks: [Int?], own: [Int?]) -> Bool {
-  0 <= offer.to < marks.size == own.size
+spec fn is_settled(offer: Offer, marks: [Int?], own: [Int?], is_copy: [Bool]) -> Bool {
+  0 <= offer.to < marks.size
+    and marks.size == own.size == is_copy.size
     and (is_as_late(marks[offer.to], offer.mark_id) or any rival in 0..marks.size {
-      marks[rival] == offer.mark_id and (not offer.is_own or own[rival] == offer.mark_id)
+      marks[rival] == offer.mark_id
+        and is_as_good(is_copy[rival], own[rival] == offer.mark_id, is_copy[offer.to], offer.is_own)
     })
 }
 
 // A stored mutant, which a late verdict might reach.
-pub data Place is Row { id: Int, run_id: Int, identity: Text, trail: Trail }
+pub data Place is Row { id: Int, run_id: Int, identity: Text, is_copy: Bool, trail: Trail }
 
 fn Place.link(self) -> Link { Link { run_id: @run_id, identity: @identity } }
 pub fn Place.start(self) -> Link { @trail.start(@identity) }
@@ -153,11 +161,12 @@ pub data Stop is Row { id: Int, branch: Text, other_branch: Text }
 // in each branch's last run so far, if any did.
 pub data Journey { holders: Map<Text, Place> }
 
-// Takes the next run, and some of its mutants. Returns the position of the one that gets the
-// verdict, so **it lands on at most one.**
-pub fn Journey.enter(edit self, run: Stop, places: [Place]) -> Int? {
+// Takes the next run, and some of its mutants. Returns the one that gets the verdict, so **it lands
+// on at most one.**
+pub fn Journey.enter(edit self, run: Stop, places: [Place]) -> Place? {
   // **A late verdict goes wherever a mutant that has it leads,** and nowhere else. If two in a run
-  // are led to, it goes to the one whose own branch leads there.
+  // are led to, it goes to one that was sent before a copy, or else to the one whose own branch
+  // leads there.
   claim is_chosen(
     result,
     places,
@@ -166,27 +175,22 @@ pub fn Journey.enter(edit self, run: Stop, places: [Place]) -> Int? {
   )
 
   // **It only goes on from the mutant that got it.**
-  claim if result is some(at) {
-    @holders.get(run.branch) == places[at]
-  } else {
-    not @holders.has(run.branch)
-  }
-
   claim every branch: Text {
-    branch == run.branch or @holders.get(branch) == (old @holders).get(branch)
+    @holders.get(branch) == if branch == run.branch { result } else { (old @holders).get(branch) }
   }
 
   // **It never replaces a later mutant's own verdict,** which begins a trail that nothing leads to.
-  claim if result is some(at) and places[at].trail.from_run_id is none {
-    places[at].trail.first_run_id == (old @holders).get(run.branch)?.trail.first_run_id
+  claim if result is some(place) and place.trail.from_run_id is none {
+    place.trail.first_run_id == (old @holders).get(run.branch)?.trail.first_run_id
   }
 
   start = @holders.get(run.branch).map(holder => holder.start())
   link = @holders.get(run.other_branch).map(holder => holder.link())
-  chosen = places.find_where(place => place.start() == start)
-    else places.find_where(place => link is not none and place.source() == link)
-  if chosen is some(at) {
-    @holders[run.branch] = places[at]
+  offered =
+    places.filter(place => place.start() == start or (link is not none and place.source() == link))
+  chosen = offered.min_by(place => (place.is_copy, place.start() != start))
+  if chosen is some(place) {
+    @holders[run.branch] = place
   } else {
     _ = @holders.swap_remove(run.branch)
   }
@@ -252,14 +256,23 @@ spec fn are_chosen(marks: [Int?], own: [Int?], other: [Int?], is_copy: [Bool]) -
 }
 
 // `own` and `other` are the mutants that have the verdict on the run's two branches.
-spec fn is_chosen(chosen: Int?, places: [Place], own: Place?, other: Place?) -> Bool {
-  at = chosen else return every place in places {
-    not goes_on_to(place, own) and not crosses_to(place, other)
-  }
+spec fn is_chosen(chosen: Place?, places: [Place], own: Place?, other: Place?) -> Bool {
+  winner = chosen else return every place in places { not is_offered(place, own, other) }
 
-  0 <= at < places.size
-    and (goes_on_to(places[at], own)
-      or (crosses_to(places[at], other) and every place in places { not goes_on_to(place, own) }))
+  places.has(winner) and is_offered(winner, own, other) and every place in places {
+    not is_offered(place, own, other)
+      or is_as_good(winner.is_copy, goes_on_to(winner, own), place.is_copy, goes_on_to(place, own))
+  }
+}
+
+// Compares two offers of one verdict, by whether each is to a copy and is from the run's own
+// branch.
+spec fn is_as_good(is_copy: Bool, is_own: Bool, rival_is_copy: Bool, rival_is_own: Bool) -> Bool {
+  if is_copy == rival_is_copy { is_own or not rival_is_own } else { rival_is_copy }
+}
+
+spec fn is_offered(place: Place, own: Place?, other: Place?) -> Bool {
+  goes_on_to(place, own) or crosses_to(place, other)
 }
 
 // A trail goes on through a deleted run.

@@ -44,8 +44,10 @@ fn ModelRun.twins_of(self, mutant: ModelMutant) -> Int {
   @mutants().count(other => other.path == mutant.path and other.block_number == mutant.block_number)
 }
 
-// A history shows little unless each of these has happened in it. The last seven take moves.
-// The first is only asked of one without moves, which gives more verdicts on its latest runs.
+// With `stale_copies`, an upload only knows what the branch that it takes from last sent, so a
+// partial one often leaves its own branch's files behind at their old paths.
+type Style = no_moves | moves | stale_copies
+
 type Event =
   | deletion_is_refused
   | parents_disagree
@@ -61,14 +63,20 @@ type Event =
   | copy_loses_late
 
 type Model {
-  has_moves: Bool,
+  style: Style,
   runs: List<ModelRun> = [],
   verdicts: Int = 0,
   events: Set<Event> = Set(),
 }
 
+// A history shows little unless each of its style's events has happened in it.
 fn Model.missing_events(self) -> List<Event> {
-  needed = if @has_moves { Event.all[1..] } else { Event.all[..Int(Event.follows_move_late)] }
+  needed = match @style {
+    :no_moves => Event.all[..Int(Event.follows_move_late)]
+    :moves => Event.all[Int(Event.parents_disagree)..Int(Event.copy_loses)]
+    :stale_copies => Event.all[Int(Event.copy_loses)..]
+  }
+
   needed.filter(event => not @events.has(event))
 }
 
@@ -168,7 +176,13 @@ fn random_files(edit rng: Rng, is_partial: Bool) -> List<ModelFile> {
 // The parents' files stay, move or are copied, now and then onto each other. Most have the same
 // text, so that their twins let a verdict go far.
 fn Model.moved_files(self, edit rng: Rng, parents: [Int]) -> List<ModelFile> {
-  var had = parents.flat_map(at => @runs[at].files.map(file => copy file.text.path))
+  known = if @style == :stale_copies {
+    parents.last_items(1).flat_map(at => @runs[at].files.filter(file => not file.is_copy))
+  } else {
+    parents.flat_map(at => copy @runs[at].files)
+  }
+
+  var had = known.map(file => copy file.text.path)
   if had.is_empty() { had.push(paths[0]) }
 
   var old_paths = Map<upload.FilePath, upload.OldPath?>()
@@ -205,7 +219,7 @@ fn Model.upload_at_random(edit self, edit rng: Rng, desks: Desks) {
   }
 
   is_partial = rng.below(2) == 0
-  var files = if @has_moves {
+  var files = if @style != :no_moves {
     @moved_files(edit rng, [own, other].filter_map(parent => parent))
   } else {
     random_files(edit rng, is_partial)
@@ -244,7 +258,7 @@ fn Model.upload_at_random(edit self, edit rng: Rng, desks: Desks) {
 fn Model.mark_at_random(edit self, edit rng: Rng, desks: Desks, at: Int) {
   for place, stored in desks.partial.mutants(at + 1) {
     // With fewer verdicts in its way, a late one can get round a move to a merge.
-    if rng.below(if @has_moves { 10 } else { 4 }) > 0 { continue }
+    if rng.below(if @style == :moves { 10 } else { 4 }) > 0 { continue }
     verdict = Verdict.all[rng.below(Verdict.all.size)]
     @verdicts += 1
     (note, mutant) = ("{@runs[at].branch} {@verdicts}", copy @runs[at].mutants()[place])
@@ -327,13 +341,14 @@ fn comparable(mutant: Mutant, drops_verdict: Bool) -> Mutant {
 test "after any history, verdicts are the model's, and partial runs are as if they were whole" {
   set_time_limit(300s)
   var rng = random.new(each(0..4))
-  has_moves = each(false, true)
+  style = each(Style.all)
+  has_moves = style != :no_moves
   with_server(() => {
     partial = new_desk()
     second_team = partial.owner.post("/teams", `{"name":"Whole"}`).text_at("id")
     desks = Desks { whole: Desk { ..partial, path: "/teams/{second_team}" }, partial }
 
-    var model = Model { has_moves }, kept = List<Int>()
+    var model = Model { style }, kept = List<Int>()
     for step in 0..200 {
       // With moves, it begins with twelve uploads and three deletions, for verdicts to get past.
       choice = if has_moves and 12 <= step < 15 {

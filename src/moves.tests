@@ -111,7 +111,7 @@ test "twins that move keep their verdicts by order, unless their number changes"
   })
 }
 
-// NOTES.md has an open question about the swap.
+// The swap is rule 13's exception.
 test "a match at a mutant's own path comes first, unless its twins rule that out" {
   with_server(() => {
     desk = desk_with_a()
@@ -158,14 +158,16 @@ test "of a file and its copy, the one that stayed keeps the verdict, or else the
   })
 }
 
-test "a merge that has a file at both its paths gives the verdict to the one on its own branch" {
-  is_partial = each(false, true)
+test "a merge with a file at both its paths gives the verdict to its own branch's, unless that's a copy" {
+  (is_partial, expected) = each(
+    (false, "A.c untriaged, a.c equivalent, b.c untriaged"),
+    (true, "A.c equivalent, a.c untriaged, b.c untriaged"),
+  )
   with_server(() => {
     desk = desk_with_a()
     _ = desk.upload_to("pr", [a_at("A.c", "a.c")])
     sent: List<File> = if is_partial { [a_at("A.c")] } else { [a_at("A.c"), a_at("a.c"), b()] }
-    expect shown(desk, desk.upload_to("main", sent, from: "pr", is_partial: is_partial))
-      == "A.c untriaged, a.c equivalent, b.c untriaged"
+    expect shown(desk, desk.upload_to("main", sent, from: "pr", is_partial: is_partial)) == expected
   })
 }
 
@@ -175,7 +177,7 @@ test "two branches that move a file to different places can both be merged" {
     moves = [("one", a_at("y.c", "a.c")), ("two", a_at("x.c", "a.c"))]
     for (branch, file) in moves { _ = desk.upload_to(branch, [file], is_partial: true) }
     for (from, file) in moves { _ = desk.upload_to("main", [file], from, is_partial: true) }
-    expect shown(desk, 5) == "b.c untriaged, x.c untriaged, y.c equivalent"
+    expect shown(desk, 5) == "b.c untriaged, x.c equivalent, y.c untriaged"
   })
 }
 
@@ -231,6 +233,52 @@ test "a partial merge that doesn't repeat an old path keeps the verdict, and so 
     expect shown(desk, 2) == "lib/a.c ignored"
     for run in 3..=4 { expect shown(desk, run) == "a.c untriaged, lib/a.c ignored" }
     expect shown(desk, desk.upload([a_at("lib/a.c")])) == "lib/a.c ignored"
+  })
+}
+
+test "a copy that loses a verdict gets its other parent's, and keeps one that the sent file passes up" {
+  with_server(() => {
+    desk = desk_with_only_a()
+    _ = desk.upload_to("pr", [a_moved()])
+    mark(desk, desk.upload_to("pr", [a_at("a.c"), a_at("lib/a.c")]), "a.c", :ignored)
+    mark(desk, 1, "a.c", :needs_test)
+    _ = desk.upload_to("main", [a_at("lib/a.c")], from: "pr", is_partial: true)
+    expect shown(desk, 4) == "a.c ignored, lib/a.c needs_test"
+
+    _ = desk.upload_to("next", [a_at("z.c", "a.c")])
+    _ = desk.upload([a_at("a.c"), a_at("z.c")])
+    mark(desk, 6, "z.c", :equivalent)
+    _ = desk.upload_to("main", [a_at("z.c")], from: "next", is_partial: true)
+    expect shown(desk, 7) == "a.c ignored, z.c equivalent"
+  })
+}
+
+test "a late verdict stops at one's own, even on the way to a copy that didn't get that one" {
+  with_server(() => {
+    desk = desk_with_only_a()
+    _ = (desk.upload([a_at("a.c")]), desk.upload_to("pr", [a_moved()]))
+    _ = desk.upload_to("main", [a_at("lib/a.c")], from: "pr", is_partial: true)
+    mark(desk, 2, "a.c", :ignored)
+    mark(desk, 1, "a.c", :needs_test)
+    expect shown(desk, 4) == "a.c untriaged, lib/a.c ignored"
+
+    // Once the file that was sent has its own, only the copy is offered a late one.
+    mark(desk, 4, "lib/a.c", :equivalent)
+    mark(desk, 2, "a.c", :needs_test)
+    expect shown(desk, 4) == "a.c needs_test, lib/a.c equivalent"
+  })
+}
+
+// README.md gives this limit.
+test "a verdict that's given at a pull request's old path only follows if its upload names that path" {
+  (old_path, expected) =
+    each((none, "a.c ignored, lib/a.c equivalent"), (some("a.c"), "lib/a.c ignored"))
+  with_server(() => {
+    desk = desk_with_only_a()
+    mark(desk, desk.upload_to("pr", [a_at("a.c")]), "a.c", :ignored)
+    _ = desk.upload([a_moved()])
+    _ = desk.upload_to("pr", [a_at("lib/a.c", old_path)], from: "main", is_partial: true)
+    expect shown(desk, 4) == expected
   })
 }
 

@@ -33,8 +33,10 @@ fn set_verdict(member: Member, edit tx: Tx, id: Int, new: NewMark) -> http.Noted
 
   // The mutant is cut off from both parents, so a verdict that's given further back will stop here.
   start = marked.start()
-  is_on_its_trail: sql.Fragment<Mutants> =
-    "first_run_id = {start.run_id} and coalesce(first_identity, identity) = {start.identity}"
+  is_on_its_trail: sql.Fragment<Mutants> = """
+    first_run_id = {start.run_id}
+    and (first_identity = {start.identity} or (first_identity is null and identity = {start.identity}))
+    """
   tx.must_change("""
     update {access.editable_mutants(member)}
     set mark_id = {mark_id},
@@ -45,6 +47,15 @@ fn set_verdict(member: Member, edit tx: Tx, id: Int, new: NewMark) -> http.Noted
       from_identity = case when id = {id} then null else from_identity end
     where id = any({reached.map(place => place.id)})
     """)
+
+  // Its trail may go on to a copy that lost this verdict, which an earlier one mustn't reach either.
+  if start.run_id < marked.run_id {
+    tx.execute("""
+      update {access.editable_mutants(member)}
+      set first_run_id = {marked.run_id}, first_identity = nullif({marked.identity}, identity)
+      where run_id > {marked.run_id} and {is_on_its_trail}
+      """)
+  }
 
   replaced = Set.of(reached.filter_map(place => place.trail.mark_id)).keys()
   if not replaced.is_empty() {
@@ -75,8 +86,7 @@ fn reached_from(edit tx: Tx, member: Member, marked: Place) -> List<Place> {
   for batch in runs[1..].chunks(runs_per_batch) {
     by_run = led_to(edit tx, member, journey, batch).group_by(place => place.run_id)
     for run in batch {
-      places = by_run.get(run.id) else []
-      if journey.enter(run, places) is some(at) { reached.push(places[at]) }
+      if journey.enter(run, by_run.get(run.id) else []) is some(place) { reached.push(place) }
     }
   }
 
@@ -93,7 +103,7 @@ fn led_to(edit tx: Tx, member: Member, journey: Journey, runs: [Stop]) -> List<P
 
   (first, last) = (runs[0].id, runs[runs.size - 1].id)
   places: sql.Rows<Place> = """
-    select id, run_id, identity, first_run_id, first_identity, mark_id, from_run_id, from_identity
+    select id, run_id, identity, is_copy, first_run_id, first_identity, mark_id, from_run_id, from_identity
     from {access.mutants(member)}
     """
   is_next: sql.Fragment<Place> = """
