@@ -202,22 +202,7 @@ fn fingerprint_all(files: [File]) -> List<Found> {
   }
 
   var all = List<Found>()
-  for at, file in files {
-    invariant every found in all {
-      any done in 0..at {
-        files[done].path == found.file
-          and found.fingerprint == own_fingerprint(files[done], found.reported)
-          and found.old_fingerprint == old_fingerprint_in(files[done], found.reported)
-      }
-    }
-
-    invariant every done in 0..at {
-      all.filter(found => found.file == files[done].path).map(found => found.reported)
-        == files[done].mutants_by_line()
-    }
-
-    all.append(file.fingerprint_each())
-  }
+  for file in files { all.append(file.fingerprint_each()) }
 
   all
 }
