@@ -12,8 +12,14 @@ import ./carry { Journey, Place, Stop }
 import ./mutants { Mutant, Verdict }
 import ./upload
 
+// A verdict may have 10,000 runs to go through, which leaves a slow machine little room in 250 ms.
+const every_run = http.Options { cpu: 5s }
+
 pub fn add_routes(edit router: http.Router<Text>) {
-  router.change_then("PUT /teams/:team/mutants/:id/verdict", set_verdict, find_mutant)
+  router.with(
+    every_run,
+    group => group.change_then("PUT /teams/:team/mutants/:id/verdict", set_verdict, find_mutant),
+  )
 }
 
 type Note = Text where it.size <= 2_000
@@ -48,7 +54,7 @@ fn set_verdict(member: Member, edit tx: Tx, id: Int, new: NewMark) -> http.Noted
     where id = any({reached.map(place => place.id)})
     """)
 
-  // Its trail may go on to a copy that lost this verdict, which an earlier one mustn't reach either.
+  // Its trail may go on to a copy that lost this verdict. One from further back mustn't reach that.
   if start.run_id < marked.run_id {
     tx.execute("""
       update {access.editable_mutants(member)}

@@ -55,7 +55,8 @@ def check_new_team(analyzed_after):
     # A pull request is copied from main, and merged into it.
     for fields in [{"branch": "pr"}, {"from_branch": "pr"}]:
         check_reads("POST", team + "/runs", {"commit": "c0ffee", "is_partial": True, "files": [], **fields}, 201)
-    check_reads("PUT", team + "/mutants/2/verdict", {"verdict": "equivalent"})
+    for in_run_1_or_2 in [2, 4001]:
+        check_reads("PUT", f"{team}/mutants/{in_run_1_or_2}/verdict", {"verdict": "equivalent"})
     for run in [3, 4]:
         check_reads("DELETE", f"{team}/runs/{run}", status=204)
 
