@@ -58,8 +58,8 @@ None.
 - An upload gets 400 if its `from_branch` is its own branch. Runs from before branches are on `main`.
 - A mutant that's missing from both parents comes back untriaged. So an upload that leaves files out,
   and doesn't say `is_partial`, does that to their mutants in its branch's next run.
-- Each upload that's accepted is a new run, even for a commit that has one. It's stored whole or not at all.
-- A `commit` is compared exactly.
+- Each upload that's accepted is a new run, even for a commit that has one. It's stored whole or not at
+  all. A `commit` is compared exactly.
 - Each team numbers its own runs and mutants, and never uses a number again. So an id means nothing
   without its team, and no gap counts another team's uploads.
 - A repeat of an upload, by its `idempotency-key`, gets the first reply for a day, even once the run
@@ -86,15 +86,15 @@ None.
   its file had the old path. Its twins in its own file are counted against those at the old path. What's
   found is a match like any other, so a late verdict passes a move, even one in a deleted run.
 - A match at a mutant's own path comes first, even if it's untriaged. So an `old_path` that was
-  forgotten can't be sent in the next run. Delete that run, and upload it again. That loses any verdicts
-  that only it has, so it then takes `?force=true`.
+  forgotten can't be sent in the next run. Delete that run, and upload it again. If it has verdicts
+  that no other run has, that takes `?force=true`, and loses them.
 - A mutant's `file` and `identity` come from `path` alone.
 - A parent's mutant is the match of at most one in the new run. That's the one with its identity, if
   they match, or else the one whose path is first by bytes. The others get nothing from it, now or later.
-- If the two parents offer one verdict to two mutants, and just one is a copy, the one that was sent gets
-  it. If both are copies or neither is, the one that has it from its own branch does. Either way, it's left
-  to the other if that one takes a later verdict. Whichever loses it gets what its remaining parent offers,
-  if no other mutant takes that.
+- If the two parents offer one verdict to two mutants, and just one is a copy, the one that was sent comes
+  first. If both are copies or neither is, the one that has it from its own branch does. The first gets it,
+  unless it takes a later one. Whichever loses it gets what its remaining parent offers, if no other
+  mutant takes that.
 - A late verdict chooses the same way, and only goes on from the mutant that got it. The one that loses
   keeps what it had. A copy does get it if the mutant that was sent isn't offered it, because that one has
   its own, or because its run or its parent on the other branch has been deleted.

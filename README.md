@@ -97,7 +97,7 @@ curl -s --oauth2-bearer $ann $team/runs/$moved/mutants | jq -c '.items[] | [.fil
   Otherwise the old file is copied from the upload's own branch. If both parents have the same verdict,
   it goes to the file that was sent, and not to that copy.
 - **A verdict that was given at the old path on the pull request only follows if the upload sends
-  `old_path`.** Otherwise it stays with the copy.
+  `old_path`.** Otherwise a partial upload leaves it on the copy, and a whole one drops it.
 - A verdict never lands on two mutants of a run. If a file is copied, the one that stayed keeps it. If
   two files give one `old_path` and have the same mutant, the first by path gets it.
 - A match at a mutant's own path comes first. So if two files swap names, and both have a mutant with
@@ -192,13 +192,15 @@ and they trust the server library.
 - A mutant gets its match's verdict, whatever its outcome, and the later one if it has two matches with
   verdicts. It gets no other verdict, so with no match it starts untriaged.
 - No verdict lands on two mutants of the new run. If two could get it, one that was sent comes before a
-  copy, and otherwise one that has it from its own branch comes first. The other gets its remaining match's verdict, if that's free.
+  copy, and otherwise one that has it from its own branch comes first. The other gets its remaining match's
+  verdict, if that's free.
 
 **Proved of a late verdict,** which is one that's given when later runs are already there: each upload
 records what its mutants matched, and the desk follows those records one run at a time. In each, the verdict
 goes to at most one of the mutants that were loaded, and goes on only from that one. One that was sent comes
-before a copy, and otherwise a match on the run's own branch comes first. Finding the runs and their records, and taking them in order, are only tested. So it isn't
-proved that a late verdict follows a move or a merge, or that it stops at a mutant that was given its own.
+before a copy, and otherwise a match on the run's own branch comes first. Finding the runs and their records,
+reading them rightly and taking them in order are only tested. So it isn't proved that a late verdict follows
+a move or a merge, or that it stops at a mutant that was given its own.
 
 **Proved of the routes:**
 - All but signing up, logging in and `/healthz` need a session or a key.
