@@ -3,8 +3,7 @@ import keys { FakeKeys }
 import tasks
 import server/scenarios { wait }
 import server/test_db
-import ./helpers { Desk, desk_with_a_and_b, file_of, lettered, with_server }
-import ./upload
+import ./helpers { Desk, blocks, desk_with_a_and_b, lettered, with_server }
 import ./mutants { Verdict }
 
 with scenarios
@@ -61,23 +60,18 @@ test "of two parents' verdicts, the one that was given last wins, with its note,
   })
 }
 
-fn blocks(count: Size) -> List<upload.File> {
-  block: List<Text> = ["p", "q", "a < b", "r", "s"]
-  [file_of(List.filled(count, block).flat_map(lines => lines))]
-}
-
 test "twins are counted in each parent separately" {
   with_server(() => {
     desk = desk_with_a_and_b()
-    for mutant in desk.mutants(desk.upload(blocks(2))) {
+    for mutant in desk.mutants(desk.upload([blocks(2)])) {
       expect desk.mark(desk.owner, mutant, :equivalent).status() == 200
     }
 
-    pr = desk.upload_to("pr", blocks(3))
+    pr = desk.upload_to("pr", [blocks(3)])
     expect desk.verdicts(pr) == [:untriaged, :untriaged, :untriaged]
     expect desk.mark(desk.owner, desk.mutants(pr)[1], :needs_test).status() == 200
-    expect desk.verdicts(desk.upload(blocks(2))) == [:equivalent, :equivalent]
-    expect desk.verdicts(desk.upload_to("main", blocks(3), from: "pr"))
+    expect desk.verdicts(desk.upload([blocks(2)])) == [:equivalent, :equivalent]
+    expect desk.verdicts(desk.upload_to("main", [blocks(3)], from: "pr"))
       == [:untriaged, :needs_test, :untriaged]
   })
 }
@@ -86,12 +80,13 @@ test "twins are counted in each parent separately" {
 test "a parent that missed a change in the number of twins still gives them its old verdicts" {
   with_server(() => {
     desk = desk_with_a_and_b()
-    first = desk.mutants(desk.upload(blocks(2)))[0]
+    first = desk.mutants(desk.upload([blocks(2)]))[0]
     expect desk.mark(desk.owner, first, :equivalent).status() == 200
-    _ = desk.upload_to("pr", blocks(2))
-    _ = desk.upload(blocks(1))
-    expect desk.verdicts(desk.upload(blocks(2))) == [:untriaged, :untriaged]
-    expect desk.verdicts(desk.upload_to("main", blocks(2), from: "pr")) == [:equivalent, :untriaged]
+    _ = desk.upload_to("pr", [blocks(2)])
+    _ = desk.upload([blocks(1)])
+    expect desk.verdicts(desk.upload([blocks(2)])) == [:untriaged, :untriaged]
+    expect desk.verdicts(desk.upload_to("main", [blocks(2)], from: "pr"))
+      == [:equivalent, :untriaged]
   })
 }
 

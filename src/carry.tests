@@ -1,18 +1,12 @@
 // What happens to twins' verdicts when their number changes, and when it doesn't.
 import keys { FakeKeys }
 import server/scenarios
-import ./helpers { Desk, file_of, new_desk, with_server }
+import ./helpers { Desk, block, blocks, file_of, new_desk, with_server }
 import ./mutants { Verdict }
 import ./upload
 
 with scenarios
 with Keys, KeyChecks = FakeKeys.with_keys([("DATABASE_URL", "".bytes)])
-
-const block: List<Text> = ["p", "q", "a < b", "r", "s"]
-
-fn blocks(count: Size) -> upload.File {
-  file_of(List.filled(count, block).flat_map(lines => lines))
-}
 
 // Returns a new team, and its first run. That has two blocks, and each has a verdict.
 fn marked_twins(first_file: upload.File = blocks(2)) -> (Desk, Int) {

@@ -8,7 +8,7 @@ import server/test_db
 import ./database
 import ./main
 import ./mutants { Mutant, Verdict }
-import ./upload { Branch, FilePath, Outcome }
+import ./upload { Branch, FilePath, OldPath, Outcome }
 
 pub fn with_server(scene: fn()) { test_db.run(main.main, database.Migrations.steps, scene) }
 
@@ -53,7 +53,7 @@ pub fn Desk.member_path(self, name: Str) -> Text {
 }
 
 // Returns a file whose mutants are the `<` signs in its lines. They're killed if the line says so.
-pub fn file_of(lines: [Text], path: FilePath = "src/parser/lex.c") -> upload.File {
+pub fn file_of(lines: [Text], path: FilePath = "a.c") -> upload.File {
   var mutants = List<upload.Reported>()
   for at, line in lines {
     for _ in 0..line.count("<") {
@@ -69,6 +69,28 @@ pub fn file_of(lines: [Text], path: FilePath = "src/parser/lex.c") -> upload.Fil
   }
 
   upload.File { path, source: lines.join("\n"), mutants }
+}
+
+// One surviving mutant, and all of its surroundings. The tests call this source A, and it's at a.c
+// unless they say otherwise. B is the same with another mutant, at b.c.
+pub const block: List<Text> = ["p", "q", "a < b", "r", "s"]
+pub const b_block: List<Text> = ["p", "q", "c < d", "r", "s"]
+
+// Returns a.c with that many twins, on lines 3, 8 and so on.
+pub fn blocks(count: Size) -> upload.File {
+  file_of(List.filled(count, block).flat_map(lines => lines))
+}
+
+pub fn a_at(path: FilePath, old_path: OldPath? = none, times: Size = 1) -> upload.File {
+  upload.File { ..blocks(times), path, old_path }
+}
+
+// Returns a file for each of the letters. Those after B differ from A only in their paths, such as
+// c.c for C.
+pub fn lettered(letters: Str) -> List<upload.File> {
+  letters.lower_ascii().char_list().map(letter => {
+    file_of(if letter == 'b' { b_block } else { block }, "{letter}.c")
+  })
 }
 
 // A model knows a mutant by the block that it was made from, and never sees an identity.
@@ -145,11 +167,6 @@ pub fn Desk.mark(self, by: TestClient, mutant: Mutant, verdict: Verdict, note: S
 }
 
 pub fn Desk.verdicts(self, run: Int) -> List<Verdict> { @mutants(run).map(each => each.verdict) }
-
-// Returns a file for each of the letters, such as a.c for A. Each has one surviving mutant.
-pub fn lettered(letters: Str) -> List<upload.File> {
-  letters.lower_ascii().char_list().map(letter => file_of(["a < b"], "{letter}.c"))
-}
 
 // Returns a new team, whose run 1 is A and B on main. Its A is marked equivalent.
 pub fn desk_with_a_and_b() -> Desk {

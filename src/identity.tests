@@ -48,9 +48,9 @@ test "twins are numbered apart from the other mutants" {
 }
 
 test "any text above and below leaves a fingerprint alone" (top: Text, bottom: Text) {
-  block = "p\n\nq\nx = a < b\nr\n \ns"
+  middle = "p\n\nq\nx = a < b\nr\n \ns"
   lines_on_top = top.count("\n") + 1
-  expect print_of("{top}\n{block}\n{bottom}", lines_on_top + 3) == print_of(block, 3)
+  expect print_of("{top}\n{middle}\n{bottom}", lines_on_top + 3) == print_of(middle, 3)
 }
 
 // This tries each line of every file of seven lines that are blank, `a` or `b`.

@@ -2,21 +2,15 @@
 import keys { FakeKeys }
 import tasks
 import server/scenarios { wait }
-import ./helpers { Desk, file_of, new_desk, upload_of, with_server }
+import ./helpers { Desk, a_at, b_block, block, file_of, new_desk, upload_of, with_server }
 import ./mutants { Verdict }
-import ./upload { File, FilePath, OldPath }
+import ./upload { File }
 
 with scenarios
 with Keys, KeyChecks = FakeKeys.with_keys([("DATABASE_URL", "".bytes)])
 
-const block: List<Text> = ["p", "q", "a < b", "r", "s"]
-
-fn a_at(path: FilePath, old_path: OldPath? = none, times: Size = 1) -> File {
-  File { ..file_of(List.filled(times, block).flat_map(lines => lines), path), old_path }
-}
-
 fn a_moved() -> File { a_at("lib/a.c", "a.c") }
-fn b() -> File { file_of(["p", "q", "c < d", "r", "s"], "b.c") }
+fn b() -> File { file_of(b_block, "b.c") }
 
 // Returns a new team, whose run 1 is A at a.c, and B. Its A is marked equivalent.
 fn desk_with_a() -> Desk {
@@ -133,9 +127,7 @@ test "files that swap names, or are split in two, keep the verdicts of their dif
       expect shown(desk, desk.upload(swapped)) == "a.c ignored, b.c equivalent"
     }
 
-    for mutant in desk.mutants(desk.upload([
-      file_of(block + ["p", "q", "c < d", "r", "s"], "ab.c"),
-    ])) {
+    for mutant in desk.mutants(desk.upload([file_of(block + b_block, "ab.c")])) {
       expect desk.mark(desk.owner, mutant, :needs_test).status() == 200
     }
 

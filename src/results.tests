@@ -15,7 +15,10 @@ test "the untriaged survivors of the boundary operator under the parser" {
   with_server(() => {
     desk = new_desk()
     bo = desk.join("bo")
-    var parser = file_of(["a < 1", "b < 2", "c < 3 // killed", "d < 4", "e < 5", "f < 6", "g < 7"])
+    var parser = file_of(
+      ["a < 1", "b < 2", "c < 3 // killed", "d < 4", "e < 5", "f < 6", "g < 7"],
+      "src/parser/lex.c",
+    )
     parser.mutants[3].operator = "negate"
     parser.mutants[4].outcome = :no_coverage
     parser.mutants[5].outcome = :timeout
@@ -197,7 +200,7 @@ test "results and sheets are of main, or of the latest run of the branch that's 
     _ = desk.upload_to("pr", lettered("C"))
     path = "{desk.save_query(desk.owner, query_of(""))}/results"
     on_main = desk.owner.get(path)
-    expect places(on_main) == ["a.c:1", "b.c:1"]
+    expect places(on_main) == ["a.c:3", "b.c:3"]
     expect ["id", "branch", "from_branch", "is_partial"].map(
       field => on_main.json_at("run.{field}")
     ) == ["1", `"main"`, "null", "false"]
@@ -206,7 +209,7 @@ test "results and sheets are of main, or of the latest run of the branch that's 
 
     for choice in ["?branch=pr", "?run=2"] {
       found = desk.owner.get("{path}{choice}")
-      expect places(found) == ["c.c:1"] and found.int_at("run.id") == 2
+      expect places(found) == ["c.c:3"] and found.int_at("run.id") == 2
       expect desk.owner.get("{path}.csv{choice}").body.contains("c.c")
     }
 
@@ -233,7 +236,7 @@ test "later pages of a branch stay on their first page's run" {
     later = "{path}&after={desk.owner.get("{path}&branch=pr").text_at("next")}"
     _ = desk.upload_to("pr", lettered("EF"))
     for choice in ["", "&branch=pr", "&run=2"] {
-      expect places(desk.owner.get("{later}{choice}")) == ["d.c:1"]
+      expect places(desk.owner.get("{later}{choice}")) == ["d.c:3"]
     }
 
     for choice in ["&branch=main", "&branch=pr&run=2"] {

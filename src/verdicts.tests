@@ -3,13 +3,13 @@ import random { Rng }
 import tasks
 import server/scenarios { kill, start }
 import server/test_db
-import ./helpers { Desk, ModelMutant, file_of, new_desk, random_file, upload_of, with_server }
+import ./helpers {
+  Desk, ModelMutant, block, file_of, new_desk, random_file, upload_of, with_server,
+}
 import ./upload { Outcome }
 
 with scenarios
 with Keys, KeyChecks = FakeKeys.with_keys([("DATABASE_URL", "".bytes)])
-
-const block: List<Text> = ["p", "q", "if (a < b)", "r", "s"]
 
 fn upload_lines(desk: Desk, lines: [Text]) -> Int { desk.upload([file_of(lines)]) }
 
@@ -27,9 +27,7 @@ test "a verdict and its note follow a mutant that moves, and a new mutant starts
 
     kill()
     start([])
-    now = desk.mutants(upload_lines(desk, [
-      "x < y", "", "p", "  q", "", "\tif (a  < b)", "r", "s", "t",
-    ]))
+    now = desk.mutants(upload_lines(desk, ["x < y", "", "p", "  q", "", "\ta  < b", "r", "s", "t"]))
     expect now.map(mutant => (mutant.line, mutant.verdict)) == [(1, :untriaged), (6, :equivalent)]
     expect now[1].identity == was.identity
     expect now[1].note == "b is never a" and now[1].reviewer == "bo"
@@ -70,7 +68,7 @@ test "when one twin goes and another comes in the same upload, verdicts go by th
     _ = desk.mark(desk.owner, twins[0], :equivalent)
     _ = desk.mark(desk.owner, twins[1], :needs_test)
 
-    commented: List<Text> = ["p", "q", "// A comment", "if (a < b)", "r", "s"]
+    commented: List<Text> = ["p", "q", "// A comment", "a < b", "r", "s"]
     expect desk.verdicts(upload_lines(desk, commented + block + block))
       == [:untriaged, :equivalent, :needs_test]
   })
@@ -81,7 +79,7 @@ test "a mutant starts untriaged if a line next to it changed, or if it missed a 
     desk = new_desk()
     first = upload_lines(desk, block)
     mark_first(desk, first, :ignored)
-    expect desk.verdicts(upload_lines(desk, ["p", "Q", "if (a < b)", "r", "s"])) == [:untriaged]
+    expect desk.verdicts(upload_lines(desk, ["p", "Q", "a < b", "r", "s"])) == [:untriaged]
     expect desk.verdicts(upload_lines(desk, block)) == [:untriaged]
   })
 }
