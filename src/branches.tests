@@ -13,13 +13,14 @@ test "a new branch starts from main, which only gets its verdicts by a merge" {
   with_server(() => {
     (desk, files) = (desk_with_a_and_b(), lettered("ABC"))
     pr = desk.upload_to("pr", files)
-    expect desk.summary(pr) == "A equivalent, B untriaged, C untriaged"
+    expect desk.summary(pr) == "a.c equivalent, b.c untriaged, c.c untriaged"
 
-    desk.mark_file(pr, "A", :ignored)
-    desk.mark_file(pr, "C", :needs_test)
-    expect desk.summary(desk.upload_to("main", files)) == "A equivalent, B untriaged, C untriaged"
+    desk.mark_at(pr, "a.c", :ignored)
+    desk.mark_at(pr, "c.c", :needs_test)
+    expect desk.summary(desk.upload_to("main", files))
+      == "a.c equivalent, b.c untriaged, c.c untriaged"
     expect desk.summary(desk.upload_to("main", files, from: "pr"))
-      == "A ignored, B untriaged, C needs_test"
+      == "a.c ignored, b.c untriaged, c.c needs_test"
 
     runs = desk.owner.get("{desk.path}/runs")
     expect [0, 1, 2].map(at => runs.json_at("items.{at}.from_branch")) == [`"pr"`, "null", "null"]
@@ -30,16 +31,16 @@ test "a branch that has runs only takes from main when it says so" {
   with_server(() => {
     desk = desk_with_a_and_b()
     _ = desk.upload_to("pr", lettered("B"))
-    expect desk.summary(desk.upload_to("pr", lettered("A"))) == "A untriaged"
-    expect desk.summary(desk.upload_to("pr", lettered("A"), from: "main")) == "A equivalent"
+    expect desk.summary(desk.upload_to("pr", lettered("A"))) == "a.c untriaged"
+    expect desk.summary(desk.upload_to("pr", lettered("A"), from: "main")) == "a.c equivalent"
   })
 }
 
 test "a branch without runs supplies no parent, and main doesn't stand in for it" {
   with_server(() => {
     (desk, files) = (desk_with_a_and_b(), lettered("A"))
-    expect desk.summary(desk.upload_to("main", files, from: "nowhere")) == "A equivalent"
-    expect desk.summary(desk.upload_to("new", files, from: "nowhere")) == "A untriaged"
+    expect desk.summary(desk.upload_to("main", files, from: "nowhere")) == "a.c equivalent"
+    expect desk.summary(desk.upload_to("new", files, from: "nowhere")) == "a.c untriaged"
   })
 }
 
@@ -48,7 +49,7 @@ test "of two parents' verdicts, the one that was given last wins, with its note,
   with_server(() => {
     (desk, files) = (desk_with_a_and_b(), lettered("A"))
     (bo, pr) = (desk.join("bo"), desk.upload_to("pr", files))
-    desk.mark_file(pr, "A", :ignored, "earlier")
+    desk.mark_at(pr, "a.c", :ignored, "earlier")
     wait(1m)
     last = if is_main_last { 1 } else { pr }
     expect desk.mark(bo, desk.mutants(last)[0], verdict, "later").status() == 200
@@ -90,26 +91,21 @@ test "a parent that missed a change in the number of twins still gives them its 
   })
 }
 
-// Returns the verdict of the mutant at one position in each of the runs.
-fn across(desk: Desk, runs: [Int], at: Int) -> List<Verdict> {
-  runs.map(run => desk.verdicts(run)[at])
-}
-
 test "a late verdict replaces what a merge inherited, from either parent" {
   with_server(() => {
     (desk, files) = (desk_with_a_and_b(), lettered("AB"))
-    desk.mark_file(desk.upload_to("pr", files), "A", :ignored)
-    desk.mark_file(1, "A", :needs_test)
+    desk.mark_at(desk.upload_to("pr", files), "a.c", :ignored)
+    desk.mark_at(1, "a.c", :needs_test)
     _ = desk.upload_to("main", files, from: "pr")
-    expect across(desk, [1, 2, 3], 0) == [:needs_test, :ignored, :needs_test]
+    expect desk.across([1, 2, 3], "a.c") == [:needs_test, :ignored, :needs_test]
 
-    desk.mark_file(2, "A", :untriaged, "look again")
-    expect across(desk, [1, 2, 3], 0) == [:needs_test, :untriaged, :untriaged]
+    desk.mark_at(2, "a.c", :untriaged, "look again")
+    expect desk.across([1, 2, 3], "a.c") == [:needs_test, :untriaged, :untriaged]
     expect desk.mutants(3)[0].note == "look again"
 
     // That one was only inherited, so it doesn't stop the next.
-    desk.mark_file(1, "A", :equivalent)
-    expect across(desk, [1, 2, 3], 0) == [:equivalent, :untriaged, :equivalent]
+    desk.mark_at(1, "a.c", :equivalent)
+    expect desk.across([1, 2, 3], "a.c") == [:equivalent, :untriaged, :equivalent]
     expect test_db.rows("select id from mark").size == 2
   })
 }
@@ -121,11 +117,11 @@ test "a late verdict goes through a merge and onto other branches, until it meet
     _ = desk.upload_to("main", files, from: "pr")
     for branch in ["main", "next"] { _ = desk.upload_to(branch, files) }
 
-    desk.mark_file(4, "C", :ignored)
-    for letter in ["B", "C"] { desk.mark_file(2, letter, :needs_test) }
-    expect across(desk, [1, 2, 3, 4, 5], 1)
+    desk.mark_at(4, "c.c", :ignored)
+    for path in ["b.c", "c.c"] { desk.mark_at(2, path, :needs_test) }
+    expect desk.across([1, 2, 3, 4, 5], "b.c")
       == [:untriaged, :needs_test, :needs_test, :needs_test, :needs_test]
-    expect across(desk, [2, 3, 4, 5], 2) == [:needs_test, :needs_test, :ignored, :ignored]
+    expect desk.across([2, 3, 4, 5], "c.c") == [:needs_test, :needs_test, :ignored, :ignored]
   })
 }
 
@@ -133,10 +129,10 @@ test "a late verdict gets round one that was given on main, by way of a branch" 
   with_server(() => {
     (desk, files) = (desk_with_a_and_b(), lettered("AB"))
     _ = desk.upload_to("pr", files)
-    desk.mark_file(desk.upload(files), "B", :ignored)
+    desk.mark_at(desk.upload(files), "b.c", :ignored)
     _ = (desk.upload(files), desk.upload_to("main", files, from: "pr"), desk.upload(files))
-    desk.mark_file(1, "B", :needs_test)
-    expect across(desk, [2, 3, 4, 5, 6], 1)
+    desk.mark_at(1, "b.c", :needs_test)
+    expect desk.across([2, 3, 4, 5, 6], "b.c")
       == [:needs_test, :ignored, :ignored, :needs_test, :needs_test]
   })
 }
@@ -148,8 +144,8 @@ test "a late verdict passes a deleted run within its branch, but doesn't leave t
     _ = (desk.upload_to("main", files, from: "pr"), desk.upload_to("pr", files))
     expect desk.owner.delete("{desk.path}/runs/4").status() == 204
 
-    desk.mark_file(2, "B", :ignored)
-    expect across(desk, [2, 3, 6, 1, 5], 1)
+    desk.mark_at(2, "b.c", :ignored)
+    expect desk.across([2, 3, 6, 1, 5], "b.c")
       == [:ignored, :ignored, :ignored, :untriaged, :untriaged]
   })
 }
@@ -159,8 +155,8 @@ test "a late verdict doesn't enter a branch through a deleted run" {
     (desk, files) = (desk_with_a_and_b(), lettered("AB"))
     for _ in 2..=3 { _ = desk.upload_to("pr", files) }
     expect desk.owner.delete("{desk.path}/runs/2").status() == 204
-    desk.mark_file(1, "A", :ignored)
-    expect desk.summary(3) == "A equivalent, B untriaged"
+    desk.mark_at(1, "a.c", :ignored)
+    expect desk.summary(3) == "a.c equivalent, b.c untriaged"
   })
 }
 
@@ -177,7 +173,7 @@ test "verdicts that are given on both branches during a merge reach it" {
       else => desk.upload_to("next", files, from: "pr")
     }))
 
-    for run in 2..=4 { expect desk.summary(run) == "A ignored, B needs_test" }
-    expect desk.summary(1) == "A ignored, B untriaged"
+    for run in 2..=4 { expect desk.summary(run) == "a.c ignored, b.c needs_test" }
+    expect desk.summary(1) == "a.c ignored, b.c untriaged"
   })
 }

@@ -9,21 +9,16 @@ with scenarios
 with Keys, KeyChecks = FakeKeys.with_keys([("DATABASE_URL", "".bytes)])
 
 // Returns a new team, and its first run. That has two blocks, and each has a verdict.
-fn marked_twins(first_file: upload.File = blocks(2)) -> (Desk, Int) {
+fn marked_twins() -> (Desk, Int) {
   desk = new_desk()
-  run = desk.upload([first_file])
-  mark_line(desk, run, 3, :equivalent, "upper")
-  mark_line(desk, run, 8, :needs_test, "lower")
+  run = desk.upload([blocks(2)])
+  desk.mark_at(run, "a.c:3", :equivalent, "upper")
+  desk.mark_at(run, "a.c:8", :needs_test, "lower")
   (desk, run)
 }
 
-fn mark_line(desk: Desk, run: Int, line: Int, verdict: Verdict, note: Str = "", to: Str = "<=") {
-  found = desk.mutants(run).filter(mutant => mutant.line == line and mutant.replacement == to)
-  expect found.size == 1 and desk.mark(desk.owner, found[0], verdict, note).status() == 200
-}
-
 // Returns each mutant's line, verdict and note. An untriaged one has no reviewer or time either.
-fn shown(desk: Desk, run: Int) -> List<Text> {
+fn by_line(desk: Desk, run: Int) -> List<Text> {
   desk.mutants(run).map(mutant => {
     expect (mutant.reviewer is none) == (mutant.verdict == :untriaged)
     expect (mutant.marked_at is none) == (mutant.verdict == :untriaged)
@@ -34,8 +29,8 @@ fn shown(desk: Desk, run: Int) -> List<Text> {
 test "when one of two copies is deleted, the other starts untriaged" {
   with_server(() => {
     (desk, first) = marked_twins()
-    expect shown(desk, desk.upload([blocks(1)])) == ["3 untriaged"]
-    expect shown(desk, first) == ["3 equivalent upper", "8 needs_test lower"]
+    expect by_line(desk, desk.upload([blocks(1)])) == ["3 untriaged"]
+    expect by_line(desk, first) == ["3 equivalent upper", "8 needs_test lower"]
   })
 }
 
@@ -43,7 +38,8 @@ test "when a comment sets one of two copies apart, both start untriaged" {
   with_server(() => {
     (desk, _) = marked_twins()
     commented: List<Text> = ["p", "q", "// why", "a < b", "r", "s"]
-    expect shown(desk, desk.upload([file_of(commented + block)])) == ["4 untriaged", "9 untriaged"]
+    expect by_line(desk, desk.upload([file_of(commented + block)]))
+      == ["4 untriaged", "9 untriaged"]
   })
 }
 
@@ -51,10 +47,10 @@ test "when a copy is added, all start untriaged, and their new verdicts are carr
   with_server(() => {
     (desk, _) = marked_twins()
     second = desk.upload([blocks(3)])
-    expect shown(desk, second) == ["3 untriaged", "8 untriaged", "13 untriaged"]
+    expect by_line(desk, second) == ["3 untriaged", "8 untriaged", "13 untriaged"]
 
-    mark_line(desk, second, 8, :ignored)
-    expect shown(desk, desk.upload([blocks(3)])) == ["3 untriaged", "8 ignored", "13 untriaged"]
+    desk.mark_at(second, "a.c:8", :ignored)
+    expect by_line(desk, desk.upload([blocks(3)])) == ["3 untriaged", "8 ignored", "13 untriaged"]
   })
 }
 
@@ -64,7 +60,7 @@ test "twins that move keep their verdicts, and one that's killed still counts" {
     on_top: List<Text> = ["x", "y"]
     var moved = file_of(on_top + block + block)
     moved.mutants[0].outcome = :killed
-    expect shown(desk, desk.upload([moved])) == ["5 equivalent upper", "10 needs_test lower"]
+    expect by_line(desk, desk.upload([moved])) == ["5 equivalent upper", "10 needs_test lower"]
   })
 }
 
@@ -72,9 +68,9 @@ test "no verdict, old or late, gets past a run with another number of twins" {
   with_server(() => {
     (desk, first) = marked_twins()
     (second, third) = (desk.upload([blocks(1)]), desk.upload([blocks(2)]))
-    mark_line(desk, first, 3, :ignored)
-    expect shown(desk, second) == ["3 untriaged"]
-    expect shown(desk, third) == ["3 untriaged", "8 untriaged"]
+    desk.mark_at(first, "a.c:3", :ignored)
+    expect by_line(desk, second) == ["3 untriaged"]
+    expect by_line(desk, third) == ["3 untriaged", "8 untriaged"]
   })
 }
 
@@ -82,7 +78,7 @@ test "deleting the run that changed the number of twins lets the next one have t
   with_server(() => {
     (desk, _) = marked_twins()
     expect desk.owner.delete("{desk.path}/runs/{desk.upload([blocks(1)])}").status() == 204
-    expect shown(desk, desk.upload([blocks(2)])) == ["3 equivalent upper", "8 needs_test lower"]
+    expect by_line(desk, desk.upload([blocks(2)])) == ["3 equivalent upper", "8 needs_test lower"]
   })
 }
 
@@ -90,13 +86,16 @@ test "a twin that's left out doesn't disturb the other mutants of its line" {
   with_server(() => {
     var file = blocks(2)
     file.mutants.append(file.mutants.map(each => upload.Reported { ..each, replacement: ">=" }))
-    (desk, first) = marked_twins(file)
-    for line in [3, 8] { mark_line(desk, first, line, :ignored, to: ">=") }
+    desk = new_desk()
+    given = [(Verdict.equivalent, "upper"), (:ignored, ""), (:needs_test, "lower"), (:ignored, "")]
+    for at, mutant in desk.mutants(desk.upload([file])) {
+      expect desk.mark(desk.owner, mutant, given[at].0, given[at].1).status() == 200
+    }
 
     _ = file.mutants.remove(0)
     second = desk.upload([file])
     expect desk.mutants(second).map(mutant => copy mutant.replacement) == [">=", "<=", ">="]
-    expect shown(desk, second) == ["3 ignored", "8 untriaged", "8 ignored"]
+    expect by_line(desk, second) == ["3 ignored", "8 untriaged", "8 ignored"]
   })
 }
 

@@ -168,26 +168,41 @@ pub fn Desk.mark(self, by: TestClient, mutant: Mutant, verdict: Verdict, note: S
 
 pub fn Desk.verdicts(self, run: Int) -> List<Verdict> { @mutants(run).map(each => each.verdict) }
 
-// Returns a new team, whose run 1 is A and B on main. Its A is marked equivalent.
-pub fn desk_with_a_and_b() -> Desk {
+// Each of these returns a new team, whose run 1 has those files, on main. Its A is marked
+// equivalent.
+pub fn desk_with_a() -> Desk { desk_with("A") }
+pub fn desk_with_a_and_b() -> Desk { desk_with("AB") }
+
+fn desk_with(letters: Str) -> Desk {
   desk = new_desk()
-  desk.mark_file(desk.upload(lettered("AB")), "A", :equivalent)
+  desk.mark_at(desk.upload(lettered(letters)), "a.c", :equivalent, "safe")
   desk
 }
 
-fn letter_of(mutant: Mutant) -> Text { mutant.file.trim_suffix(".c").upper_ascii() }
-
-pub fn Desk.mark_file(self, run: Int, letter: Str, verdict: Verdict, note: Str = "") {
-  found = @mutants(run).filter(mutant => letter_of(mutant) == letter)
+// Has the owner mark the run's one mutant at a place, which is written as "a.c" or "a.c:8".
+pub fn Desk.mark_at(self, run: Int, place: Str, verdict: Verdict, note: Str = "") {
+  found = @mutants(run).filter(each => each.file == place or "{each.file}:{each.line}" == place)
   expect found.size == 1 and @mark(@owner, found[0], verdict, note).status() == 200
 }
 
-// Returns, say, "A equivalent, B untriaged".
-pub fn summary_of(found: [Mutant]) -> Text {
-  found.map(mutant => "{letter_of(mutant)} {mutant.verdict.name}").join(", ")
+// Returns, say, "a.c equivalent, b.c untriaged".
+pub fn Desk.summary(self, run: Int) -> Text {
+  @mutants(run).map(mutant => "{mutant.file} {mutant.verdict.name}").join(", ")
 }
 
-pub fn Desk.summary(self, run: Int) -> Text { summary_of(@mutants(run)) }
+// Returns the verdict that a file's one mutant has in each of the runs, whichever folder it's in.
+pub fn Desk.across(self, runs: [Int], file_name: Str) -> List<Verdict> {
+  runs.map(run => {
+    found = @mutants(run).filter(mutant => "/{mutant.file}".ends_with("/{file_name}"))
+    expect found.size == 1
+    found[0].verdict
+  })
+}
+
+// Says whether the reply is a 409 with that code, whose error has those words in it.
+pub fn is_refused_for(reply: Reply, code: Str, words: Str) -> Bool {
+  reply.status() == 409 and reply.text_at("code") == code and reply.text_at("error").contains(words)
+}
 
 pub fn query_of(filter: Str, sort: Str = "", is_shared: Bool = false, name: Str = "To do") -> Text {
   json.object()

@@ -20,19 +20,19 @@ test "a pull request of partial runs, from its first upload to its merge" {
     listed = desk.owner.get("{desk.path}/runs")
     expect ["is_partial", "mutants", "survivors"].map(field => listed.json_at("items.0.{field}"))
       == ["true", "3", "3"]
-    expect desk.summary(2) == "A equivalent, B untriaged, C untriaged"
+    expect desk.summary(2) == "a.c equivalent, b.c untriaged, c.c untriaged"
     expect copied(desk, 2) == [true, true, false]
 
     _ = desk.upload_to("pr", [file_of([], "b.c")], is_partial: true)
-    expect desk.summary(3) == "A equivalent, C untriaged" and copied(desk, 3) == [true, true]
+    expect desk.summary(3) == "a.c equivalent, c.c untriaged" and copied(desk, 3) == [true, true]
 
-    desk.mark_file(1, "A", :ignored)
-    desk.mark_file(3, "C", :needs_test)
+    desk.mark_at(1, "a.c", :ignored)
+    desk.mark_at(3, "c.c", :needs_test)
     _ = desk.upload_to("main", [], from: "pr", is_partial: true)
-    expect desk.summary(4) == "A ignored, B untriaged"
+    expect desk.summary(4) == "a.c ignored, b.c untriaged"
 
     _ = desk.upload_to("main", lettered("C"), from: "pr", is_partial: true)
-    expect desk.summary(5) == "A ignored, B untriaged, C needs_test"
+    expect desk.summary(5) == "a.c ignored, b.c untriaged, c.c needs_test"
     expect copied(desk, 5) == [true, true, false]
     expect copied(desk, desk.upload(lettered("ABC"))) == [false, false, false]
   })
@@ -41,11 +41,11 @@ test "a pull request of partial runs, from its first upload to its merge" {
 test "a partial run copies from its only parent, and with none it has just what it sent" {
   with_server(() => {
     desk = new_desk()
-    expect desk.summary(desk.upload_to("pr", lettered("A"), is_partial: true)) == "A untriaged"
+    expect desk.summary(desk.upload_to("pr", lettered("A"), is_partial: true)) == "a.c untriaged"
     expect desk.summary(desk.upload_to("main", lettered("B"), from: "pr", is_partial: true))
-      == "A untriaged, B untriaged"
+      == "a.c untriaged, b.c untriaged"
     expect desk.summary(desk.upload_to("new", lettered("C"), from: "nowhere", is_partial: true))
-      == "C untriaged"
+      == "c.c untriaged"
 
     // Its own parent is empty, but is still the one to copy from.
     _ = desk.upload_to("new", [])
@@ -88,9 +88,9 @@ test "copies outlast their originals, and never come from another team" {
     _ = other.upload(lettered("XYZ"))
     pr = desk.upload_to("pr", [], is_partial: true)
     expect desk.owner.delete("{desk.path}/runs/1").status() == 204
-    expect desk.summary(pr) == "A equivalent, B untriaged"
+    expect desk.summary(pr) == "a.c equivalent, b.c untriaged"
     expect other.summary(other.upload_to("pr", [], is_partial: true))
-      == "X untriaged, Y untriaged, Z untriaged"
+      == "x.c untriaged, y.c untriaged, z.c untriaged"
   })
 }
 
@@ -102,6 +102,7 @@ test "partial uploads that arrive together don't lose each other's files" {
       only: [],
       () => tasks.map_index(3, i => desk.upload_to("pr", files[i..i + 1], is_partial: true)),
     )
-    expect desk.summary(4) == "A equivalent, B untriaged, C untriaged, D untriaged, E untriaged"
+    expect desk.summary(4)
+      == "a.c equivalent, b.c untriaged, c.c untriaged, d.c untriaged, e.c untriaged"
   })
 }

@@ -4,7 +4,7 @@ import keys { FakeKeys }
 import random
 import tasks
 import server/scenarios { Reply }
-import ./helpers { Desk, lettered, new_desk, with_server }
+import ./helpers { Desk, is_refused_for, lettered, new_desk, with_server }
 import ./upload { Branch, Commit, Upload }
 
 with scenarios
@@ -21,28 +21,26 @@ fn build(
   desk.owner.post("{desk.path}/runs", json.encode(sent))
 }
 
-fn is_refused_for(reply: Reply, run: Int) -> Bool {
-  reply.status() == 409
-    and reply.text_at("code") == "older_commit"
-    and reply.text_at("error").contains("run {run} ")
-}
-
 fn run_count(desk: Desk) -> Int { desk.owner.get("{desk.path}/runs").int_at("items.size") }
 
 test "an older commit's rebuild is refused, so the next commit has the verdicts on newer files" {
   with_server(() => {
     desk = new_desk()
-    desk.mark_file(build(desk, "c1", "A").int_at("id"), "A", :equivalent)
-    desk.mark_file(build(desk, "c2", "AB").int_at("id"), "B", :ignored)
+    desk.mark_at(build(desk, "c1", "A").int_at("id"), "a.c", :equivalent)
+    desk.mark_at(build(desk, "c2", "AB").int_at("id"), "b.c", :ignored)
     for is_partial in [false, true] {
-      expect is_refused_for(build(desk, "c1", "A", is_partial: is_partial), 1)
+      expect is_refused_for(
+        build(desk, "c1", "A", is_partial: is_partial),
+        "older_commit",
+        "run 1 ",
+      )
     }
 
     expect run_count(desk) == 2
     expect build(desk, "c2", "AB").int_at("id") == 3
     expect build(desk, "c1", "A", "old").status() == 201
-    expect desk.summary(build(desk, "c3", "AB").int_at("id")) == "A equivalent, B ignored"
-    expect is_refused_for(build(desk, "c2", "AB"), 3)
+    expect desk.summary(build(desk, "c3", "AB").int_at("id")) == "a.c equivalent, b.c ignored"
+    expect is_refused_for(build(desk, "c2", "AB"), "older_commit", "run 3 ")
 
     expect desk.owner.delete("{desk.path}/runs/1").status() == 204
     expect build(desk, "c1", "A").status() == 201
@@ -102,13 +100,13 @@ test "whatever is built or deleted, building a commit again never costs its bran
       if reply.status() == 201 { kept.push(Built { id: reply.int_at("id"), branch, commit }) }
       latest = kept.last_where(run => run.branch == branch) else panic("a first build was refused")
       if same is none {
-        desk.mark_file(latest.id, commit.last_bytes(1), :ignored)
+        desk.mark_at(latest.id, "{commit.last_bytes(1).lower_ascii()}.c", :ignored)
       } else {
         expect desk.summary(latest.id) == desk.summary(earlier[earlier.size - 1].id)
       }
 
       if same is some(run) and earlier.last()?.commit != commit {
-        expect is_refused_for(reply, run.id)
+        expect is_refused_for(reply, "older_commit", "run {run.id} ")
         expect run_count(desk) == before.size and kept.map(each => desk.mutants(each.id)) == before
         refusals += 1
       } else {

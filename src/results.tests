@@ -219,7 +219,7 @@ test "results and sheets are of main, or of the latest run of the branch that's 
       expect desk.owner.get("{path}{ending}?branch=pr&run=2").status() == 400
     }
 
-    expect desk.summary(desk.upload_to("main", lettered("AB"))) == "A equivalent, B untriaged"
+    expect desk.summary(desk.upload_to("main", lettered("AB"))) == "a.c equivalent, b.c untriaged"
     for run in [1, 3] {
       expect desk.owner.delete("{desk.path}/runs/{run}?force=true").status() == 204
     }

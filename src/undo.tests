@@ -2,7 +2,7 @@
 import keys { FakeKeys }
 import tasks
 import server/scenarios { Reply }
-import ./helpers { Desk, lettered, new_desk, with_server }
+import ./helpers { Desk, is_refused_for, lettered, new_desk, with_server }
 
 with scenarios
 with Keys, KeyChecks = FakeKeys.with_keys([("DATABASE_URL", "".bytes)])
@@ -11,27 +11,24 @@ fn delete(desk: Desk, run: Int, query: Str = "") -> Reply {
   desk.owner.delete("{desk.path}/runs/{run}{query}")
 }
 
-fn is_refused_for(reply: Reply, verdicts: Int) -> Bool {
-  reply.status() == 409
-    and reply.text_at("code") == "would_lose_verdicts"
-    and reply.text_at("error").contains(" {verdicts} ")
-}
-
 test "a latest run that has the only copy of a verdict is only deleted by force" {
   with_server(() => {
     desk = new_desk()
-    desk.mark_file(desk.upload(lettered("A")), "A", :equivalent)
-    desk.mark_file(desk.upload(lettered("AB")), "B", :ignored)
+    desk.mark_at(desk.upload(lettered("A")), "a.c", :equivalent)
+    desk.mark_at(desk.upload(lettered("AB")), "b.c", :ignored)
     before = desk.mutants(2)
-    for query in ["", "?force=false"] { expect is_refused_for(delete(desk, 2, query), 1) }
+    for query in ["", "?force=false"] {
+      expect is_refused_for(delete(desk, 2, query), "would_lose_verdicts", " 1 ")
+    }
+
     expect desk.join("bo").delete("{desk.path}/runs/2?force=true").status() == 403
     expect desk.mutants(2) == before
 
     for _ in 3..=4 { _ = desk.upload(lettered("AB")) }
     expect [4, 2].map(run => delete(desk, run).status()) == [204, 204]
-    expect is_refused_for(delete(desk, 3), 1)
+    expect is_refused_for(delete(desk, 3), "would_lose_verdicts", " 1 ")
     expect [3, 3].map(run => delete(desk, run, "?force=true").status()) == [204, 404]
-    expect desk.summary(1) == "A equivalent"
+    expect desk.summary(1) == "a.c equivalent"
   })
 }
 
@@ -45,6 +42,6 @@ test "a verdict that's given while its run is deleted is either kept or refused"
       else => delete(desk, 1).status()
     }))
 
-    expect statuses == [404, 204] or (statuses == [200, 409] and desk.summary(1) == "A ignored")
+    expect statuses == [404, 204] or (statuses == [200, 409] and desk.summary(1) == "a.c ignored")
   })
 }

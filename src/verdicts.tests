@@ -13,10 +13,6 @@ with Keys, KeyChecks = FakeKeys.with_keys([("DATABASE_URL", "".bytes)])
 
 fn upload_lines(desk: Desk, lines: [Text]) -> Int { desk.upload([file_of(lines)]) }
 
-fn mark_first(desk: Desk, run: Int, verdict: Verdict) {
-  expect desk.mark(desk.owner, desk.mutants(run)[0], verdict).status() == 200
-}
-
 test "a verdict and its note follow a mutant that moves, and a new mutant starts untriaged" {
   with_server(() => {
     desk = new_desk()
@@ -40,12 +36,12 @@ test "a verdict outlasts a run in which its mutant didn't survive, even if it's 
   with_server(() => {
     desk = new_desk()
     first = upload_lines(desk, block)
-    if not is_late { mark_first(desk, first, :equivalent) }
+    if not is_late { desk.mark_at(first, "a.c", :equivalent) }
 
     var caught = file_of(block)
     caught.mutants[0].outcome = outcome
     (second, third) = (desk.upload([caught]), upload_lines(desk, block))
-    if is_late { mark_first(desk, first, :equivalent) }
+    if is_late { desk.mark_at(first, "a.c", :equivalent) }
 
     expect desk.mutants(second).map(m => (m.outcome, m.verdict)) == [(outcome, :equivalent)]
     expect desk.mutants(third).map(m => (m.outcome, m.verdict)) == [(:survived, :equivalent)]
@@ -55,7 +51,7 @@ test "a verdict outlasts a run in which its mutant didn't survive, even if it's 
 test "a verdict lands on one of several identical mutants" {
   with_server(() => {
     desk = new_desk()
-    mark_first(desk, upload_lines(desk, block + block), :ignored)
+    desk.mark_at(upload_lines(desk, block + block), "a.c:3", :ignored)
     expect desk.verdicts(upload_lines(desk, block + block)) == [:ignored, :untriaged]
   })
 }
@@ -78,7 +74,7 @@ test "a mutant starts untriaged if a line next to it changed, or if it missed a 
   with_server(() => {
     desk = new_desk()
     first = upload_lines(desk, block)
-    mark_first(desk, first, :ignored)
+    desk.mark_at(first, "a.c", :ignored)
     expect desk.verdicts(upload_lines(desk, ["p", "Q", "a < b", "r", "s"])) == [:untriaged]
     expect desk.verdicts(upload_lines(desk, block)) == [:untriaged]
   })
@@ -95,7 +91,7 @@ test "a mutant on a blank line keeps its verdict, unless its two lines of code o
   with_server(() => {
     desk = new_desk()
     was = upload_on(desk, "p\nq\n\nr\ns\nt\n", [3])[0]
-    mark_first(desk, was.run_id, :equivalent)
+    desk.mark_at(was.run_id, "a.c", :equivalent)
     for source in ["p\nq\n\nr\ns\nx\nt\n", "p\nq\n  \nr\ns\nx\nt\n"] {
       now = upload_on(desk, source, [3])[0]
       expect now.identity == was.identity and now.verdict == :equivalent
@@ -110,7 +106,7 @@ test "a mutant on a blank line isn't a twin of the same one on the next line of 
   with_server(() => {
     desk = new_desk()
     was = upload_on(desk, source, [4])[0]
-    mark_first(desk, was.run_id, :ignored)
+    desk.mark_at(was.run_id, "a.c", :ignored)
     now = upload_on(desk, source, [3, 4])
     expect now.map(mutant => mutant.verdict) == [:untriaged, :ignored]
     expect now[1].identity == was.identity
@@ -121,13 +117,13 @@ test "a late verdict goes forward, but not back, and not past a later one" {
   with_server(() => {
     desk = new_desk()
     runs = List.filled_by(5, _ => upload_lines(desk, block))
-    mark_first(desk, runs[3], :needs_test)
-    mark_first(desk, runs[1], :equivalent)
+    desk.mark_at(runs[3], "a.c", :needs_test)
+    desk.mark_at(runs[1], "a.c", :equivalent)
     expect runs.flat_map(run => desk.verdicts(run))
       == [:untriaged, :equivalent, :equivalent, :needs_test, :needs_test]
 
-    mark_first(desk, runs[2], :untriaged)
-    mark_first(desk, runs[3], :ignored)
+    desk.mark_at(runs[2], "a.c", :untriaged)
+    desk.mark_at(runs[3], "a.c", :ignored)
     expect runs.flat_map(run => desk.verdicts(run))
       == [:untriaged, :equivalent, :untriaged, :ignored, :ignored]
     expect test_db.rows("select id from mark").size == 3
@@ -138,7 +134,7 @@ test "deleting a bad run lets the next one inherit from the run before" {
   with_server(() => {
     desk = new_desk()
     first = upload_lines(desk, block)
-    mark_first(desk, first, :equivalent)
+    desk.mark_at(first, "a.c", :equivalent)
     expect desk.owner.delete("{desk.path}/runs/{desk.upload([])}").status() == 204
 
     second = upload_lines(desk, block)
@@ -154,7 +150,7 @@ test "deleting a run doesn't change how far a late verdict goes" {
     desk = new_desk()
     (both, one) = (block + block.map(line => "{line};"), copy block)
     runs = [both, one, both, both, both].map(lines => upload_lines(desk, lines))
-    mark_first(desk, runs[3], :needs_test)
+    desk.mark_at(runs[3], "a.c:3", :needs_test)
     for at in [1, 3] {
       expect desk.owner.delete("{desk.path}/runs/{runs[at]}").status() == 204
     }
@@ -173,7 +169,7 @@ test "another team's verdicts aren't inherited" {
   with_server(() => {
     (desk, other) = (new_desk("ann"), new_desk("bo"))
     (ours, theirs) = (upload_lines(desk, block + block), upload_lines(other, block))
-    mark_first(desk, ours, :ignored)
+    desk.mark_at(ours, "a.c:3", :ignored)
 
     // The first mutant's id is also one of theirs, and the second's isn't.
     expect other.mark(other.owner, desk.mutants(ours)[1], :equivalent).status() == 404
@@ -192,7 +188,7 @@ test "a repeated request doesn't undo a verdict that was given since" {
     run = upload_lines(desk, block)
     (ann, mutant) = (desk.owner.with_header("idempotency-key", "click 1"), desk.mutants(run)[0])
     expect desk.mark(ann, mutant, :ignored).text_at("verdict") == "ignored"
-    mark_first(desk, run, :needs_test)
+    desk.mark_at(run, "a.c", :needs_test)
     expect desk.mark(ann, mutant, :ignored).text_at("verdict") == "needs_test"
 
     expect desk.owner.delete("{desk.path}/runs/{run}?force=true").status() == 204
@@ -226,7 +222,7 @@ test "a late verdict reaches a run that's uploaded while the one between them is
     desk = new_desk()
     (first, second) = (upload_lines(desk, block), upload_lines(desk, block))
     mutant = desk.mutants(first)[0]
-    mark_first(desk, first, :ignored)
+    desk.mark_at(first, "a.c", :ignored)
     statuses = simulate(only: [], () => tasks.map_index(3, i => match i {
       0 => desk.mark(desk.owner, mutant, :equivalent).status()
       1 => desk.owner.delete("{desk.path}/runs/{second}").status()
