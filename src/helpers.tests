@@ -96,7 +96,7 @@ pub fn lettered(letters: Str) -> List<upload.File> {
 // A model knows a mutant by the block that it was made from, and never sees an identity.
 pub data ModelMutant { path: Text, block_number: Int, twins_before: Int }
 
-// A file has up to three copies of each block, in any order, with any other lines between them.
+// A file has each block up to three times, in any order, with any other lines between them.
 // Block 0 has two identical mutants on its line, and the others have one.
 pub fn random_file(edit rng: Rng, path: FilePath) -> (List<ModelMutant>, upload.File) {
   var blocks: List<Int> = [0, 1, 1, 2, 2, 2], lines = List<Text>(), mutants = List<ModelMutant>()

@@ -1,5 +1,6 @@
 // Random histories with branches, merges, partial runs and moves, compared with a model. That keeps
 // every run, even a deleted one, and works all of their verdicts out again after each change.
+// src/one_branch_history.tests has a simpler model, which is kept apart from this one.
 import keys { FakeKeys }
 import random { Rng }
 import server/scenarios

@@ -1,4 +1,4 @@
-// A desk where teams triage the mutants that survive their tests. Any number of copies can share
+// A desk where teams triage the mutants that survive their tests. Any number of servers can share
 // the database. NOTES.md lists the rules that must always hold.
 import cores
 import settings

@@ -114,7 +114,7 @@ test "files that swap names, or are split in two, keep the verdicts of their dif
   })
 }
 
-test "of a file and its copy, the one that stayed keeps the verdict, or else the first by path" {
+test "of files that come from one path, the one that stayed keeps the verdict, or else the first by path" {
   with_server(() => {
     desk = desk_with_a_and_b()
     expect desk.summary(desk.upload([a_at("A.c", "a.c"), a_at("a.c"), a_moved()]))

@@ -11,7 +11,7 @@ fn delete(desk: Desk, run: Int, query: Str = "") -> Reply {
   desk.owner.delete("{desk.path}/runs/{run}{query}")
 }
 
-test "a latest run that has the only copy of a verdict is only deleted by force" {
+test "a latest run with a verdict that no other run has is only deleted by force" {
   with_server(() => {
     desk = new_desk()
     desk.mark_at(desk.upload(lettered("A")), "a.c", :equivalent)

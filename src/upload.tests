@@ -34,7 +34,7 @@ test "a mutant doesn't take the identity of a different one that's gone" {
   expect identities_of([file_with(block, [mutant_on(3, ">=")])]) == [both[1]]
 }
 
-test "of two copies of the same code, the first has the identity that one alone has" {
+test "of two twins, the first has the identity that one alone has" {
   alone = identities_of([file_with(block, [mutant_on(3)])])
   twins = identities_of([file_with(block + block, [mutant_on(3), mutant_on(8)])])
   expect twins[0] == alone[0] and twins[1] != alone[0]

@@ -26,7 +26,7 @@ fn by_line(desk: Desk, run: Int) -> List<Text> {
   })
 }
 
-test "when one of two copies is deleted, the other starts untriaged" {
+test "when one of two twins is deleted, the other starts untriaged" {
   with_server(() => {
     (desk, first) = marked_twins()
     expect by_line(desk, desk.upload([blocks(1)])) == ["3 untriaged"]
@@ -34,7 +34,7 @@ test "when one of two copies is deleted, the other starts untriaged" {
   })
 }
 
-test "when a comment sets one of two copies apart, both start untriaged" {
+test "when a comment sets one of two twins apart, both start untriaged" {
   with_server(() => {
     (desk, _) = marked_twins()
     commented: List<Text> = ["p", "q", "// why", "a < b", "r", "s"]
@@ -43,7 +43,7 @@ test "when a comment sets one of two copies apart, both start untriaged" {
   })
 }
 
-test "when a copy is added, all start untriaged, and their new verdicts are carried" {
+test "when a twin is added, all start untriaged, and their new verdicts are carried" {
   with_server(() => {
     (desk, _) = marked_twins()
     second = desk.upload([blocks(3)])
@@ -100,7 +100,7 @@ test "a twin that's left out doesn't disturb the other mutants of its line" {
 }
 
 // The ways that a commit or a build can add or remove one twin.
-type Edit = delete | put_comment_in | leave_out | copy_above | copy_below
+type Edit = delete | put_comment_in | leave_out | add_above | add_below
 
 // Returns the edited file, and which of the old blocks each of its mutants is in, if it isn't new.
 fn Edit.applied(self, count: Size, at: Size) -> (upload.File, List<Int?>) {
@@ -110,9 +110,9 @@ fn Edit.applied(self, count: Size, at: Size) -> (upload.File, List<Int?>) {
     :delete => lines.remove_range(5 * at, 5 * at + 5)
     :put_comment_in => lines.insert(5 * at + 2, "// why")
     :leave_out => {}
-    :copy_above | :copy_below => {
+    :add_above | :add_below => {
       lines.extend(block)
-      origins.insert(if self == :copy_above { at } else { at + 1 }, none)
+      origins.insert(if self == :add_above { at } else { at + 1 }, none)
     }
   }
 
@@ -123,7 +123,7 @@ fn Edit.applied(self, count: Size, at: Size) -> (upload.File, List<Int?>) {
   (file, origins)
 }
 
-// This knows which copy is which, as the desk can't, and doesn't count twins.
+// This knows which twin is which, as the desk can't, and doesn't count twins.
 test "whichever twin comes or goes, no mutant shows a verdict that was given to another" {
   (change, is_late) = (each(Edit.all), each(false, true))
   with_server(() => {
