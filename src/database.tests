@@ -30,6 +30,16 @@ test "the database refuses an identity, or a verdict, on two mutants of one run"
   })
 }
 
+// How many of the migrations each older build had. New ones only go at the end.
+const steps_before_own_ids = 11         // The last is create_saved_query.
+const steps_before_counting_twins = 17  // The last is add_team_founder.
+const steps_before_branches = 18        // The last is split_trails_where_twins_changed.
+
+// Starts the server on a database that an older build left with those rows.
+fn with_old_database(step_count: Size, rows: [Sql], scene: fn()) {
+  test_db.run(main.main, Migrations.steps[..step_count], inserts: rows, scene: scene)
+}
+
 // Returns the team that a test's old rows are in, with a new owner.
 fn old_desk() -> Desk {
   desk = Desk { owner: sign_up("ann"), path: "/teams/tenant:old" }
@@ -54,7 +64,7 @@ const old_rows: Sql = """
   """
 
 test "a team from before ids were its own keeps them, and its verdicts go on being carried" {
-  test_db.run(main.main, Migrations.steps[..11], inserts: [old_rows], scene: () => {
+  with_old_database(steps_before_own_ids, [old_rows], () => {
     desk = old_desk()
     expect desk.owner.get("{desk.path}/runs?branch=main").int_at("items.size") == 2
     expect desk.upload([file_of(["a < b"], "a.c")]) == 4
@@ -85,7 +95,7 @@ const old_twins: Sql = """
 test "stored runs keep their verdicts, and a late one stops where the number of twins changed" {
   is_second_deleted = each(false, true)
   deletion: Sql = if is_second_deleted { "delete from run where id = 2" } else { "select 1" }
-  test_db.run(main.main, Migrations.steps[..17], inserts: [old_twins, deletion], scene: () => {
+  with_old_database(steps_before_counting_twins, [old_twins, deletion], () => {
     desk = old_desk()
     for mutant in desk.mutants(1) {
       expect desk.mark(desk.owner, mutant, :equivalent).status() == 200
@@ -141,7 +151,7 @@ test "in stored runs, a late verdict stops where another was given, even in a de
     (5, "  3 new 6 6 6"),
     (6, "  3 3 new new new"),
   )
-  test_db.run(main.main, Migrations.steps[..18], inserts: [old_marks], scene: () => {
+  with_old_database(steps_before_branches, [old_marks], () => {
     desk = old_desk()
     expect desk.upload([file_of(["a < b"], "a.c")]) == 8
     expect desk.mark(desk.owner, desk.mutants(marked)[0], :equivalent, "new").status() == 200

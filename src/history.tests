@@ -49,19 +49,21 @@ fn ModelRun.twins_of(self, mutant: ModelMutant) -> Int {
 // partial one often leaves its own branch's files behind at their old paths.
 type Style = no_moves | moves | stale_copies
 
-type Event =
-  | deletion_is_refused
-  | parents_disagree
-  | crosses_late
-  | stops_at_deleted_run
-  | copy_takes_from_other
-  | follows_move_late
-  | follows_deleted_move
-  | two_want_a_match
-  | two_want_a_verdict
-  | two_want_a_late_verdict
-  | copy_loses
-  | copy_loses_late
+// A history shows little unless each event that its style needs has happened in it.
+table Event               | needed_in: List<Style> {
+  deletion_is_refused     | [:no_moves]
+  parents_disagree        | [:no_moves, :moves]
+  crosses_late            | [:no_moves, :moves]
+  stops_at_deleted_run    | [:no_moves, :moves]
+  copy_takes_from_other   | [:no_moves, :moves]
+  follows_move_late       | [:moves]
+  follows_deleted_move    | [:moves]
+  two_want_a_match        | [:moves]
+  two_want_a_verdict      | [:moves]
+  two_want_a_late_verdict | [:moves]
+  copy_loses              | [:stale_copies]
+  copy_loses_late         | [:stale_copies]
+}
 
 type Model {
   style: Style,
@@ -70,15 +72,8 @@ type Model {
   events: Set<Event> = Set(),
 }
 
-// A history shows little unless each of its style's events has happened in it.
 fn Model.missing_events(self) -> List<Event> {
-  needed = match @style {
-    :no_moves => Event.all[..Int(Event.follows_move_late)]
-    :moves => Event.all[Int(Event.parents_disagree)..Int(Event.copy_loses)]
-    :stale_copies => Event.all[Int(Event.copy_loses)..]
-  }
-
-  needed.filter(event => not @events.has(event))
+  Event.all.filter(event => event.needed_in.has(@style) and not @events.has(event))
 }
 
 fn Model.latest(self, branch: Str) -> Int? {
