@@ -1,4 +1,5 @@
 // Helpers for the tests that run the real server, beside an empty database.
+import csv
 import json { Json }
 import random { Rng }
 import sql
@@ -147,6 +148,11 @@ pub fn Desk.mutants(self, run: Int) -> List<Mutant> {
 
 pub fn mutants_in(reply: Reply) -> List<Mutant> {
   json.try_decode<List<Mutant>>(reply.json_at("items")) else panic("the items aren't mutants")
+}
+
+// Returns a sheet's cells, beginning with its headings.
+pub fn rows_in(sheet: Reply) -> List<List<Text>> {
+  csv.rows(sheet.body.trim_prefix("\u{feff}"), ',')
 }
 
 pub fn key_request(owner_name: Str) -> Text {

@@ -3,7 +3,7 @@ import keys { FakeKeys }
 import tasks
 import server/scenarios
 import ./helpers {
-  Desk, change_database, desk_with_a_and_b, file_of, lettered, new_desk, with_server,
+  Desk, change_database, desk_with_a_and_b, file_of, lettered, new_desk, query_of, with_server,
 }
 import ./mutants { Mutant }
 import ./upload
@@ -104,5 +104,19 @@ test "partial uploads that arrive together don't lose each other's files" {
     )
     expect desk.summary(4)
       == "a.c equivalent, b.c untriaged, c.c untriaged, d.c untriaged, e.c untriaged"
+  })
+}
+
+// README.md warns of this.
+test "a new branch only starts from a trunk that isn't main if it names it" {
+  with_server(() => {
+    desk = new_desk()
+    desk.mark_at(desk.upload_to("master", lettered("A")), "a.c", :equivalent)
+    expect desk.summary(desk.upload_to("one", lettered("B"), is_partial: true)) == "b.c untriaged"
+
+    two = desk.upload_to("two", lettered("B"), from: "master", is_partial: true)
+    expect desk.summary(two) == "a.c equivalent, b.c untriaged"
+    expect copied(desk, two) == [true, false]
+    expect desk.owner.get("{desk.save_query(desk.owner, query_of(""))}/results").status() == 404
   })
 }

@@ -148,3 +148,12 @@ test "a query that an earlier build saved still runs, even if it couldn't be sav
     expect desk.owner.get("{path}/results").int_at("total") == 1
   })
 }
+
+test "a query's name can have 100 characters, whatever their bytes" {
+  with_server(() => {
+    desk = new_desk()
+    for (name, status) in [("é".repeat(100), 201), ("a".repeat(101), 400)] {
+      expect desk.owner.post("{desk.path}/queries", query_of("", name: name)).status() == status
+    }
+  })
+}

@@ -117,3 +117,13 @@ test "whatever is built or deleted, building a commit again never costs its bran
     expect refusals > 0
   })
 }
+
+test "a commit is compared exactly, and a refused rebuild uses up no ids" {
+  with_server(() => {
+    desk = new_desk()
+    desk.mark_at(build(desk, "c1", "A").int_at("id"), "a.c", :equivalent)
+    _ = build(desk, "c2", "A")
+    expect build(desk, "c1", "A").status() == 409
+    expect build(desk, "C1", "A").int_at("id") == 3 and desk.mutants(3)[0].id == 3
+  })
+}

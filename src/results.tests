@@ -1,8 +1,8 @@
-import csv
 import keys { FakeKeys }
 import server/scenarios { Reply }
 import ./helpers {
-  Desk, desk_with_a_and_b, file_of, lettered, mutants_in, new_desk, query_of, with_server,
+  Desk, a_at, desk_with_a, desk_with_a_and_b, file_of, lettered, mutants_in, new_desk, query_of,
+  rows_in, with_server,
 }
 import ./mutants { Verdict }
 
@@ -82,7 +82,7 @@ test "a sheet has the query's mutants in its order, and no cell runs as a formul
     expect reply.header("content-type") == "text/csv; charset=utf-8"
     expect reply.header("content-disposition").starts_with("attachment")
 
-    rows = csv.rows(reply.body.trim_prefix("\u{feff}"), ',')
+    rows = rows_in(reply)
     expect rows.size == 3
     expect rows[0].join(" ")
       == "id commit file line operator original replacement outcome verdict note reviewer marked_at identity is_copy"
@@ -260,9 +260,56 @@ test "a query can tell copies from the mutants that were sent, in both engines" 
       expect found.map(mutant => "{mutant.file} {mutant.is_copy}").join(", ") == expected
       for engine in ["database", "memory"] {
         reply = desk.owner.get("{path}.csv?branch=pr&engine={engine}")
-        rows = csv.rows(reply.body.trim_prefix("\u{feff}"), ',')[1..]
+        rows = rows_in(reply)[1..]
         expect rows.map(row => "{row[2]} {row[row.size - 1]}").join(", ") == expected
       }
+    }
+  })
+}
+
+// README.md warns of this, and of the next two.
+test "a sheet may have a quote inside a cell, where the JSON has the code as it was sent" {
+  with_server(() => {
+    desk = new_desk()
+    var file = a_at("a.c")
+    file.mutants[0].original = "for(i=0;i<n;++i)"
+    file.mutants[0].replacement = "f(a,-b)"
+    desk.mark_at(desk.upload([file]), "a.c", :equivalent)
+
+    path = "{desk.save_query(desk.owner, query_of(""))}/results"
+    for engine in ["database", "memory"] {
+      expect rows_in(desk.owner.get("{path}.csv?engine={engine}"))[1][5..7].join(" ")
+        == "for(i=0;i<n;'++i) f(a,'-b)"
+    }
+
+    found = mutants_in(desk.owner.get(path))[0]
+    expect (found.original, found.replacement) == ("for(i=0;i<n;++i)", "f(a,-b)")
+  })
+}
+
+test "a date in a filter means midnight in UTC" {
+  with_server(() => {
+    desk = desk_with_a()
+    for (filter, expected) in [
+      ("marked_at = 2027-03-01", ""),
+      ("marked_at <= 2027-03-01", ""),
+      ("marked_at >= 2027-03-01 and marked_at < 2027-03-02", "a.c:3"),
+    ] {
+      found = desk.owner.get("{desk.save_query(desk.owner, query_of(filter))}/results")
+      expect places(found).join(" ") == expected
+    }
+  })
+}
+
+test "an unknown parameter is ignored, so the results are main's" {
+  with_server(() => {
+    desk = desk_with_a()
+    _ = desk.upload_to("pr", lettered("B"))
+    path = "{desk.save_query(desk.owner, query_of(""))}/results"
+    expect places(desk.owner.get("{path}?branch=pr")) == ["b.c:3"]
+    for slip in ["Branch=pr", "run_id=2"] {
+      found = desk.owner.get("{path}?{slip}")
+      expect found.status() == 200 and places(found) == ["a.c:3"]
     }
   })
 }

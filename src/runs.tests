@@ -1,7 +1,7 @@
 import keys { FakeKeys }
 import tasks
 import server/scenarios
-import ./helpers { file_of, new_desk, upload_of, with_server }
+import ./helpers { a_at, desk_with_a, file_of, new_desk, upload_of, with_server }
 
 with scenarios
 with Keys, KeyChecks = FakeKeys.with_keys([("DATABASE_URL", "".bytes)])
@@ -146,5 +146,17 @@ test "a team with 10,000 runs has to delete one before it uploads another" {
     expect desk.owner.post("{desk.path}/runs", upload_of([])).status() == 409
     expect desk.owner.delete("{desk.path}/runs/{last}").status() == 204
     expect desk.owner.post("{desk.path}/runs", upload_of([])).status() == 201
+  })
+}
+
+test "a line may end with CR LF, but not with a CR alone" {
+  with_server(() => {
+    desk = desk_with_a()
+    with_cr = upload.File { ..a_at("a.c"), source: "p\rq\ra < b\rr\rs\r" }
+    refused = desk.owner.post("{desk.path}/runs", upload_of([with_cr]))
+    expect refused.status() == 400 and refused.text_at("code") == "line_out_of_range"
+
+    with_cr_lf = upload.File { ..with_cr, source: with_cr.source.replace("\r", "\r\n") }
+    expect desk.upload([with_cr_lf]) == 2 and desk.summary(2) == "a.c equivalent"
   })
 }

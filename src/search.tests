@@ -1,9 +1,8 @@
 // The database and memory have to agree on every query, which these compare through its sheet.
-import csv
 import keys { FakeKeys }
 import random { Rng }
 import server/scenarios { TestClient, wait }
-import ./helpers { Desk, mutants_in, new_desk, query_of, with_server }
+import ./helpers { Desk, mutants_in, new_desk, query_of, rows_in, with_server }
 
 with scenarios
 with Keys, KeyChecks = FakeKeys.with_keys([("DATABASE_URL", "".bytes)])
@@ -136,7 +135,7 @@ fn expect_agreement(desk: Desk, filter: Str, sort: Str = "") -> Int {
   expect (filter, in_database.status(), in_memory.status()) == (filter, 200, 200)
   expect (filter, sort, in_memory.body) == (filter, sort, in_database.body)
 
-  ids = csv.rows(in_memory.body.trim_prefix("\u{feff}"), ',')[1..].map(row => copy row[0])
+  ids = rows_in(in_memory)[1..].map(row => copy row[0])
   expect mutants_in(desk.owner.get("{path}?limit=1000")).map(mutant => "{mutant.id}") == ids
   ids.size
 }

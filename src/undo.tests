@@ -2,7 +2,8 @@
 import keys { FakeKeys }
 import tasks
 import server/scenarios { Reply }
-import ./helpers { Desk, is_refused_for, lettered, new_desk, with_server }
+import ./helpers { Desk, desk_with_a, is_refused_for, lettered, new_desk, with_server }
+import ./mutants { Verdict }
 
 with scenarios
 with Keys, KeyChecks = FakeKeys.with_keys([("DATABASE_URL", "".bytes)])
@@ -43,5 +44,19 @@ test "a verdict that's given while its run is deleted is either kept or refused"
     }))
 
     expect statuses == [404, 204] or (statuses == [200, 409] and desk.summary(1) == "a.c ignored")
+  })
+}
+
+test "a verdict that's given again, even as untriaged, is one that no other run has" {
+  with_server(() => {
+    desk = desk_with_a()
+    _ = desk.upload(lettered("A"))
+    for verdict in [Verdict.equivalent, :untriaged] {
+      desk.mark_at(2, "a.c", verdict)
+      expect is_refused_for(delete(desk, 2), "would_lose_verdicts", " 1 ")
+    }
+
+    expect delete(desk, 2, "?force=maybe").status() == 400
+    expect desk.summary(2) == "a.c untriaged"
   })
 }

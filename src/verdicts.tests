@@ -2,7 +2,7 @@ import keys { FakeKeys }
 import tasks
 import server/scenarios { kill, start }
 import server/test_db
-import ./helpers { Desk, block, file_of, new_desk, upload_of, with_server }
+import ./helpers { Desk, block, desk_with_a, file_of, new_desk, upload_of, with_server }
 import ./upload { Outcome }
 
 with scenarios
@@ -230,5 +230,15 @@ test "a late verdict reaches a run that's uploaded while the one between them is
     latest = desk.owner.get("{desk.path}/runs").int_at("items.0.id")
     expect latest != first and desk.verdicts(latest) == [:equivalent]
     expect test_db.rows("select id from mark").size == 1
+  })
+}
+
+test "a note can have 2,000 bytes, and a verdict with a longer one changes nothing" {
+  with_server(() => {
+    (desk, longest) = (desk_with_a(), "é".repeat(1_000))
+    desk.mark_at(1, "a.c", :ignored, longest)
+    expect desk.mark(desk.owner, desk.mutants(1)[0], :needs_test, "{longest}a").status() == 400
+    kept = desk.mutants(1)[0]
+    expect kept.verdict == :ignored and kept.note == longest
   })
 }
