@@ -3,6 +3,7 @@ import contextlib, json, os, subprocess, time, urllib.error, urllib.request
 
 URL = os.environ["URL"]
 PASSWORD = "a long password"
+MAX_BYTES, MAX_MUTANTS, MAX_RUNS, MAX_SOURCE = 32 << 20, 100_000, 10_000, 4 << 20
 ROWS_READ = """select sum(seq_tup_read + coalesce(idx_tup_fetch, 0)) from pg_stat_user_tables"""
 CONNECTIONS = """select count(*) from pg_stat_activity
   where datname = current_database() and backend_type = 'client backend' and pid <> pg_backend_pid()"""
@@ -38,14 +39,54 @@ def mutant(line, original="<", replacement="<="):
     return {"line": line, "operator": "boundary", "original": original, "replacement": replacement, "outcome": "survived"}
 
 
+def file_of(path, old_path=None, count=1, code="<"):
+    """Returns a file with that many different mutants, one on each line."""
+    source = "\n".join(f"a < {n}" for n in range(count))
+    file = {"path": path, "source": source, "mutants": [mutant(n + 1, code) for n in range(count)]}
+    return {**file, "old_path": old_path} if old_path else file
+
+
+def upload_of(files, **fields):
+    return {"commit": "c0ffee", "files": files, **fields}
+
+
 def sign_up(name):
     """Returns a session's token."""
     return call("POST", "/accounts", body={"name": name, "password": PASSWORD})["token"]
 
 
-def start_team(token):
-    """Returns the path that the team's routes begin with."""
-    return "/teams/" + call("POST", "/teams", token, {"name": "Compiler"}, 201)["id"]
+class Team:
+    """A new team, whose owner has that token. Its routes begin with its `path`."""
+
+    def __init__(self, token):
+        self.token = token
+        self.id = call("POST", "/teams", token, {"name": "Compiler"}, 201)["id"]
+        self.path = "/teams/" + self.id
+
+    def add_key(self):
+        return call("POST", self.path + "/keys", self.token, {"label": "CI", "password": PASSWORD}, 201)["key"]
+
+    def upload(self, files, status=201, key=None, **fields):
+        return call("POST", self.path + "/runs", key or self.token, upload_of(files, **fields), status)
+
+    def delete_run(self, run, status=204):
+        return call("DELETE", f"{self.path}/runs/{run}", self.token, status=status)
+
+    def mutants(self, run):
+        """Returns the run's first thousand."""
+        return call("GET", f"{self.path}/runs/{run}/mutants?limit=1000", self.token)["items"]
+
+    def mark(self, mutant_id, verdict, **fields):
+        call("PUT", f"{self.path}/mutants/{mutant_id}/verdict", self.token, {"verdict": verdict, **fields})
+
+    def save_query(self, condition, **fields):
+        """Returns the path of its results."""
+        saved = call("POST", self.path + "/queries", self.token, {"name": "q", "filter": condition, **fields}, 201)
+        return f"{self.path}/queries/{saved['id']}/results"
+
+    def search(self, condition, branch):
+        """Returns a page that has the first result, and their total."""
+        return call("GET", f"{self.save_query(condition)}?limit=1&branch={branch}", self.token)
 
 
 @contextlib.contextmanager
