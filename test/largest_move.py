@@ -1,10 +1,28 @@
 #!/usr/bin/env python3
 """Moves the most mutants, the most code and the most files, and sends a verdict through the most moves."""
-from desk import MAX_BYTES, MAX_MUTANTS, MAX_RUNS, Team, database, file_of, running, sign_up
+import fakes
+from desk import MAX_BYTES, MAX_MUTANTS, MAX_RUNS, Team, file_of, running, sign_up
 
 
 def count(team, verdict, branch):
     return team.search(f"verdict = '{verdict}'", branch)["total"]
+
+
+def move_in_every_run(team, last, has_many_branches):
+    """Takes a mutant from a.c in run 1 to b.c in run `last`. The runs between have made-up identities."""
+    team.upload([file_of("a.c"), file_of("b.c")])
+    start, end = [each["identity"] for each in team.mutants(1)]
+
+    def identity_in(run):
+        return f"case {run} when 1 then '{start}' when {last} then '{end}' else md5(({run})::text) || '-0' end"
+
+    if has_many_branches:
+        branches = {"branch": "n", "from_branch": "nullif(n - 1, 1)"}
+        links = {"first_run_id": "n", "from_run_id": "n - 1", "from_identity": identity_in("n - 1")}
+    else:
+        branches, links = {}, {"first_identity": identity_in("1")}
+    fakes.repeat_latest_run(team, last, run={"commit": "n", **branches},
+                            mutant={"identity": identity_in("n"), **links}, only="file = 'b.c'")
 
 
 with running():
@@ -14,11 +32,7 @@ with running():
     team = Team(ann)
     was, now = "p" * 1000, "q" * 1000
     team.upload([file_of(was, count=MAX_MUTANTS)])
-    with database() as sql:
-        first = sql(f"""with added as (insert into mark (team_id, verdict, note, reviewer)
-            select '{team.id}', 'ignored', '', 'ann' from generate_series(1, {MAX_MUTANTS}) returning id)
-          select min(id) from added""")
-        sql(f"update mutant set mark_id = id - 1 + {first}")
+    fakes.add_verdicts(team, range(1, MAX_MUTANTS + 1))
     team.upload([], branch="pr", is_partial=True)
     moved = team.upload([file_of(now, was, MAX_MUTANTS)], branch="pr", from_branch="main", is_partial=True)
     assert moved["mutants"] == MAX_MUTANTS
@@ -39,23 +53,10 @@ with running():
         assert count(team, "ignored", branch) == 1
 
     # Each of a team's runs moved the file, either along one branch or onto a branch of its own.
-    for branches, links in [("'main', null", "1, start, null, null"), ("n, nullif(n - 1, 1)", "n, null, n - 1, previous")]:
+    for has_many_branches in [False, True]:
         team, last = Team(ann), MAX_RUNS - 2
-        team.upload([file_of("a.c"), file_of("b.c")])
-        with database() as sql:
-            # The runs between the first and the last have made-up identities.
-            start, end = sql(f"select identity from mutant where team_id = '{team.id}' order by id").split()
-            sql(f"""insert into run (team_id, id, commit, branch, from_branch, mutants, survivors)
-              select '{team.id}', n, n, {branches}, 1, 1 from generate_series(2, {last}) n""")
-            sql(f"""insert into mutant (team_id, id, run_id, first_run_id, first_identity, from_run_id, from_identity,
-                identity, file, line, operator, original, replacement, outcome)
-              select '{team.id}', n + 1, n, {links}, own, 'b.c', 1, 'boundary', '<', '<=', 'survived'
-              from generate_series(2, {last}) n, lateral (select '{start}' as start,
-                case n when {last} then '{end}' else md5(n::text) || '-0' end as own,
-                case n when 2 then '{start}' else md5((n - 1)::text) || '-0' end as previous) names""")
-            sql(f"update team set last_run_id = {last}, last_mutant_id = {last + 1} where id = '{team.id}'")
-            from_branch = sql(f"select branch from run where team_id = '{team.id}' and id = {last}")
-        team.upload([file_of("c.c", "b.c")], branch="last", from_branch=from_branch)
+        move_in_every_run(team, last, has_many_branches)
+        team.upload([file_of("c.c", "b.c")], branch="last", from_branch=str(last) if has_many_branches else "main")
         team.upload([], branch="last", is_partial=True)
         for verdict in ["ignored", "needs_test"]:
             team.mark(1, verdict)

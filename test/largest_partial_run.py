@@ -1,6 +1,7 @@
 #!/usr/bin/env python3
 """Sends partial uploads with the most copies and the most code, and a verdict through the most runs."""
-from desk import MAX_BYTES, MAX_MUTANTS, MAX_RUNS, Team, call, database, file_of, running, sign_up
+import fakes
+from desk import MAX_BYTES, MAX_MUTANTS, MAX_RUNS, Team, call, file_of, running, sign_up
 
 with running():
     ann = sign_up("ann")
@@ -32,16 +33,9 @@ with running():
     # Each of a team's runs is on a branch of its own, and came from the one before.
     team = Team(ann)
     team.upload([file_of("a.c")], branch="1")
-    with database() as sql:
-        team_id, last = team.id, MAX_RUNS - 1
-        numbers = f"generate_series(2, {last}) n where team_id = '{team_id}'"
-        sql(f"""insert into run (team_id, id, commit, branch, from_branch, mutants, survivors)
-          select team_id, n, commit, n, n - 1, 1, 1 from run, {numbers}""")
-        sql(f"""insert into mutant (team_id, id, run_id, first_run_id, from_run_id,
-            identity, file, line, operator, original, replacement, outcome)
-          select team_id, n, n, n, n - 1, identity, file, line, operator, original, replacement, outcome
-          from mutant, {numbers}""")
-        sql(f"update team set last_run_id = {last}, last_mutant_id = {last} where id = '{team_id}'")
+    last = MAX_RUNS - 1
+    fakes.repeat_latest_run(team, last, run={"branch": "n", "from_branch": "n - 1"},
+                            mutant={"first_run_id": "n", "from_run_id": "n - 1"})
     team.upload([], branch="last", from_branch=str(last), is_partial=True)
     for verdict in ["ignored", "needs_test"]:
         team.mark(1, verdict)

@@ -1,18 +1,8 @@
 #!/usr/bin/env python3
 """Postgres plans by statistics that may be from before a team's work, and then expects it to have one
 row. A request still has to read only a few times as many rows as there are."""
+import fakes
 from desk import Team, call, file_of, rows_read, running, sign_up, sql, upload_of
-
-
-def mark(team, ids):
-    """Gives verdicts to a range of a team's mutants, as thousands of requests would."""
-    team_id = team.id
-    first = int(sql(f"""with added as (
-        insert into mark (team_id, verdict, note, reviewer)
-        select '{team_id}', 'ignored', '', 'ann' from generate_series(1, {len(ids)}) returning id)
-      select min(id) from added"""))
-    sql(f"""update mutant set mark_id = id - {ids[0]} + {first}
-      where team_id = '{team_id}' and id between {ids[0]} and {ids[-1]}""")
 
 
 def check_reads(method, path, body=None, status=200):
@@ -36,7 +26,7 @@ def check_new_team(analyzed_after):
         results = team.save_query("verdict = 'untriaged'")
         team.upload([file_of("a.c", count=3000)])
     reach("the first run")
-    mark(team, range(1, 1001))
+    fakes.add_verdicts(team, range(1, 1001))
     reach("the verdicts")
 
     check_reads("POST", team.path + "/runs", upload_of([file_of("a.c", count=3000)]), 201)
@@ -66,7 +56,7 @@ def check_new_team(analyzed_after):
             team.delete_run(run)
 
     # Half of the second run's verdicts go with it, and half stay in the first.
-    mark(team, range(4001, 5001))
+    fakes.add_verdicts(team, range(4001, 5001))
     for run in [2, 1]:
         assert " 1000 " in check_reads("DELETE", f"{team.path}/runs/{run}", status=409)["error"]
         check_reads("DELETE", f"{team.path}/runs/{run}?force=true", status=204)
@@ -77,7 +67,7 @@ with running():
     ann = sign_up("ann")
     established = Team(ann)
     established.upload([file_of("a.c", count=10_000)])
-mark(established, range(1, 10_001))
+fakes.add_verdicts(established, range(1, 10_001))
 
 for stage in ["nothing", "other teams' work", "the first run", "the verdicts"]:
     check_new_team(stage)
