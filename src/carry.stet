@@ -1,30 +1,7 @@
-// What a new run's mutants inherit from its parents, and how far a late verdict goes.
-import sql { Row }
+// What a new run's mutants inherit from its parents.
 import ./matching { Sought }
-
-// A mutant's history. Those with one `first_run_id` and `first_identity` are the same mutant, in an
-// unbroken series of one branch's runs with the same number of its twins, and only the first of
-// them can have been given a verdict of its own. `mark_id` is the verdict that it has, if any.
-// `from_run_id` and `from_identity` are its match in its run's parent on another branch, if it has
-// one and hasn't been given a verdict of its own. Each identity is none if it's the mutant's own,
-// as it is unless a file has moved.
-pub data Trail is Row {
-  first_run_id: Int,
-  first_identity: Text? = none,
-  mark_id: Int?,
-  from_run_id: Int? = none,
-  from_identity: Text? = none,
-}
-
-// This names one of a team's mutants, which may have been deleted.
-pub data Link { run_id: Int, identity: Text }
-
-fn Trail.start(self, identity: Str) -> Link {
-  Link {
-    run_id: @first_run_id,
-    identity: if @first_identity is some(first) { first } else { identity },
-  }
-}
+import ./precedence { is_as_good }
+import ./trail { MutantKey, Trail }
 
 // A run's trails, by their identities. If there's no such run, it has none.
 pub data Parent { run_id: Int? = none, trails: Map<Text, Trail> = Map() }
@@ -78,7 +55,7 @@ data Offer { mark_id: Int, is_own: Bool, to: Size }
 // the branches, they can offer the same verdict to two mutants.
 fn choose_marks(own: [Int?], other: [Int?], is_copy: [Bool]) -> List<Int?> {
   require own.size == other.size == is_copy.size
-  claim are_chosen(result, own, other, is_copy)
+  claim are_best_offers(result, own, other, is_copy)
   claim keeps_marks_apart(result)
 
   offers = latest_first(own, other, is_copy)
@@ -144,60 +121,6 @@ spec fn is_settled(offer: Offer, marks: [Int?], own: [Int?], is_copy: [Bool]) ->
     })
 }
 
-// A stored mutant, which a late verdict might reach.
-pub data Place is Row { id: Int, run_id: Int, identity: Text, is_copy: Bool, trail: Trail }
-
-fn Place.link(self) -> Link { Link { run_id: @run_id, identity: @identity } }
-pub fn Place.start(self) -> Link { @trail.start(@identity) }
-
-fn Place.source(self) -> Link? {
-  Link { run_id: try @trail.from_run_id, identity: @trail.from_identity else @identity }
-}
-
-// A stored run. If it has a parent on another branch, that was the latest on `other_branch`.
-pub data Stop is Row { id: Int, branch: Text, other_branch: Text }
-
-// A late verdict on its way through a team's runs, in order. `holders` has the mutant that got it
-// in each branch's last run so far, if any did.
-pub data Journey { holders: Map<Text, Place> }
-
-// Takes the next run, and some of its mutants. Returns the one that gets the verdict, so **it lands
-// on at most one.**
-pub fn Journey.enter(edit self, run: Stop, places: [Place]) -> Place? {
-  // **A late verdict goes wherever a mutant that has it leads,** and nowhere else. If two in a run
-  // are led to, it goes to one that was sent before a copy, or else to the one whose own branch
-  // leads there.
-  claim is_chosen(
-    result,
-    places,
-    (old @holders).get(run.branch),
-    (old @holders).get(run.other_branch),
-  )
-
-  // **It only goes on from the mutant that got it.**
-  claim every branch: Text {
-    @holders.get(branch) == if branch == run.branch { result } else { (old @holders).get(branch) }
-  }
-
-  // **It never replaces a later mutant's own verdict,** which begins a trail that nothing leads to.
-  claim if result is some(place) and place.trail.from_run_id is none {
-    place.trail.first_run_id == (old @holders).get(run.branch)?.trail.first_run_id
-  }
-
-  start = @holders.get(run.branch).map(holder => holder.start())
-  link = @holders.get(run.other_branch).map(holder => holder.link())
-  offered =
-    places.filter(place => place.start() == start or (link is not none and place.source() == link))
-  chosen = offered.min_by(place => (place.is_copy, place.start() != start))
-  if chosen is some(place) {
-    @holders[run.branch] = place
-  } else {
-    _ = @holders.swap_remove(run.branch)
-  }
-
-  chosen
-}
-
 // ## What the claims say
 // **A mutant's verdict is chosen from its matches', and with no match it starts untriaged.** Its
 // trail only goes on from its own branch.
@@ -209,7 +132,7 @@ pub spec fn are_inherited(
 ) -> Bool {
   own = range_list(0, mutants.size).map(at => parents.own.match_of(mutants, at))
   other = range_list(0, mutants.size).map(at => parents.other.match_of(mutants, at))
-  are_chosen(
+  are_best_offers(
     trails.map(trail => trail.mark_id),
     parents.own.marks_on(own),
     parents.other.marks_on(other),
@@ -231,7 +154,7 @@ spec fn is_linked(
   start = if own is some(was) and parents.own.trails.get(was) is some(earlier) {
     earlier.start(was)
   } else {
-    Link { run_id, identity }
+    MutantKey { run_id, identity }
   }
 
   trail.start(identity) == start
@@ -242,7 +165,7 @@ spec fn is_linked(
 // **Each mutant has the later of the verdicts that it's offered, unless another has that one.** One
 // that was sent never loses a verdict to a copy. Between two of a kind, neither loses what its own
 // branch offers to one that only the other branch offers it to.
-spec fn are_chosen(marks: [Int?], own: [Int?], other: [Int?], is_copy: [Bool]) -> Bool {
+spec fn are_best_offers(marks: [Int?], own: [Int?], other: [Int?], is_copy: [Bool]) -> Bool {
   marks.size == own.size == other.size == is_copy.size and every at, mark in marks {
     (mark is none or mark == own[at] or mark == other[at])
       and (is_as_late(mark, other[at]) or any rival in 0..marks.size {
@@ -253,38 +176,6 @@ spec fn are_chosen(marks: [Int?], own: [Int?], other: [Int?], is_copy: [Bool]) -
           and if is_copy[at] == is_copy[rival] { own[rival] == own[at] } else { is_copy[at] }
       })
   }
-}
-
-// `own` and `other` are the mutants that have the verdict on the run's two branches.
-spec fn is_chosen(chosen: Place?, places: [Place], own: Place?, other: Place?) -> Bool {
-  winner = chosen else return every place in places { not is_offered(place, own, other) }
-
-  places.has(winner) and is_offered(winner, own, other) and every place in places {
-    not is_offered(place, own, other)
-      or is_as_good(winner.is_copy, goes_on_to(winner, own), place.is_copy, goes_on_to(place, own))
-  }
-}
-
-// Compares two offers of one verdict, by whether each is to a copy and is from the run's own
-// branch.
-spec fn is_as_good(is_copy: Bool, is_own: Bool, rival_is_copy: Bool, rival_is_own: Bool) -> Bool {
-  if is_copy == rival_is_copy { is_own or not rival_is_own } else { rival_is_copy }
-}
-
-spec fn is_offered(place: Place, own: Place?, other: Place?) -> Bool {
-  goes_on_to(place, own) or crosses_to(place, other)
-}
-
-// A trail goes on through a deleted run.
-spec fn goes_on_to(place: Place, own: Place?) -> Bool {
-  own is some(holder) and place.start() == holder.start()
-}
-
-// A step to another branch needs both of its runs.
-spec fn crosses_to(place: Place, other: Place?) -> Bool {
-  other is some(holder)
-    and place.trail.from_run_id == holder.run_id
-    and (place.trail.from_identity else place.identity) == holder.identity
 }
 
 spec fn is_as_late(mark_id: Int?, rival_id: Int?) -> Bool {

@@ -1,8 +1,9 @@
 // An upload on its way into the database, and the rows that it becomes.
 import sql { Row }
-import ./carry { Parents, Trail }
+import ./carry { Parents }
 import ./identity
 import ./matching { Sought }
+import ./trail { Trail }
 import ./upload { Identified, Outcome, Upload }
 
 pub type NewRun {

@@ -9,9 +9,10 @@ import server/row
 import server/row_ids
 import server/verbs { Verbs }
 import ./access { Member, Mutants, Owner, Runs, Uploader }
-import ./carry { Parent, Parents, Trail }
+import ./carry { Parent, Parents }
 import ./mutants { Mutant }
 import ./new_run { Ids, NewCopy, NewMutant, NewRun, Original }
+import ./trail { Trail }
 import ./upload { Upload }
 import ./verdicts
 

@@ -8,7 +8,7 @@ import server/http
 import server/row
 import server/verbs { Verbs }
 import ./access { Marks, Member, Mutants }
-import ./carry { Journey, Place, Stop }
+import ./journey { Journey, LinkedMutant, LinkedRun }
 import ./mutants { Mutant, Verdict }
 import ./upload
 
@@ -27,7 +27,7 @@ data NewMark is Json { verdict: Verdict, note: Note = "" }
 
 // Returns the mutant's id.
 fn set_verdict(member: Member, edit tx: Tx, id: Int, new: NewMark) -> http.Noted<db.NoNote, Int> {
-  marked = error.found(tx.find<Place>(access.mutants(member), id))
+  marked = error.found(tx.find<LinkedMutant>(access.mutants(member), id))
   reviewer = row.required(tx.one<Text>("select name from {access.myself(member)}"))
   mark_id = row.required(tx.execute_one<Int>("""
     insert into {access.editable_marks(member)} (verdict, note, reviewer)
@@ -78,13 +78,13 @@ const runs_per_batch = 16
 
 // Builds don't wait for reviewers, so later runs may be here already. This returns each place that
 // a verdict goes to, beginning with the mutant that it's given to.
-fn reached_from(edit tx: Tx, member: Member, marked: Place) -> List<Place> {
-  runs = tx.all<Stop>("""
+fn reached_from(edit tx: Tx, member: Member, marked: LinkedMutant) -> List<LinkedMutant> {
+  runs = tx.all<LinkedRun>("""
     select id, branch, coalesce(from_branch, {upload.default_branch}) as other_branch
     from {access.runs(member)} where id >= {marked.run_id} order by id
     """)
   var journey = Journey { holders: Map.of_pairs([(copy runs[0].branch, copy marked)]) }
-  var reached: List<Place> = [marked]
+  var reached: List<LinkedMutant> = [marked]
 
   // Each link has to be looked up in the indexes, so Postgres is told to plan for any team.
   tx.execute("set local plan_cache_mode = force_generic_plan")
@@ -102,21 +102,21 @@ fn reached_from(edit tx: Tx, member: Member, marked: Place) -> List<Place> {
 // Returns the mutants that have the verdict on those runs' branches, and all that links lead to
 // from them in those runs. An identity is in a run at most once, so a `limit` ends each search.
 // Given a range of runs instead, Postgres may expect them to have one mutant, and read them all.
-fn led_to(edit tx: Tx, member: Member, journey: Journey, runs: [Stop]) -> List<Place> {
+fn led_to(edit tx: Tx, member: Member, journey: Journey, runs: [LinkedRun]) -> List<LinkedMutant> {
   branches = runs.flat_map(run => [copy run.branch, copy run.other_branch])
   holder_ids = branches.filter_map(branch => journey.holders.get(branch)?.id)
   if holder_ids.is_empty() { return [] }
 
   (first, last) = (runs[0].id, runs[runs.size - 1].id)
-  places: sql.Rows<Place> = """
+  places: sql.Rows<LinkedMutant> = """
     select id, run_id, identity, is_copy, first_run_id, first_identity, mark_id, from_run_id, from_identity
     from {access.mutants(member)}
     """
-  is_next: sql.Fragment<Place> = """
+  is_next: sql.Fragment<LinkedMutant> = """
     run_id >= greatest(led.run_id + 1, {first})
     order by run_id limit least({last} - led.run_id, {runs.size})
     """
-  tx.all<Place>("""
+  tx.all<LinkedMutant>("""
     with recursive led as (
       select * from {places} place where id = any({holder_ids})
       union
