@@ -1,6 +1,6 @@
 // What a new run's mutants inherit from its parents.
 import ./matching { Sought }
-import ./precedence { is_as_good }
+import ./precedence { Precedence, is_as_good }
 import ./trail { MutantKey, Trail }
 
 // A run's trails, by their identities. If there's no such run, it has none.
@@ -74,9 +74,7 @@ fn choose_marks(own: [Int?], other: [Int?], is_copy: [Bool]) -> List<Int?> {
   marks
 }
 
-// A team's verdicts take turns, so their marks' ids are in the order that they were given. Of two
-// offers of one verdict, one to a mutant that was sent is first, or else the one from the run's own
-// branch.
+// A team's verdicts take turns, so their marks' ids are in the order that they were given.
 fn latest_first(own: [Int?], other: [Int?], is_copy: [Bool]) -> List<Offer> {
   require own.size == other.size == is_copy.size
   claim every offer in result {
@@ -108,7 +106,12 @@ fn latest_first(own: [Int?], other: [Int?], is_copy: [Bool]) -> List<Offer> {
     if other[to] is some(mark_id) { offers.push(Offer { mark_id, is_own: false, to }) }
   }
 
-  offers.sorted_by(offer => (-offer.mark_id, is_copy[offer.to], not offer.is_own))
+  offers.sorted_by(offer => {
+    (
+      -offer.mark_id,
+      Precedence { is_copy: is_copy[offer.to], is_from_other_branch: not offer.is_own },
+    )
+  })
 }
 
 // Its mutant has that verdict or a later one, or else a mutant with as good an offer has it.

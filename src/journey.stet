@@ -1,6 +1,6 @@
 // Where a late verdict goes. That's one that's given when later runs are already there.
 import sql { Row }
-import ./precedence { is_as_good }
+import ./precedence { Precedence, is_as_good }
 import ./trail { MutantKey, Trail }
 
 // A stored mutant, which a late verdict might reach.
@@ -48,7 +48,11 @@ pub fn Journey.enter(edit self, run: LinkedRun, mutants: [LinkedMutant]) -> Link
   offered = mutants.filter(
     mutant => mutant.start() == start or (source is not none and mutant.source() == source)
   )
-  chosen = offered.min_by(mutant => (mutant.is_copy, mutant.start() != start))
+  chosen = offered.min_by(mutant => Precedence {
+    is_copy: mutant.is_copy,
+    is_from_other_branch: mutant.start() != start,
+  })
+
   if chosen is some(mutant) {
     @holders[run.branch] = mutant
   } else {
