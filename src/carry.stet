@@ -9,9 +9,10 @@ pub data Parent { run_id: Int? = none, trails: Map<Text, Trail> = Map() }
 // One is on the new run's own branch, and the other is on the branch that it takes from.
 pub data Parents { own: Parent, other: Parent }
 
-// Returns a trail for each of the mutants of the new run `run_id`.
-pub fn forward(parents: Parents, mutants: [Sought], run_id: Int) -> List<Trail> {
-  claim are_inherited(result, parents, mutants, run_id)
+// Returns a trail for each of the mutants of the new run `run_id`. The first `sent_count` of them
+// were sent, and the rest are copies.
+pub fn forward(parents: Parents, mutants: [Sought], sent_count: Size, run_id: Int) -> List<Trail> {
+  claim are_inherited(result, parents, mutants, sent_count, run_id)
 
   // **No mutant gets a verdict that neither parent had on its identity, or on its old one.**
   claim every at, mutant in mutants {
@@ -25,7 +26,7 @@ pub fn forward(parents: Parents, mutants: [Sought], run_id: Int) -> List<Trail> 
 
   own = matching.find(parents.own.trails.keys(), mutants)
   other = matching.find(parents.other.trails.keys(), mutants)
-  is_copy = mutants.map(mutant => mutant.is_copy)
+  is_copy = List.filled_by(mutants.size, at => at >= sent_count)
   marks = choose_marks(parents.own.marks_of(own), parents.other.marks_of(other), is_copy)
   List.filled_by(mutants.size, at => {
     identity = mutants[at].identity
@@ -131,6 +132,7 @@ pub spec fn are_inherited(
   trails: [Trail],
   parents: Parents,
   mutants: [Sought],
+  sent_count: Int,
   run_id: Int,
 ) -> Bool {
   own = range_list(0, mutants.size).map(at => parents.own.match_of(mutants, at))
@@ -139,7 +141,7 @@ pub spec fn are_inherited(
     trails.map(trail => trail.mark_id),
     parents.own.marks_on(own),
     parents.other.marks_on(other),
-    mutants.map(mutant => mutant.is_copy),
+    range_list(0, mutants.size).map(at => at >= sent_count),
   )
     and every at, trail in trails {
       is_linked(trail, mutants[at].identity, own[at], other[at], parents, run_id)

@@ -2,7 +2,7 @@
 import ./identity { group_of }
 
 // If its file has moved, `old_identity` is the one that it would have at the old path.
-pub data Sought { identity: Text, old_identity: Text? = none, is_copy: Bool = false }
+pub data Sought { identity: Text, old_identity: Text? = none }
 
 // Takes the identities in a parent, and returns that of each mutant's match among them.
 pub fn find(was: [Text], now: [Sought]) -> List<Text?> {

@@ -106,7 +106,7 @@ pub fn NewRun.rows(self, ids: Ids, parents: Parents, originals: [Original]) -> N
 
   // **Each row's verdict is chosen from its matches',** whatever its outcome, or starts afresh. So
   // is each copy's.
-  claim carry.are_inherited(result.trails(), parents, @sought(originals), ids.run)
+  claim carry.are_inherited(result.trails(), parents, @sought(originals), @mutants.size, ids.run)
 
   // **A verdict lands on at most one mutant.**
   claim carry.keeps_marks_apart(result.trails().map(trail => trail.mark_id))
@@ -121,7 +121,7 @@ pub fn NewRun.rows(self, ids: Ids, parents: Parents, originals: [Original]) -> N
     identity.texts_differ(@mutants[first].identity, @mutants[later].identity)
   }
 
-  trails = carry.forward(parents, @sought(originals), ids.run)
+  trails = carry.forward(parents, @sought(originals), @mutants.size, ids.run)
   var sent = List<NewMutant>()
   for at, mutant in @mutants {
     sent.push(NewMutant {
@@ -147,19 +147,18 @@ pub fn NewRun.rows(self, ids: Ids, parents: Parents, originals: [Original]) -> N
   NewRows { sent, copies }
 }
 
-// A copy stays at its original's path.
+// The mutants that were sent come first, and then the copies. A copy stays at its original's path.
 fn NewRun.sought(self, originals: [Original]) -> List<Sought> {
   claim result.size == @mutants.size + originals.size
   claim every at, mutant in @mutants {
     result[at].identity == mutant.identity.text()
-      and not result[at].is_copy
       and result[at].old_identity == mutant.old_fingerprint.map(fingerprint => {
         identity.Identity { ..mutant.identity, fingerprint }.text()
       })
   }
 
   claim every at, original in originals {
-    result[@mutants.size + at] == Sought { identity: original.identity, is_copy: true }
+    result[@mutants.size + at] == Sought { identity: original.identity }
   }
 
   sent = @mutants.map(mutant => Sought {
@@ -167,7 +166,7 @@ fn NewRun.sought(self, originals: [Original]) -> List<Sought> {
     old_identity: mutant.old_identity().map(each => each.text()),
   })
 
-  sent + originals.map(original => Sought { identity: original.identity, is_copy: true })
+  sent + originals.map(original => Sought { identity: original.identity })
 }
 
 spec fn NewRows.trails(self) -> [Trail] {
