@@ -13,6 +13,7 @@ import ./access { Member, Owner, Uploader }
 import ./accounts
 import ./build_keys
 import ./database
+import ./intake
 import ./queries
 import ./results
 import ./runs
@@ -59,6 +60,7 @@ fn add_routes(edit router: http.Router<Text>) {
   accounts.add_routes(edit router)
   teams.add_routes(edit router)
   build_keys.add_routes(edit router)
+  intake.add_routes(edit router)
   runs.add_routes(edit router)
   verdicts.add_routes(edit router)
   queries.add_routes(edit router)

@@ -2,6 +2,7 @@ import keys { FakeKeys }
 import tasks
 import server/scenarios
 import ./helpers { a_at, desk_with_a, file_of, new_desk, upload_of, with_server }
+import ./upload
 
 with scenarios
 with Keys, KeyChecks = FakeKeys.with_keys([("DATABASE_URL", "".bytes)])
