@@ -7,7 +7,7 @@ import server/row
 import server/verbs { Verbs }
 import ./access { Mutants, Runs, Uploader }
 import ./carry { Parent, Parents }
-import ./new_run { Ids, NewCopy, NewMutant, NewRun, Original }
+import ./new_run { Counts, Ids, NewCopy, NewMutant, NewRun, Original }
 import ./runs { Run, latest_run }
 import ./trail { Trail }
 import ./upload { Upload }
@@ -64,30 +64,16 @@ fn add_run(uploader: Uploader, edit tx: Tx, new: NewRun) -> Created<Run> {
 
   claim if succeeds { Tx.insert_all.calls.size == 1 and Tx.insert_all never failed }
 
-  runs = access.runs_for_upload(uploader)
-  refuse_older_commit(edit tx, runs.read_only(), new)
-  if row.required(tx.one<Int>("select count(*) from {runs}")) >= max_runs_per_team {
-    fail error.conflict(
-      "a team can keep {max_runs_per_team} runs, so delete an old one",
-      code: "too_many_runs",
-    )
-  }
+  earlier_runs = access.runs_for_upload(uploader).read_only()
+  refuse_older_commit(edit tx, earlier_runs, new)
+  refuse_too_many_runs(edit tx, earlier_runs)
 
   parents = find_parents(edit tx, uploader, new)
-  base_id = if new.is_partial { parents.own.run_id else parents.other.run_id } else { none }
+  base_id = new.run_to_copy_from(parents)
   originals = new.left_out(originals_in(edit tx, uploader, base_id))
-  mutant_count = new.mutants.size + originals.size
-  survivors = new.mutants.count(mutant => upload.surviving.has(mutant.reported.outcome))
-    + originals.count(mutant => upload.surviving.has(mutant.outcome))
-
-  ids = take_ids(edit tx, uploader, mutant_count)
-  run = row.required(tx.execute_one<Run>("""
-    insert into {runs} (id, commit, branch, from_branch, is_partial, mutants, survivors)
-    values (
-      {ids.run}, {new.commit}, {new.branch}, {new.from_branch}, {new.is_partial},
-      {mutant_count}, {survivors})
-    returning *
-    """))
+  counts = new.counts(originals)
+  ids = take_ids(edit tx, uploader, counts.mutants)
+  run = insert_run(edit tx, uploader, ids.run, new, counts)
 
   rows = new.rows(ids, parents, originals)
   _ = tx.insert_all(access.mutants_for_upload(uploader), rows.sent)
@@ -95,6 +81,7 @@ fn add_run(uploader: Uploader, edit tx: Tx, new: NewRun) -> Created<Run> {
   Created(run)
 }
 
+// ## Refusals
 // Its run would become the branch's latest, and drop the verdicts on whatever has been added since.
 fn refuse_older_commit(edit tx: Tx, among: sql.Rows<Runs>, new: NewRun) {
   built = latest_run(edit tx, among.where("commit = {new.commit}"), new.branch) else return
@@ -106,6 +93,42 @@ fn refuse_older_commit(edit tx: Tx, among: sql.Rows<Runs>, new: NewRun) {
   }
 }
 
+fn refuse_too_many_runs(edit tx: Tx, among: sql.Rows<Runs>) {
+  if row.required(tx.one<Int>("select count(*) from {among}")) >= max_runs_per_team {
+    fail error.conflict(
+      "a team can keep {max_runs_per_team} runs, so delete an old one",
+      code: "too_many_runs",
+    )
+  }
+}
+
+// ## Reading the parents
+fn find_parents(edit tx: Tx, uploader: Uploader, new: NewRun) -> Parents {
+  own = latest_as_parent(edit tx, uploader, new.branch)
+  if new.from_branch is some(branch) {
+    Parents { own, other: latest_as_parent(edit tx, uploader, branch) }
+  } else if own.run_id is none {
+    Parents { own, other: latest_as_parent(edit tx, uploader, upload.default_branch) }
+  } else {
+    Parents { own, other: Parent {} }
+  }
+}
+
+data Earlier is Row { identity: Text, trail: Trail }
+
+fn latest_as_parent(edit tx: Tx, uploader: Uploader, branch: Str) -> Parent {
+  run = latest_run(edit tx, access.runs_for_upload(uploader).read_only(), branch)
+    else return Parent {}
+  found = tx.all<Earlier>("""
+    select identity, first_run_id, first_identity, mark_id, from_run_id, from_identity
+    from {access.mutants_for_upload(uploader)} where run_id = {run.id}
+    """)
+  Parent {
+    run_id: run.id,
+    trails: Map.of(found, mutant => (copy mutant.identity, copy mutant.trail)),
+  }
+}
+
 // A run's mutants are numbered in the order of their paths.
 fn originals_in(edit tx: Tx, uploader: Uploader, run_id: Int?) -> List<Original> {
   id = run_id else return []
@@ -113,6 +136,27 @@ fn originals_in(edit tx: Tx, uploader: Uploader, run_id: Int?) -> List<Original>
     select id, identity, file, outcome from {access.mutants_for_upload(uploader)}
     where run_id = {id} order by id
     """)
+}
+
+// ## Writing the run
+// Each team has its own series, since gaps in a shared one would count other teams' uploads.
+fn take_ids(edit tx: Tx, uploader: Uploader, mutant_count: Size) -> Ids {
+  row.required(tx.execute_one<Ids>("""
+    update {access.team_for_upload(uploader)}
+    set last_run_id = last_run_id + 1, last_mutant_id = last_mutant_id + {mutant_count}
+    returning last_run_id as run, last_mutant_id - {mutant_count} + 1 as first_mutant
+    """))
+}
+
+fn insert_run(edit tx: Tx, uploader: Uploader, id: Int, new: NewRun, counts: Counts) -> Run {
+  row.required(tx.execute_one<Run>("""
+    insert into {access.runs_for_upload(uploader)} (
+      id, commit, branch, from_branch, is_partial, mutants, survivors)
+    values (
+      {id}, {new.commit}, {new.branch}, {new.from_branch}, {new.is_partial},
+      {counts.mutants}, {counts.survivors})
+    returning *
+    """))
 }
 
 // If Postgres expects the parent to have one row, it would go through all the copies for each.
@@ -138,39 +182,4 @@ fn insert_copies(edit tx: Tx, uploader: Uploader, from: Int, run_id: Int, copies
       on added.original_id = mutant.id
     where mutant.run_id = {from}
     """)
-}
-
-// Each team has its own series, since gaps in a shared one would count other teams' uploads.
-fn take_ids(edit tx: Tx, uploader: Uploader, mutant_count: Size) -> Ids {
-  row.required(tx.execute_one<Ids>("""
-    update {access.team_for_upload(uploader)}
-    set last_run_id = last_run_id + 1, last_mutant_id = last_mutant_id + {mutant_count}
-    returning last_run_id as run, last_mutant_id - {mutant_count} + 1 as first_mutant
-    """))
-}
-
-fn find_parents(edit tx: Tx, uploader: Uploader, new: NewRun) -> Parents {
-  own = latest_as_parent(edit tx, uploader, new.branch)
-  if new.from_branch is some(branch) {
-    Parents { own, other: latest_as_parent(edit tx, uploader, branch) }
-  } else if own.run_id is none {
-    Parents { own, other: latest_as_parent(edit tx, uploader, upload.default_branch) }
-  } else {
-    Parents { own, other: Parent {} }
-  }
-}
-
-data Earlier is Row { identity: Text, trail: Trail }
-
-fn latest_as_parent(edit tx: Tx, uploader: Uploader, branch: Str) -> Parent {
-  run = latest_run(edit tx, access.runs_for_upload(uploader).read_only(), branch)
-    else return Parent {}
-  found = tx.all<Earlier>("""
-    select identity, first_run_id, first_identity, mark_id, from_run_id, from_identity
-    from {access.mutants_for_upload(uploader)} where run_id = {run.id}
-    """)
-  Parent {
-    run_id: run.id,
-    trails: Map.of(found, mutant => (copy mutant.identity, copy mutant.trail)),
-  }
 }

@@ -48,6 +48,11 @@ pub spec fn NewRun.is_labeled_as(self, sent: Upload) -> Bool {
     }
 }
 
+// A partial run copies from the parent on its own branch, or else from its only parent.
+pub fn NewRun.run_to_copy_from(self, parents: Parents) -> Int? {
+  if @is_partial { parents.own.run_id else parents.other.run_id } else { none }
+}
+
 // A parent's mutant, which a partial run may copy.
 pub data Original is Row { id: Int, identity: Text, file: Text, outcome: Outcome }
 
@@ -64,6 +69,17 @@ pub fn NewRun.left_out(self, take in_parent: List<Original>) -> List<Original> {
   in_parent.retain(mutant => not @paths.has(mutant.file))
   upload.check_run_size(@mutants.size + in_parent.size)
   in_parent
+}
+
+pub data Counts { mutants: Size, survivors: Size }
+
+// Copies count as if they had been sent.
+pub fn NewRun.counts(self, originals: [Original]) -> Counts {
+  Counts {
+    mutants: @mutants.size + originals.size,
+    survivors: @mutants.count(mutant => upload.surviving.has(mutant.reported.outcome))
+      + originals.count(mutant => upload.surviving.has(mutant.outcome)),
+  }
 }
 
 // The ids that an upload has been given. Its other mutants' follow the first.
