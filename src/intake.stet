@@ -103,15 +103,11 @@ fn refuse_too_many_runs(edit tx: Tx, among: sql.Rows<Runs>) {
 }
 
 // ## Reading the parents
+// A branch that already has a run only takes from another if it names one.
 fn find_parents(edit tx: Tx, uploader: Uploader, new: NewRun) -> Parents {
   own = latest_as_parent(edit tx, uploader, new.branch)
-  if new.from_branch is some(branch) {
-    Parents { own, other: latest_as_parent(edit tx, uploader, branch) }
-  } else if own.run_id is none {
-    Parents { own, other: latest_as_parent(edit tx, uploader, upload.default_branch) }
-  } else {
-    Parents { own, other: Parent {} }
-  }
+  if own.run_id is not none and new.from_branch is none { return Parents { own, other: Parent {} } }
+  Parents { own, other: latest_as_parent(edit tx, uploader, upload.other_branch(new.from_branch)) }
 }
 
 data Earlier is Row { identity: Text, trail: Trail }

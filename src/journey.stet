@@ -2,6 +2,7 @@
 import sql { Row }
 import ./precedence { Precedence, is_as_good }
 import ./trail { MutantKey, Trail }
+import ./upload
 
 // A stored mutant, which a late verdict might reach.
 pub data LinkedMutant is Row { id: Int, run_id: Int, identity: Text, is_copy: Bool, trail: Trail }
@@ -13,8 +14,11 @@ fn LinkedMutant.source(self) -> MutantKey? {
   MutantKey { run_id: try @trail.from_run_id, identity: @trail.from_identity else @identity }
 }
 
-// A stored run. If it has a parent on another branch, that was the latest on `other_branch`.
-pub data LinkedRun is Row { id: Int, branch: Text, other_branch: Text }
+// A stored run, which a late verdict might reach.
+pub data LinkedRun is Row { id: Int, branch: Text, from_branch: Text? }
+
+// If it has a parent on another branch, that was the latest on this one.
+pub fn LinkedRun.other_branch(self) -> Str { upload.other_branch(@from_branch) }
 
 // A late verdict on its way through a team's runs, in order. `holders` has the mutant that got it
 // in each branch's last run so far, if any did.
@@ -30,7 +34,7 @@ pub fn Journey.enter(edit self, run: LinkedRun, mutants: [LinkedMutant]) -> Link
     result,
     mutants,
     (old @holders).get(run.branch),
-    (old @holders).get(run.other_branch),
+    (old @holders).get(run.other_branch()),
   )
 
   // **It only goes on from the mutant that got it.**
@@ -44,7 +48,7 @@ pub fn Journey.enter(edit self, run: LinkedRun, mutants: [LinkedMutant]) -> Link
   }
 
   start = @holders.get(run.branch).map(holder => holder.start())
-  source = @holders.get(run.other_branch).map(holder => holder.key())
+  source = @holders.get(run.other_branch()).map(holder => holder.key())
   offered = mutants.filter(
     mutant => mutant.start() == start or (source is not none and mutant.source() == source)
   )

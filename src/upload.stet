@@ -32,6 +32,10 @@ pub data Upload is Json {
   files: List<File>,
 } where from_branch != branch, "from_branch has to be another branch than the run's own"
 
+// Returns the branch that a run's other parent is on, if it has one. An upload looks for that
+// parent there, and a late verdict crosses from there.
+pub fn other_branch(from_branch: Str?) -> Str { from_branch else default_branch }
+
 // The database refuses a NUL in a path, but it never sees an old one.
 pub type OldPath = FilePath where not it.has(0), "can't have a NUL"
 

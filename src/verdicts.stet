@@ -10,7 +10,6 @@ import server/verbs { Verbs }
 import ./access { Marks, Member, Mutants }
 import ./journey { Journey, LinkedMutant, LinkedRun }
 import ./mutants { Mutant, Verdict }
-import ./upload
 
 // A verdict may have 10,000 runs to go through, which leaves a slow machine little room in 250 ms.
 const every_run = http.Options { cpu: 5s }
@@ -80,7 +79,7 @@ const runs_per_batch = 16
 // a verdict goes to, beginning with the mutant that it's given to.
 fn reached_from(edit tx: Tx, member: Member, marked: LinkedMutant) -> List<LinkedMutant> {
   runs = tx.all<LinkedRun>("""
-    select id, branch, coalesce(from_branch, {upload.default_branch}) as other_branch
+    select id, branch, from_branch
     from {access.runs(member)} where id >= {marked.run_id} order by id
     """)
   var journey = Journey { holders: Map.of_pairs([(copy runs[0].branch, copy marked)]) }
@@ -103,7 +102,7 @@ fn reached_from(edit tx: Tx, member: Member, marked: LinkedMutant) -> List<Linke
 // from them in those runs. An identity is in a run at most once, so a `limit` ends each search.
 // Given a range of runs instead, Postgres may expect them to have one mutant, and read them all.
 fn led_to(edit tx: Tx, member: Member, journey: Journey, runs: [LinkedRun]) -> List<LinkedMutant> {
-  branches = runs.flat_map(run => [copy run.branch, copy run.other_branch])
+  branches = runs.flat_map(run => [copy run.branch, copy run.other_branch()])
   holder_ids = branches.filter_map(branch => journey.holders.get(branch)?.id)
   if holder_ids.is_empty() { return [] }
 
