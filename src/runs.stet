@@ -9,8 +9,8 @@ import server/owned
 import server/row_ids
 import server/verbs { Verbs }
 import ./access { Member, Owner, Runs }
+import ./marks
 import ./mutants { Mutant }
-import ./verdicts
 
 pub fn add_routes(edit router: http.Router<Text>) {
   router.query("GET /teams/:team/runs", list_runs)
@@ -59,7 +59,7 @@ data Deletion is http.Query { force: Bool = false }
 fn delete_run(owner: Owner, edit tx: Tx, id: Int, asked: Deletion) {
   if not asked.force { refuse_losing_verdicts(edit tx, owner.member, id) }
   access.delete_run(edit tx, owner, id)
-  verdicts.delete_unused_marks(edit tx, owner.member, access.editable_marks(owner.member))
+  marks.delete_unused(edit tx, owner.member, access.editable_marks(owner.member))
 }
 
 // Deleting a branch's latest run undoes its upload, which shouldn't quietly undo reviewers' work
@@ -67,7 +67,7 @@ fn delete_run(owner: Owner, edit tx: Tx, id: Int, asked: Deletion) {
 fn refuse_losing_verdicts(edit tx: Tx, member: Member, id: Int) {
   run = tx.find<Run>(access.runs(member), id) else return
   if latest_run(edit tx, access.runs(member), run.branch)?.id != id { return }
-  count = verdicts.count_only_in(edit tx, member, id)
+  count = marks.count_only_in(edit tx, member, id)
   if count > 0 {
     fail error.conflict(
       "no other run has {count} of this run's verdicts, so add ?force=true to delete it",
