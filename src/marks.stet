@@ -9,10 +9,9 @@ import ./planner
 
 // Returns the new mark's id.
 pub fn add(edit tx: Tx, member: Member, verdict: Verdict, note: Str) -> Int {
-  reviewer = row.required(tx.one<Text>("select name from {access.myself(member)}"))
   row.required(tx.execute_one<Int>("""
     insert into {access.editable_marks(member)} (verdict, note, reviewer)
-    values ({verdict}, {note}, {reviewer})
+    values ({verdict}, {note}, (select name from {access.myself(member)}))
     returning id
     """))
 }

@@ -1,5 +1,4 @@
-// Reviewers' verdicts. Each time that one is given, it's saved as a new mark, which the mutant and
-// its later selves then point to.
+// Giving a verdict. It's saved as a new mark, which the mutant and its later selves then point to.
 import error
 import json { Json }
 import sql
@@ -10,6 +9,7 @@ import ./access { Member, Mutants }
 import ./journey { LinkedMutant }
 import ./marks
 import ./mutants { Mutant, Verdict }
+import ./planner
 import ./reach
 
 // A verdict may have 10,000 runs to go through, which leaves a slow machine little room in 250 ms.
@@ -30,40 +30,67 @@ fn set_verdict(member: Member, edit tx: Tx, id: Int, new: NewMark) -> http.Noted
   marked = error.found(tx.find<LinkedMutant>(access.mutants(member), id))
   mark_id = marks.add(edit tx, member, new.verdict, new.note)
   reached = reach.of_verdict_on(edit tx, member, marked)
-
-  // The mutant is cut off from both parents, so a verdict that's given further back will stop here.
-  start = marked.start()
-  is_on_its_trail: sql.Fragment<Mutants> = """
-    first_run_id = {start.run_id}
-    and (first_identity = {start.identity} or (first_identity is null and identity = {start.identity}))
-    """
-  tx.must_change("""
-    update {access.editable_mutants(member)}
-    set mark_id = {mark_id},
-      first_run_id = case when {is_on_its_trail} then {marked.run_id} else first_run_id end,
-      first_identity = case when {is_on_its_trail}
-        then nullif({marked.identity}, identity) else first_identity end,
-      from_run_id = case when id = {id} then null else from_run_id end,
-      from_identity = case when id = {id} then null else from_identity end
-    where id = any({reached.map(mutant => mutant.id)})
-    """)
-
-  // Its trail may go on to a copy that lost this verdict. One from further back mustn't reach that.
-  if start.run_id < marked.run_id {
-    tx.execute("""
-      update {access.editable_mutants(member)}
-      set first_run_id = {marked.run_id}, first_identity = nullif({marked.identity}, identity)
-      where run_id > {marked.run_id} and {is_on_its_trail}
-      """)
-  }
-
-  replaced = Set.of(reached.filter_map(mutant => mutant.trail.mark_id)).keys()
-  if not replaced.is_empty() {
-    among = access.editable_marks(member).where("id = any({replaced})")
-    marks.delete_unused(edit tx, member, among)
-  }
-
+  mark_and_cut_trail(edit tx, member, marked, reached, mark_id)
+  delete_replaced_marks(edit tx, member, reached)
   http.Noted { note: (), reply: id }
+}
+
+// The mutants that the verdict reaches get its mark. One that's given further back has to stop at
+// the marked mutant, so its trail is cut to begin there, and it loses its link to its other parent.
+fn mark_and_cut_trail(
+  edit tx: Tx,
+  member: Member,
+  marked: LinkedMutant,
+  reached: [LinkedMutant],
+  mark_id: Int,
+) {
+  to_mark = Set.of(reached.map(mutant => mutant.id))
+  var mark: sql.Assign<Mutants> = "mark_id = {mark_id}"
+  mark.add(unlink_other_parent(marked))
+
+  to_cut = Set.of(rest_of_trail(edit tx, member, marked))
+  cut: sql.Assign<Mutants> =
+    "first_run_id = {marked.run_id}, first_identity = nullif({marked.identity}, identity)"
+
+  // There may be 10,000 that need both, and writing each of those twice takes much longer.
+  var both = copy mark
+  both.add(cut)
+  update(edit tx, member, to_mark.intersection(to_cut).keys(), both)
+  update(edit tx, member, to_mark.difference(to_cut).keys(), mark)
+  update(edit tx, member, to_cut.difference(to_mark).keys(), cut)
+}
+
+// Returns the ids on the mutant's trail from there on, or none if the trail already begins there.
+// They may include a copy that loses this verdict, which one from further back mustn't reach
+// either.
+fn rest_of_trail(edit tx: Tx, member: Member, marked: LinkedMutant) -> List<Int> {
+  start = marked.start()
+  if start.run_id == marked.run_id { return [] }
+  planner.plan_for_any_team(edit tx)
+  tx.all<Int>("""
+    select id from {access.mutants(member)}
+    where run_id >= {marked.run_id} and first_run_id = {start.run_id}
+      and (first_identity = {start.identity} or (first_identity is null and identity = {start.identity}))
+    """)
+}
+
+// Only the marked mutant loses this link. Later ones may still get a verdict by way of their own.
+fn unlink_other_parent(marked: LinkedMutant) -> sql.Assign<Mutants> {
+  """
+    from_run_id = case when id = {marked.id} then null else from_run_id end,
+    from_identity = case when id = {marked.id} then null else from_identity end
+    """
+}
+
+fn update(edit tx: Tx, member: Member, ids: [Int], changes: sql.Assign<Mutants>) {
+  if ids.is_empty() { return }
+  tx.must_change("update {access.editable_mutants(member)} set {changes} where id = any({ids})")
+}
+
+fn delete_replaced_marks(edit tx: Tx, member: Member, reached: [LinkedMutant]) {
+  replaced = Set.of(reached.filter_map(mutant => mutant.trail.mark_id)).keys()
+  if replaced.is_empty() { return }
+  marks.delete_unused(edit tx, member, access.editable_marks(member).where("id = any({replaced})"))
 }
 
 fn find_mutant(member: Member, edit tx: Tx, id: Int) -> Mutant? {
