@@ -8,6 +8,8 @@ pub type Verdict = untriaged | equivalent | ignored | needs_test
 pub Verdict is Json
 pub Verdict is Row
 
+pub const max_note_bytes = 2_000
+
 pub data Mutant {
   id: Int,
   run_id: Int,

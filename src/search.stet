@@ -78,7 +78,7 @@ pub fn Search.over(self, rows: sql.Rows<Mutant>, after: read Mutant? = none) -> 
         column("marked_at", :time),
         column("is_copy", :bool),
       ],
-      // As a rule, the place doesn't count toward the limits on a filter's size.
+      // The page's start goes in `rule`, which the limits on a filter's size don't apply to.
       rule: if after is some(last) {
         :all_of([is_survivor(), sorts_after(last, @sort)])
       } else {
@@ -119,11 +119,9 @@ fn past_and_level(field: Str, take value: Value, is_descending: Bool) -> (Filter
   (past, filters.compare(field, :equal, value))
 }
 
-// The sizes of a run's longest code, in bytes. No other text of a mutant's is over
-// `max_short_text`.
+// The sizes of a run's longest code, in bytes.
 pub data Longest is sql.Row { original: Int, replacement: Int }
 
-const max_short_text = 2_000
 const max_steps = 1_000_000_000  // That takes about two seconds.
 
 // Postgres can't be stopped in the middle of a row, even once its caller has gone. So this fails if
@@ -154,7 +152,7 @@ fn size_of(operand: Operand, longest: Longest) -> Int {
   match operand {
     :field(name) if name.text == "original" => longest.original
     :field(name) if name.text == "replacement" => longest.replacement
-    :field(_) => max_short_text
+    :field(_) => mutants.max_note_bytes  // No other field can be longer than a note.
     :value(:text(text)) => text.size
     :value(_) => 0
   }

@@ -292,7 +292,9 @@ pub proof fn own_fingerprint_stays(
     if own_fingerprint(now_file, now) returns after { before == after }
   }
 
-  source.surroundings_stay(
+  identity.fingerprint_stays(
+    was_file.path,
+    Mutation { operator: was.operator, original: was.original, replacement: was.replacement },
     Source(source.lines_of(was_file.source)),
     was.line - 1,
     Source(source.lines_of(now_file.source)),

@@ -22,7 +22,7 @@ pub fn add_routes(edit router: http.Router<Text>) {
   )
 }
 
-type Note = Text where it.size <= 2_000
+type Note = Text where it.size <= mutants.max_note_bytes
 data NewMark is Json { verdict: Verdict, note: Note = "" }
 
 // Returns the mutant's id.
