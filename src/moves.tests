@@ -83,7 +83,7 @@ test "twins that move keep their verdicts by order, unless their number changes"
   })
 }
 
-// The swap is rule 13's exception.
+// The swap is rule 12's exception.
 test "a match at a mutant's own path comes first, unless its twins rule that out" {
   with_server(() => {
     desk = desk_with_a_and_b()
